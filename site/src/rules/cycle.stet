@@ -1,0 +1,77 @@
+// The stages that one coil goes through. Nothing outside this file can set a stage, so nobody can
+// skip one, whether that's the scheduler, a timer or the operator.
+import ./readings { Reading }
+
+pub const pump_out_minutes = 3
+pub const longest_melt_minutes = 45
+pub const drain_minutes = 6
+pub const least_chill_minutes = 3
+
+// Any water that's left on metal this cold has frozen, and can't be blown onto the stock.
+pub const chilled_metal = -15_00
+
+pub table Stage | label: Str {
+  cooling       | "Cooling"
+  pumping_out   | "Pumping out"
+  melting       | "Melting"
+  draining      | "Draining"
+  chilling      | "Chilling"
+}
+
+// How long a coil has been in its stage. The count stops at the longest time that matters.
+pub type StageMinutes = Int where 0 <= it <= longest_melt_minutes
+
+pub type Cycle { pub readonly stage: Stage, pub readonly minutes: StageMinutes }
+
+pub fn Cycle.new() -> Cycle { entering(:cooling) }
+
+fn entering(stage: Stage) -> Cycle { Cycle { stage, minutes: 0 } }
+
+pub fn Cycle.is_fan_on(self) -> Bool { @stage == :cooling }
+
+// A coil that's pumping out has no gas yet, but has been promised some.
+pub fn Cycle.wants_gas(self) -> Bool { @stage is :pumping_out | :melting }
+
+pub fn Cycle.start_defrost(edit self) {
+  if @stage == :cooling { self = entering(:pumping_out) }
+}
+
+// Shuts off the gas. However early that is, the coil still has to drain and chill.
+pub fn Cycle.end_melt(edit self) {
+  claim if old @wants_gas() { @stage == :draining and @minutes == 0 } else { self == old self }
+
+  if @wants_gas() { self = entering(:draining) }
+}
+
+// Counts a minute that ended with this reading.
+pub fn Cycle.tick(edit self, reading: Reading) {
+  claim @stage == old @stage or @stage == stage_after(old @stage)
+  claim if old @stage == :cooling { @stage == :cooling }
+
+  // A valve that's stuck open keeps the coil wet, so its draining starts again.
+  is_wetted = @stage == :draining and reading.flow != :still
+  @minutes = if is_wetted { 0 } else { min(@minutes + 1, longest_melt_minutes) }
+  if @is_stage_over(reading) { self = entering(stage_after(@stage)) }
+}
+
+fn Cycle.is_stage_over(self, reading: Reading) -> Bool {
+  match @stage {
+    :cooling => false
+    :pumping_out => @minutes >= pump_out_minutes
+    :melting => @minutes >= longest_melt_minutes
+    :draining => @minutes >= drain_minutes
+    :chilling => @minutes >= least_chill_minutes and is_chilled(reading)
+  }
+}
+
+fn is_chilled(reading: Reading) -> Bool {
+  reading.flow == :refrigerant and reading.metal <= chilled_metal
+}
+
+table stage_after(stage: Stage) -> Stage {
+  :cooling     => :pumping_out
+  :pumping_out => :melting
+  :melting     => :draining
+  :draining    => :chilling
+  :chilling    => :cooling
+}

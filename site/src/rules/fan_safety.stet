@@ -1,0 +1,74 @@
+// The proof that a coil always drains and chills again before its fan restarts. It's worded from
+// the side of a witness, who sees the fan and the sensors but knows nothing about stages.
+import ./cycle { Cycle }
+import ./readings { Reading }
+
+// Everything that can be done to a Cycle.
+pub type Event = start_defrost | end_melt | minute(Reading)
+
+// `still_minutes` counts the latest minutes in a row in which nothing flowed through the coil.
+spec data Witness { still_minutes: Int, has_drained: Bool, has_chilled: Bool }
+
+spec fn wet_coil() -> Witness {
+  Witness { still_minutes: 0, has_drained: false, has_chilled: false }
+}
+
+spec fn dry_cold_coil() -> Witness {
+  Witness { still_minutes: 0, has_drained: true, has_chilled: true }
+}
+
+spec fn after_seeing(witness: Witness, reading: Reading) -> Witness {
+  still_minutes = if reading.flow == :still { witness.still_minutes + 1 } else { 0 }
+  Witness {
+    still_minutes,
+    has_drained: witness.has_drained or still_minutes >= 6,
+    has_chilled: witness.has_drained and reading.flow == :refrigerant and reading.metal <= -15_00,
+  }
+}
+
+spec data Watched { coil: Cycle, witness: Witness }
+
+spec fn after_event(before: Watched, event: Event) -> Watched {
+  var coil = before.coil, witness = before.witness
+  match event {
+    :start_defrost => coil.start_defrost()
+    :end_melt => coil.end_melt()
+    :minute(reading) => {
+      if not coil.is_fan_on() { witness = after_seeing(witness, reading) }
+      coil.tick(reading)
+    }
+  }
+
+  Watched { coil, witness: if coil.wants_gas() { wet_coil() } else { witness } }
+}
+
+spec fn after_events(events: [Event]) -> Watched {
+  latest = events.last() else return Watched { coil: Cycle(), witness: dry_cold_coil() }
+  after_event(after_events(events[..events.size - 1]), latest)
+}
+
+// The coil never believes that it's further along than the witness has seen.
+spec fn is_borne_out(watched: Watched) -> Bool {
+  (coil, witness) = (watched.coil, watched.witness)
+  match coil.stage {
+    :cooling => witness.has_drained and witness.has_chilled
+    :pumping_out | :melting => witness == wet_coil()
+    :draining => witness.still_minutes >= coil.minutes
+    :chilling => witness.has_drained
+  }
+}
+
+proof fn is_always_borne_out(events: [Event]) {
+  claim is_borne_out(after_events(events))
+
+  if events.size > 0 { is_always_borne_out(events[..events.size - 1]) }
+}
+
+// Whatever happens and in whatever order, a fan that has stopped runs again only after its coil has
+// stood for six minutes since it last asked for gas, and has then been refrigerated to -15 °C.
+pub proof fn fan_waits_for_a_dry_cold_coil(events: [Event]) {
+  spec end = after_events(events)
+  claim if end.coil.is_fan_on() { end.witness.has_drained and end.witness.has_chilled }
+
+  is_always_borne_out(events)
+}
