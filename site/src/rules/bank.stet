@@ -1,0 +1,87 @@
+// The six coils share one hot gas line. This is the interlock that every defrost goes through.
+import ./cycle { Cycle }
+import ./layout { CoilId, coil_count, coils }
+import ./readings { Reading }
+
+// Hot gas is made from the vapor of coils at work, and it takes two of them to melt one.
+pub const suppliers_per_defrost = 2
+
+pub type Readings = [Reading; coil_count]
+
+pub type Refusal = already_defrosting | short_of_gas
+
+pub type Bank { pub readonly cycles: [Cycle; coil_count] }
+  // Whatever the sensors say, the room never loses more than two coils to hot gas at once.
+  claim coils.count(coil => @cycles[coil].wants_gas()) <= 2
+
+pub fn Bank.new() -> Bank { Bank { cycles: [Cycle(); coil_count] } }
+
+// A coil whose fan turns but which gets no refrigerant makes no gas.
+pub fn Bank.is_supplying(self, coil: CoilId, readings: Readings) -> Bool {
+  @cycles[coil].stage == :cooling and readings[coil].flow == :refrigerant
+}
+
+// Gas that leaks through a stuck valve has to be supplied too.
+pub fn Bank.is_drawing(self, coil: CoilId, readings: Readings) -> Bool {
+  @cycles[coil].wants_gas() or readings[coil].flow == :hot_gas
+}
+
+// `cooling` counts the other coils that would be left at work if one more defrost started.
+pub data Supply { cooling: Int, needed: Int }
+
+pub fn Bank.supply_for(self, coil: CoilId, readings: Readings) -> Supply {
+  drawing = coils.count(other => other != coil and @is_drawing(other, readings))
+  Supply {
+    cooling: coils.count(other => other != coil and @is_supplying(other, readings)),
+    needed: (drawing + 1) * suppliers_per_defrost,
+  }
+}
+
+pub fn Bank.refusal(self, coil: CoilId, readings: Readings) -> Refusal? {
+  claim (result is none) == may_start(self, coil, readings)
+
+  if @cycles[coil].stage != :cooling { return :already_defrosting }
+  supply = @supply_for(coil, readings)
+  if supply.cooling < supply.needed { :short_of_gas } else { none }
+}
+
+// The rule, in words that share nothing with the code above: two other coils are cooling for this
+// defrost, and two more for each that's under way.
+pub spec fn may_start(bank: Bank, coil: CoilId, readings: Readings) -> Bool {
+  cooling = coils.count(
+    other => other != coil
+      and bank.cycles[other].stage == :cooling
+      and readings[other].flow == :refrigerant
+  )
+  under_way = coils.count(
+    other => other != coil
+      and (bank.cycles[other].stage is :pumping_out | :melting or readings[other].flow == :hot_gas)
+  )
+  bank.cycles[coil].stage == :cooling and cooling >= 2 + 2 * under_way
+}
+
+pub fn Bank.start_defrost(edit self, coil: CoilId, readings: Readings) {
+  claim succeeds == may_start(old self, coil, readings)
+  claim if fails { identical(self, old self) } else { @cycles[coil].stage == :pumping_out }
+  claim every other: CoilId { other == coil or @cycles[other] == old @cycles[other] }
+
+  if @refusal(coil, readings) is some(refusal) { fail refusal }
+  @cycles[coil].start_defrost()
+}
+
+pub fn Bank.end_melt(edit self, coil: CoilId) {
+  claim every any_coil: CoilId {
+    @cycles[any_coil].is_fan_on() == old @cycles[any_coil].is_fan_on()
+  }
+
+  @cycles[coil].end_melt()
+}
+
+pub fn Bank.tick(edit self, readings: Readings) {
+  // Time alone never starts a defrost.
+  claim every coil: CoilId {
+    if @cycles[coil].wants_gas() { old @cycles[coil].wants_gas() }
+  }
+
+  for coil in 0..coil_count { @cycles[coil].tick(readings[coil]) }
+}

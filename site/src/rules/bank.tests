@@ -1,0 +1,37 @@
+import ./readings { Flow }
+
+fn with_flows(flows: [Flow; coil_count]) -> Readings {
+  var readings = [Reading { flow: :still, air: -21_00, metal: -26_00, watts: 0 }; coil_count]
+  for coil in coils { readings[coil].flow = flows[coil] }
+  readings
+}
+
+const fed = Flow.refrigerant
+
+test "six coils can supply two defrosts, but not a third" {
+  var bank = Bank()
+  readings = with_flows([fed; coil_count])
+  bank.start_defrost(0, readings)
+  bank.start_defrost(3, readings)
+  expect bank.start_defrost(0, readings) fails Refusal.already_defrosting
+  expect bank.start_defrost(5, readings) fails Refusal.short_of_gas
+  expect bank.supply_for(5, readings) == Supply { cooling: 3, needed: 6 }
+}
+
+test "a draining coil neither needs gas nor makes any" {
+  var bank = Bank()
+  readings = with_flows([fed; coil_count])
+  bank.start_defrost(0, readings)
+  bank.end_melt(0)
+  expect bank.supply_for(1, readings) == Supply { cooling: 4, needed: 2 }
+}
+
+test "a starved coil doesn't count as cooling" {
+  expect Bank().refusal(0, with_flows([fed, fed, fed, :still, :still, :still])) is none
+  expect Bank().refusal(0, with_flows([fed, fed, :still, :still, :still, :still])) == :short_of_gas
+}
+
+test "a leaking gas valve uses up two suppliers" {
+  expect Bank().refusal(0, with_flows([fed, fed, fed, fed, fed, :hot_gas])) is none
+  expect Bank().refusal(0, with_flows([fed, fed, fed, fed, :still, :hot_gas])) == :short_of_gas
+}
