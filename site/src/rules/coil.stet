@@ -1,0 +1,106 @@
+// The physics of one cooling coil, a minute at a time. Temperatures are in °C, power is in kW, heat
+// is in kW minutes and frost is in kg. The numbers are plausible, but aren't from a real plant.
+import ./cycle { Stage }
+import ./readings { Flow }
+
+const clean_conductance = 2.5
+const heat_capacity = 5.0
+const heat_to_melt = 334.0 / 60.0
+const gas_temperature = 35.0
+const gas_conductance = 1.0
+const loss_conductance = 0.42
+const coldest_refrigerant = -34.0
+const fan_power = 1.4
+const set_point = -22.0
+const most_frost = 240.0
+
+pub table Jam | label: Str {
+  free        | "Working"
+  gas_shut    | "Gas valve won't open"
+  gas_open    | "Gas valve won't close"
+  liquid_shut | "Refrigerant valve shut"
+}
+
+// What a coil did in a minute. `cooling` is heat taken from the air, and `spill` is heat put back.
+pub data Work {
+  cooling: F64 = 0.0,
+  spill: F64 = 0.0,
+  compressor: F64 = 0.0,
+  fan: F64 = 0.0,
+  gas: F64 = 0.0,
+}
+
+// `halving_frost` is how much frost halves the coil's performance. It differs from coil to coil.
+pub type Coil {
+  pub readonly frost: F64,
+  pub readonly metal: F64 = -26.0,
+  pub readonly flow: Flow = :refrigerant,
+  pub readonly jam: Jam = :free,
+  pub readonly cooling: F64 = 0.0,
+  halving_frost: F64,
+}
+  claim if @jam == :liquid_shut { @flow != :refrigerant }
+
+pub fn Coil.new(frost: F64, halving_frost: F64) -> Coil { Coil { frost, halving_frost } }
+
+pub fn Coil.set_jam(edit self, jam: Jam) {
+  if jam == :liquid_shut and @flow == :refrigerant { (@flow, @cooling) = (Flow.still, 0.0) }
+  @jam = jam
+}
+
+// The share of a clean coil's cooling that gets through the frost.
+fn Coil.performance(self) -> F64 { 1.0 / (1.0 + @frost / @halving_frost) }
+
+table next_flow(stage: Stage, jam: Jam, flow: Flow) -> Flow {
+  _                     | :gas_open    | :hot_gas => :hot_gas
+  :melting              | :gas_shut    | _        => :still
+  :melting              | _            | _        => :hot_gas
+  _                     | :liquid_shut | _        => :still
+  :cooling or :chilling | _            | _        => :refrigerant
+  _                     | _            | _        => :still
+}
+
+// `moisture` is the water that a clean coil would catch from the air in this minute.
+pub fn Coil.run(edit self, stage: Stage, air: F64, moisture: F64) -> Work {
+  @flow = next_flow(stage, @jam, @flow)
+  var work = match @flow {
+    :refrigerant => if stage == :cooling { @cool(air, moisture) } else { @chill() }
+    :hot_gas => @warm(air, gas_conductance * (gas_temperature - @metal))
+    :still => @warm(air, 0.0)
+  }
+
+  // A fan works harder to push air through frost.
+  if stage == :cooling { work.fan = fan_power * (1.4 - 0.4 * @performance()) }
+  @cooling = work.cooling
+  work
+}
+
+// The thermostat runs the coil colder as the air gets warmer, until it can go no colder.
+fn Coil.cool(edit self, air: F64, moisture: F64) -> Work {
+  wanted_gap = max(4.0 + 3.0 * (air - set_point), 1.5)
+  @metal = max(air - wanted_gap, coldest_refrigerant)
+  cooling = clean_conductance * @performance() * (air - @metal)
+  @frost = min(@frost + moisture * @performance().sqrt(), most_frost)
+  Work { cooling, compressor: cooling / efficiency(@metal) }
+}
+
+fn Coil.chill(edit self) -> Work {
+  drop = 0.25 * (@metal - coldest_refrigerant)
+  @metal -= drop
+  Work { compressor: drop * heat_capacity / efficiency(coldest_refrigerant) }
+}
+
+// Frost holds the metal at 0 °C until it has all melted.
+fn Coil.warm(edit self, air: F64, gas_heat: F64) -> Work {
+  spill = loss_conductance * (@metal - air)
+  @metal += (gas_heat - spill) / heat_capacity
+  melted = min(@frost, max(@metal, 0.0) * heat_capacity / heat_to_melt)
+  @frost -= melted
+  @metal -= melted * heat_to_melt / heat_capacity
+
+  // The heat is borrowed, but the compressor has to hold a higher pressure to deliver it.
+  Work { spill, gas: 0.2 * gas_heat }
+}
+
+// The heat moved by each kW of electricity, which is half of what an ideal machine would move.
+fn efficiency(metal: F64) -> F64 { 0.5 * (metal + 273.0) / (gas_temperature - metal) }
