@@ -60,12 +60,13 @@ table next_flow(stage: Stage, jam: Jam, flow: Flow) -> Flow {
   _                     | _            | _        => :still
 }
 
-// `moisture` is the water that a clean coil would catch from the air in this minute.
-pub fn Coil.run(edit self, stage: Stage, air: F64, moisture: F64) -> Work {
+// `moisture` is the water that a clean coil would catch from the air in this minute, and
+// `gas_supply` is the share of the gas that it asks for that it would get.
+pub fn Coil.run(edit self, stage: Stage, air: F64, moisture: F64, gas_supply: F64 = 1.0) -> Work {
   @flow = next_flow(stage, @jam, @flow)
   var work = match @flow {
     :refrigerant => if stage == :cooling { @cool(air, moisture) } else { @chill() }
-    :hot_gas => @warm(air, gas_conductance * (gas_temperature - @metal))
+    :hot_gas => @warm(air, gas_supply * gas_conductance * (gas_temperature - @metal))
     :still => @warm(air, 0.0)
   }
 

@@ -1,0 +1,104 @@
+// The physics of the room, and the sensors that are the console's only view of it. The units are as
+// in coil.stet.
+import random
+
+import ./bank { Bank, Readings, suppliers_per_defrost }
+import ./coil { Coil, Jam, Work }
+import ./layout { BayId, CoilId, bay_count, bay_of, bays, coil_count, exposure }
+import ./readings { Reading }
+
+const air_heat_capacity = 110.0
+const stock_heat_capacity = 9000.0
+const stock_conductance = 4.0
+const mixing_conductance = 2.5
+const wall_heat = 21.0
+const door_conductance = 0.6
+const outside_air = 14.0
+const seeping_moisture = 0.022
+
+// `moisture` is the water that comes through an open door, in kg a minute.
+pub table Weather | label: Str | moisture: F64 {
+  dry             | "Dry"      | 0.25
+  damp            | "Damp"     | 0.6
+  muggy           | "Muggy"    | 1.2
+}
+
+pub type OpenDoors = [Bool; bay_count]
+
+pub type Warehouse {
+  pub readonly coils: [Coil; coil_count],
+  pub readonly air: [F64; bay_count] = [-21.7; bay_count],
+  pub readonly stock: [F64; bay_count] = [-21.3; bay_count],
+  meter_errors: [F64; coil_count] = [0.0; coil_count],
+  noise: random.Rng = random.new(1),
+}
+
+pub fn Warehouse.new() -> Warehouse {
+  Warehouse {
+    coils: [
+      Coil(30.0, 104.0), Coil(12.0, 95.0), Coil(22.0, 98.0),
+      Coil(36.0, 106.0), Coil(8.0, 94.0), Coil(18.0, 102.0),
+    ],
+  }
+}
+
+pub fn Warehouse.set_jam(edit self, coil: CoilId, jam: Jam) { @coils[coil].set_jam(jam) }
+
+pub fn Warehouse.readings(self) -> Readings {
+  claim every coil: CoilId { result[coil].flow == @coils[coil].flow }
+
+  [@reading(0), @reading(1), @reading(2), @reading(3), @reading(4), @reading(5)]
+}
+
+fn Warehouse.reading(self, coil: CoilId) -> Reading {
+  Reading {
+    flow: @coils[coil].flow,
+    air: digitized(@air[bay_of(coil)] * 100.0),
+    metal: digitized(@coils[coil].metal * 100.0),
+    watts: digitized(@coils[coil].cooling * (1.0 + @meter_errors[coil]) * 1000.0),
+  }
+}
+
+fn digitized(value: F64) -> i32 { i32(value.round().to_int_clamped(-1_000_000, 1_000_000)) }
+
+// Runs for a minute, and returns what each coil did.
+pub fn Warehouse.run(edit self, bank: Bank, doors: OpenDoors, weather: Weather) -> List<Work> {
+  var heat = bays.map(bay => @heat_into(bay, doors[bay])), works = List<Work>()
+  supply = @gas_supply(bank)
+  for coil in layout.coils {
+    bay = bay_of(coil)
+    moisture = moisture_at(coil, doors, weather)
+    work = @coils[coil].run(bank.cycles[coil].stage, @air[bay], moisture, gas_supply: supply)
+    heat[bay] += work.spill - work.cooling
+    works.push(work)
+    @meter_errors[coil] = 0.1 * (@noise.float() - 0.5)
+  }
+
+  for bay in bays {
+    into_stock = stock_conductance * (@air[bay] - @stock[bay])
+    @air[bay] += (heat[bay] - into_stock) / air_heat_capacity
+    @stock[bay] += into_stock / stock_heat_capacity
+  }
+
+  works
+}
+
+// A defrost slows down if its suppliers fail after it has started.
+fn Warehouse.gas_supply(self, bank: Bank) -> F64 {
+  readings = @readings()
+  cooling = layout.coils.count(coil => bank.is_supplying(coil, readings))
+  needed = layout.coils.count(coil => bank.is_drawing(coil, readings)) * suppliers_per_defrost
+  if cooling >= needed { 1.0 } else { F64(cooling) / F64(needed) }
+}
+
+fn Warehouse.heat_into(self, bay: BayId, is_door_open: Bool) -> F64 {
+  neighbors = bays.filter(other => (other - bay).abs() == 1)
+  mixed = neighbors.sum(other => mixing_conductance * (@air[other] - @air[bay]))
+  through_door = if is_door_open { door_conductance * (outside_air - @air[bay]) } else { 0.0 }
+  wall_heat + mixed + through_door
+}
+
+fn moisture_at(coil: CoilId, doors: OpenDoors, weather: Weather) -> F64 {
+  share = bays.sum(door => if doors[door] { exposure(coil, door) } else { 0.0 })
+  seeping_moisture + weather.moisture * share
+}
