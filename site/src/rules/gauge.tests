@@ -1,0 +1,29 @@
+fn cooling(watts: i32, gap: i32) -> Reading {
+  Reading { flow: :refrigerant, air: -20_00, metal: -20_00 - gap, watts }
+}
+
+fn after(minutes: Int, reading: Reading) -> Gauge {
+  var gauge = Gauge()
+  for _ in 0..minutes { gauge.observe(:cooling, reading) }
+  gauge
+}
+
+test "frost is judged by cooling for each degree, and not by cooling alone" {
+  expect after(10, cooling(10_000, 4_00)).frost() == 0
+  expect after(10, cooling(10_000, 5_00)).frost() == 25
+  expect after(10, cooling(10_000, 8_00)).frost() == 100
+}
+
+test "noise never makes the frost negative" { expect after(10, cooling(10_400, 4_00)).frost() == 0 }
+
+test "there's no estimate until there are enough good readings" {
+  expect after(9, cooling(10_000, 8_00)).frost() is none
+  expect after(100, cooling(0, 0)).frost() is none
+  expect after(100, Reading { ..cooling(0, 4_00), flow: :still }).frost() is none
+}
+
+test "a defrost wipes the estimate" {
+  var gauge = after(30, cooling(10_000, 8_00))
+  gauge.observe(:chilling, cooling(0, 8_00))
+  expect gauge.frost() is none
+}
