@@ -1,0 +1,123 @@
+// Decides whose turn it is. The scheduler is given a Panel and nothing else, so it can't see the
+// real frost, or which valves are jammed.
+import ./bank { Bank, Readings, may_start }
+import ./layout { CoilId, bay_count, bay_of, coil_count, coils }
+import ./trucks { Truck, is_door_booked }
+
+// A defrost is started only if its door should stay shut for this long.
+pub const clear_minutes = 35
+
+// With this many kg over the threshold, a coil can no longer wait for its door.
+pub const urgent_margin = 40
+
+const rest_minutes = 60
+const rest_after_failure = 180
+const clear_metal = 10_00
+const patience_for_gas = 3
+
+// The estimated frost, in kg, at which a coil is due a defrost.
+pub type Threshold = Int where 15 <= it <= 90
+
+// `frost` has the gauges' estimates.
+pub data Panel {
+  now: Int,
+  bank: Bank,
+  readings: Readings,
+  frost: [Int?; coil_count],
+  open_doors: [Bool; bay_count],
+  trucks: List<Truck>,
+}
+
+// `has_failed` says that no gas came the last time that the coil asked for it.
+pub data Notes { is_held: Bool = false, has_failed: Bool = false, rests_until: Int = 0 }
+
+pub data Scheduler {
+  threshold: Threshold = 35,
+  notes: [Notes; coil_count] = [Notes {}; coil_count],
+}
+
+// Whether a coil may be picked, or else the first reason why not.
+pub type Standing =
+  | eligible
+  | defrosting
+  | held
+  | unmeasured
+  | not_due
+  | resting
+  | door_open
+  | truck_due
+  | short_of_gas
+
+pub fn Scheduler.standing(self, panel: Panel, coil: CoilId) -> Standing {
+  claim (result == :eligible) == is_eligible(self, panel, coil)
+
+  if panel.bank.cycles[coil].stage != :cooling { return :defrosting }
+  if @notes[coil].is_held { return :held }
+  frost = panel.frost[coil] else return :unmeasured
+  if frost < @threshold { return :not_due }
+  if panel.now < @notes[coil].rests_until { return :resting }
+  if frost < @threshold + urgent_margin {
+    door = bay_of(coil)
+    if panel.open_doors[door] { return :door_open }
+    if is_door_booked(panel.trucks, door, panel.now, panel.now + clear_minutes) {
+      return :truck_due
+    }
+  }
+
+  if panel.bank.refusal(coil, panel.readings) is none { :eligible } else { :short_of_gas }
+}
+
+spec fn is_eligible(scheduler: Scheduler, panel: Panel, coil: CoilId) -> Bool {
+  frost = panel.frost[coil] else return false
+  is_door_quiet = not panel.open_doors[coil / 2] and every truck in panel.trucks {
+    truck.door != coil / 2 or truck.leaves <= panel.now or truck.arrives >= panel.now + 35
+  }
+
+  frost >= scheduler.threshold
+    and (is_door_quiet or frost >= scheduler.threshold + 40)
+    and not scheduler.notes[coil].is_held
+    and panel.now >= scheduler.notes[coil].rests_until
+    and may_start(panel.bank, coil, panel.readings)
+}
+
+// Returns the most frosted eligible coil. A tie goes to the first.
+pub fn Scheduler.choose(self, panel: Panel) -> CoilId? {
+  claim if result is some(chosen) { is_eligible(self, panel, chosen) }
+  claim every coil: CoilId {
+    if is_eligible(self, panel, coil) {
+      result is some(chosen) and (panel.frost[chosen] else 0) >= (panel.frost[coil] else 0)
+    }
+  }
+
+  // The operator's hold is never overruled, and the interlock never has to refuse the choice.
+  claim if result is some(chosen) {
+    not @notes[chosen].is_held and may_start(panel.bank, chosen, panel.readings)
+  }
+
+  eligible = coils.filter(coil => @standing(panel, coil) == :eligible)
+  eligible.max_by(coil => panel.frost[coil] else 0)
+}
+
+// A melt is over when the metal warms up, as it can't under frost, or when no gas has come.
+pub fn is_melt_over(panel: Panel, coil: CoilId) -> Bool {
+  is_clear = panel.bank.cycles[coil].stage == :melting and panel.readings[coil].metal >= clear_metal
+  is_clear or is_left_without_gas(panel, coil)
+}
+
+fn is_left_without_gas(panel: Panel, coil: CoilId) -> Bool {
+  cycle = panel.bank.cycles[coil]
+  cycle.stage == :melting
+    and cycle.minutes >= patience_for_gas
+    and panel.readings[coil].flow != :hot_gas
+}
+
+// A coil rests after each turn. Otherwise one that can't be cleared would take every turn.
+pub fn Scheduler.take_notes(edit self, panel: Panel) {
+  for coil in coils {
+    if panel.bank.cycles[coil].stage == :cooling { continue }
+    edit notes = @notes[coil]
+    if is_left_without_gas(panel, coil) { notes.has_failed = true }
+    if panel.readings[coil].flow == :hot_gas { notes.has_failed = false }
+    notes.rests_until = panel.now + if notes.has_failed { rest_after_failure } else { rest_minutes }
+  }
+}

@@ -1,0 +1,55 @@
+import ./readings { Reading }
+
+pub fn panel_with(frost: [Int?; coil_count]) -> Panel {
+  reading = Reading { flow: :refrigerant, air: -21_00, metal: -26_00, watts: 10_000 }
+  Panel {
+    now: 600,
+    bank: Bank(),
+    readings: [reading; coil_count],
+    frost,
+    open_doors: [false; bay_count],
+    trucks: [],
+  }
+}
+
+test "the most frosted coil is taken, once one is due" {
+  expect Scheduler {}.choose(panel_with([40, 10, none, 60, 50, 0])) == 3
+  expect Scheduler {}.choose(panel_with([0, 50, 0, 50, 0, 0])) == 1
+  expect Scheduler {}.choose(panel_with([34, 34, 34, 34, 35, 34])) == 4
+  expect Scheduler {}.choose(panel_with([34, 34, 34, 34, none, 34])) is none
+}
+
+test "a coil gives way while a truck is near its door" {
+  var panel = panel_with([60, 50, 40, 0, 0, 0])
+  panel.trucks = [Truck { door: 0, arrives: 634, leaves: 660 }]
+  expect Scheduler {}.standing(panel, 0) == :truck_due
+  expect Scheduler {}.choose(panel) == 2
+  panel.trucks[0].arrives = 635
+  expect Scheduler {}.choose(panel) == 0
+}
+
+test "an open door can't put off a defrost for ever" {
+  var panel = panel_with([74, 0, 0, 0, 0, 0])
+  panel.open_doors[0] = true
+  expect Scheduler {}.standing(panel, 0) == :door_open
+  panel.frost[0] = 75
+  expect Scheduler {}.choose(panel) == 0
+}
+
+test "a held coil is passed over, however frosted it is" {
+  var scheduler = Scheduler {}
+  scheduler.notes[0].is_held = true
+  expect scheduler.choose(panel_with([200, 0, 0, 0, 0, 36])) == 5
+}
+
+test "a melt that gets no gas is given up, and its coil rests for three hours" {
+  var scheduler = Scheduler {}, panel = panel_with([none, 0, 0, 0, 0, 0])
+  panel.bank.start_defrost(0, panel.readings)
+  panel.readings[0].flow = :still
+  for _ in 0..5 { panel.bank.tick(panel.readings) }
+  expect not is_melt_over(panel, 0)
+  panel.bank.tick(panel.readings)
+  expect is_melt_over(panel, 0)
+  scheduler.take_notes(panel)
+  expect scheduler.notes[0] == Notes { has_failed: true, rests_until: 780 }
+}
