@@ -1,0 +1,78 @@
+// A warehouse with its interlock and its meters, which the console or the timers can run.
+import ./bank { Bank, may_start }
+import ./coil { Jam }
+import ./layout { CoilId, coils }
+import ./trucks { minutes_per_day }
+import ./warehouse { OpenDoors, Warehouse, Weather }
+
+// Frozen food has to be kept at -18 °C or colder.
+pub const warm_limit = -18.0
+
+pub type Starter = scheduler | timer | operator
+
+// A defrost has ended when its fan restarts.
+pub data Defrost { coil: CoilId, starter: Starter, started: Int, ended: Int? = none }
+
+// Running totals, with energy in kWh. A minute is warm if any bay's air ends it over the limit.
+pub data Meters {
+  compressor: F64 = 0.0,
+  fans: F64 = 0.0,
+  gas: F64 = 0.0,
+  defrosts: Int = 0,
+  warm_minutes: Int = 0,
+}
+
+pub fn Meters.energy(self) -> F64 { @compressor + @fans + @gas }
+
+pub type Plant {
+  pub readonly warehouse: Warehouse,
+  pub readonly bank: Bank,
+  pub readonly meters: Meters = Meters {},
+  // Only the last day's are kept.
+  pub readonly defrosts: List<Defrost> = [],
+}
+
+pub fn Plant.new() -> Plant { Plant { warehouse: Warehouse(), bank: Bank() } }
+
+spec fn others_at_work(plant: Plant, coil: CoilId) -> Int {
+  coils.count(
+    other => other != coil
+      and plant.bank.cycles[other].is_fan_on()
+      and plant.warehouse.coils[other].jam != :liquid_shut
+  )
+}
+
+pub fn Plant.start_defrost(edit self, coil: CoilId, starter: Starter, now: Int) {
+  // The interlock goes by sensors, but this is about what the coils are really doing.
+  claim if succeeds { others_at_work(old self, coil) >= 2 }
+  claim succeeds == may_start(old @bank, coil, old @warehouse.readings())
+
+  @bank.start_defrost(coil, @warehouse.readings())
+  @meters.defrosts += 1
+  @defrosts.push(Defrost { coil, starter, started: now })
+}
+
+pub fn Plant.end_melt(edit self, coil: CoilId) { @bank.end_melt(coil) }
+
+pub fn Plant.set_jam(edit self, coil: CoilId, jam: Jam) { @warehouse.set_jam(coil, jam) }
+
+// Runs through the minute that ends at `now`.
+pub fn Plant.run(edit self, now: Int, doors: OpenDoors, weather: Weather) {
+  for work in @warehouse.run(@bank, doors, weather) {
+    @meters.compressor += work.compressor / 60.0
+    @meters.fans += work.fan / 60.0
+    @meters.gas += work.gas / 60.0
+  }
+
+  if @warmest_air() > warm_limit { @meters.warm_minutes += 1 }
+  @bank.tick(@warehouse.readings())
+  for edit defrost in @defrosts {
+    if defrost.ended is none and @bank.cycles[defrost.coil].is_fan_on() { defrost.ended = now }
+  }
+
+  @defrosts.retain(defrost => (defrost.ended else now) > now - minutes_per_day)
+}
+
+pub fn Plant.warmest_air(self) -> F64 {
+  max(@warehouse.air[0], max(@warehouse.air[1], @warehouse.air[2]))
+}

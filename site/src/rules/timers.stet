@@ -1,0 +1,33 @@
+// The usual way to run a freezer: each coil gets gas by the clock, whether it needs it or not.
+import ./layout { CoilId, coil_count, coils }
+import ./plant { Plant }
+
+pub type Hours = Int where 3 <= it <= 24
+pub type GasMinutes = Int where 10 <= it <= 45
+
+pub data Timers {
+  hours_apart: Hours = 6,
+  gas_minutes: GasMinutes = 25,
+  is_waiting: [Bool; coil_count] = [false; coil_count],
+}
+
+// The coils' turns are spread evenly, and a bay never has two in a row.
+const places_in_turn = [0, 3, 1, 4, 2, 5]
+
+fn Timers.rings(self, coil: CoilId, now: Int) -> Bool {
+  period = @hours_apart * 60
+  now % period == places_in_turn[coil] * period / coil_count
+}
+
+// The timers go through the same interlock as the console, so a turn may have to wait for gas.
+pub fn Timers.run(edit self, edit plant: Plant, now: Int) {
+  for coil in coils {
+    cycle = plant.bank.cycles[coil]
+    if cycle.stage == :melting and cycle.minutes >= @gas_minutes { plant.end_melt(coil) }
+    if cycle.stage == :cooling and @rings(coil, now) { @is_waiting[coil] = true }
+    if @is_waiting[coil] {
+      plant.start_defrost(coil, :timer, now) catch _ { continue }
+      @is_waiting[coil] = false
+    }
+  }
+}

@@ -1,0 +1,37 @@
+fn run_between(edit timers: Timers, edit plant: Plant, from: Int, until: Int) {
+  for now in from + 1..=until {
+    plant.run(now, [false; 3], :damp)
+    timers.run(edit plant, now)
+  }
+}
+
+test "each coil gets one turn in each period, of a fixed length" {
+  var timers = Timers {}, plant = Plant()
+  run_between(edit timers, edit plant, 0, 400)
+  starts = plant.defrosts.map(defrost => (Int(defrost.coil), defrost.started))
+  expect starts == [(2, 60), (4, 120), (1, 180), (3, 240), (5, 300), (0, 360)]
+  expect plant.meters.defrosts == 6
+
+  // That's 3 minutes to pump out, 25 of gas, 6 to drain and 3 to chill.
+  expect plant.defrosts.all(defrost => defrost.ended == defrost.started + 37)
+}
+
+test "a timer that's refused gas takes its turn as soon as there is some" {
+  var timers = Timers {}, plant = Plant()
+  for coil in [0, 1, 3, 4] { plant.set_jam(coil, :liquid_shut) }
+  run_between(edit timers, edit plant, 0, 100)
+  expect plant.defrosts.is_empty() and plant.meters.warm_minutes > 0
+  plant.set_jam(0, :free)
+  run_between(edit timers, edit plant, 100, 101)
+  expect plant.defrosts.map(defrost => (Int(defrost.coil), defrost.started)) == [(2, 101)]
+}
+
+test "an hour's meters agree with a sum by hand" {
+  var timers = Timers {}, plant = Plant()
+  run_between(edit timers, edit plant, 0, 60)
+
+  // The walls let in 63 kW, which is moved at an efficiency of about 1.96. Six fans use 1.5 each.
+  expect plant.meters.compressor.is_near(63.0 / 1.96, 1.0)
+  expect plant.meters.fans.is_near(9.0, 0.1)
+  expect (plant.meters.gas, plant.meters.warm_minutes) == (0.0, 0)
+}
