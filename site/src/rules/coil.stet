@@ -49,7 +49,7 @@ pub fn Coil.set_jam(edit self, jam: Jam) {
 }
 
 // The share of a clean coil's cooling that gets through the frost.
-fn Coil.performance(self) -> F64 { 1.0 / (1.0 + @frost / @halving_frost) }
+fn Coil.performance(self) -> F64 { (-@frost / @halving_frost).exp2() }
 
 table next_flow(stage: Stage, jam: Jam, flow: Flow) -> Flow {
   _                     | :gas_open    | :hot_gas => :hot_gas
@@ -71,7 +71,7 @@ pub fn Coil.run(edit self, stage: Stage, air: F64, moisture: F64, gas_supply: F6
   }
 
   // A fan works harder to push air through frost.
-  if stage == :cooling { work.fan = fan_power * (1.4 - 0.4 * @performance()) }
+  if stage == :cooling { work.fan = fan_power * (1.5 - 0.5 * @performance()) }
   @cooling = work.cooling
   work
 }
@@ -103,5 +103,5 @@ fn Coil.warm(edit self, air: F64, gas_heat: F64) -> Work {
   Work { spill, gas: 0.2 * gas_heat }
 }
 
-// The heat moved by each kW of electricity, which is half of what an ideal machine would move.
-fn efficiency(metal: F64) -> F64 { 0.5 * (metal + 273.0) / (gas_temperature - metal) }
+// The heat moved by each kW of electricity. A compressor loses about 4% for each degree colder.
+fn efficiency(metal: F64) -> F64 { 2.0 * (0.04 * (metal + 26.0)).exp() }

@@ -4,7 +4,7 @@ import ./readings { Reading }
 
 // These are the catalog's figures. Each real coil differs a little, so no estimate is exact.
 const clean_watts_per_degree = 2500.0
-const halving_frost = 100.0
+const halving_frost = 50.0
 
 // The cooling meter is noisy, so its readings are averaged.
 pub const settling_minutes = 10
@@ -33,11 +33,11 @@ pub fn Gauge.observe(edit self, stage: Stage, reading: Reading) {
 
 // The coil's cooling, as a share of what a clean one would give at the same temperatures.
 pub fn Gauge.performance(self) -> F64? {
-  if @minutes >= settling_minutes { @average.clamp(0.1, 1.0) } else { none }
+  if @minutes >= settling_minutes { @average.clamp(0.02, 1.0) } else { none }
 }
 
 // The frost in kg that would explain that performance.
 pub fn Gauge.frost(self) -> Int? {
   performance = try @performance()
-  (halving_frost * (1.0 / performance - 1.0)).round().to_int()
+  (-halving_frost * performance.log2()).round().to_int()
 }

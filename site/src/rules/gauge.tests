@@ -10,8 +10,8 @@ fn after(minutes: Int, reading: Reading) -> Gauge {
 
 test "frost is judged by cooling for each degree, and not by cooling alone" {
   expect after(10, cooling(10_000, 4_00)).frost() == 0
-  expect after(10, cooling(10_000, 5_00)).frost() == 25
-  expect after(10, cooling(10_000, 8_00)).frost() == 100
+  expect after(10, cooling(10_000, 16_00)).frost() == 100
+  expect after(10, cooling(10_000, 8_00)).frost() == 50
 }
 
 test "noise never makes the frost negative" { expect after(10, cooling(10_400, 4_00)).frost() == 0 }

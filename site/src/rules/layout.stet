@@ -12,6 +12,11 @@ pub fn bay_of(coil: CoilId) -> BayId { coil / 2 }
 
 pub fn coils_in(bay: BayId) -> [CoilId; 2] { [bay * 2, bay * 2 + 1] }
 
+// The other coil in the same bay.
+pub fn partner_of(coil: CoilId) -> CoilId {
+  if coil % 2 == 0 { coil + 1 } else { coil - 1 }
+}
+
 pub table bay_name(bay: BayId) -> Str {
   0    => "A"
   1    => "B"

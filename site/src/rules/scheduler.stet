@@ -1,13 +1,13 @@
 // Decides whose turn it is. The scheduler is given a Panel and nothing else, so it can't see the
 // real frost, or which valves are jammed.
 import ./bank { Bank, Readings, may_start }
-import ./layout { CoilId, bay_count, bay_of, coil_count, coils }
+import ./layout { CoilId, bay_count, bay_of, coil_count, coils, partner_of }
 import ./trucks { Truck, is_door_booked }
 
 // A defrost is started only if its door should stay shut for this long.
 pub const clear_minutes = 35
 
-// With this many kg over the threshold, a coil can no longer wait for its door.
+// With this many kg over the threshold, a coil can no longer wait for its door or its partner.
 pub const urgent_margin = 40
 
 const rest_minutes = 60
@@ -46,6 +46,7 @@ pub type Standing =
   | resting
   | door_open
   | truck_due
+  | partner_defrosting
   | short_of_gas
 
 pub fn Scheduler.standing(self, panel: Panel, coil: CoilId) -> Standing {
@@ -62,6 +63,8 @@ pub fn Scheduler.standing(self, panel: Panel, coil: CoilId) -> Standing {
     if is_door_booked(panel.trucks, door, panel.now, panel.now + clear_minutes) {
       return :truck_due
     }
+
+    if not panel.bank.cycles[partner_of(coil)].is_fan_on() { return :partner_defrosting }
   }
 
   if panel.bank.refusal(coil, panel.readings) is none { :eligible } else { :short_of_gas }
@@ -73,8 +76,10 @@ spec fn is_eligible(scheduler: Scheduler, panel: Panel, coil: CoilId) -> Bool {
     truck.door != coil / 2 or truck.leaves <= panel.now or truck.arrives >= panel.now + 35
   }
 
+  is_bay_cooled =
+    panel.bank.cycles[coil / 2 * 2].is_fan_on() and panel.bank.cycles[coil / 2 * 2 + 1].is_fan_on()
   frost >= scheduler.threshold
-    and (is_door_quiet or frost >= scheduler.threshold + 40)
+    and ((is_door_quiet and is_bay_cooled) or frost >= scheduler.threshold + 40)
     and not scheduler.notes[coil].is_held
     and panel.now >= scheduler.notes[coil].rests_until
     and may_start(panel.bank, coil, panel.readings)

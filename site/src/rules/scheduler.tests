@@ -36,6 +36,15 @@ test "an open door can't put off a defrost for ever" {
   expect Scheduler {}.choose(panel) == 0
 }
 
+test "a bay keeps one coil running, unless the frost is urgent" {
+  var panel = panel_with([60, none, 40, 0, 0, 0])
+  panel.bank.start_defrost(1, panel.readings)
+  expect Scheduler {}.standing(panel, 0) == :partner_defrosting
+  expect Scheduler {}.choose(panel) == 2
+  panel.frost[0] = 75
+  expect Scheduler {}.choose(panel) == 0
+}
+
 test "a held coil is passed over, however frosted it is" {
   var scheduler = Scheduler {}
   scheduler.notes[0].is_held = true

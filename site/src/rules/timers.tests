@@ -30,8 +30,9 @@ test "an hour's meters agree with a sum by hand" {
   var timers = Timers {}, plant = Plant()
   run_between(edit timers, edit plant, 0, 60)
 
-  // The walls let in 63 kW, which is moved at an efficiency of about 1.96. Six fans use 1.5 each.
-  expect plant.meters.compressor.is_near(63.0 / 1.96, 1.0)
-  expect plant.meters.fans.is_near(9.0, 0.1)
+  // The walls let in 63 kW. The coils average 75% of their clean performance, so they run at about
+  // -27.1 °C, where the efficiency is 1.91, and each fan draws an eighth more than its 1.4 kW.
+  expect plant.meters.compressor.is_near(63.0 / 1.91, 1.0)
+  expect plant.meters.fans.is_near(6.0 * 1.4 * 1.125, 0.1)
   expect (plant.meters.gas, plant.meters.warm_minutes) == (0.0, 0)
 }

@@ -36,8 +36,8 @@ pub type Warehouse {
 pub fn Warehouse.new() -> Warehouse {
   Warehouse {
     coils: [
-      Coil(30.0, 104.0), Coil(12.0, 95.0), Coil(22.0, 98.0),
-      Coil(36.0, 106.0), Coil(8.0, 94.0), Coil(18.0, 102.0),
+      Coil(30.0, 52.0), Coil(12.0, 48.0), Coil(22.0, 49.0),
+      Coil(36.0, 53.0), Coil(8.0, 47.0), Coil(18.0, 51.0),
     ],
   }
 }

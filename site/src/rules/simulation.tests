@@ -1,0 +1,89 @@
+import ./layout { bay_of }
+
+test "the estimates stay near the real frost" {
+  var simulation = Simulation()
+  for _ in 0..2 * minutes_per_day {
+    simulation.advance(1)
+    for coil in coils {
+      estimate = simulation.gauges[coil].frost() else continue
+      expect F64(estimate).is_near(simulation.plant.warehouse.coils[coil].frost, 8.0)
+    }
+  }
+}
+
+test "on ordinary days, the console misses every truck and beats the timers" {
+  var simulation = Simulation()
+  for _ in 0..4 {
+    simulation.advance(minutes_per_day)
+    expect simulation.plant.defrosts.size >= 8
+    for defrost in simulation.plant.defrosts {
+      until = defrost.ended else simulation.now
+      expect not is_door_booked(simulation.trucks, bay_of(defrost.coil), defrost.started, until)
+    }
+  }
+
+  expect simulation.plant.meters.energy() < simulation.twin.meters.energy()
+  expect simulation.plant.meters.warm_minutes < simulation.twin.meters.warm_minutes
+}
+
+test "a coil that can't be cleared doesn't take the others' turns" {
+  var simulation = Simulation()
+  simulation.set_jam(0, :gas_shut)
+  simulation.advance(2 * minutes_per_day)
+  expect simulation.scheduler.notes[0].has_failed
+  expect simulation.plant.warehouse.coils[1..].all(coil => coil.frost < 60.0)
+  simulation.set_jam(0, :free)
+  simulation.advance(400)
+  expect not simulation.scheduler.notes[0].has_failed
+  expect simulation.plant.warehouse.coils[0].frost < 60.0
+}
+
+type Mischief =
+  | wait(u8)
+  | start(CoilId)
+  | end(CoilId)
+  | hold(CoilId, Bool)
+  | jam(CoilId, Jam)
+  | prop(BayId, Bool)
+  | truck(BayId)
+  | weather(Weather)
+
+// Checks the rules against the warehouse itself, and not its sensors or its interlock.
+fn expect_rules_kept(before: Plant, after: Plant, edit dry_minutes: [Int; coil_count]) {
+  for coil, unit in after.warehouse.coils {
+    dry_minutes[coil] = if unit.flow == :hot_gas { 0 } else { dry_minutes[coil] + 1 }
+    (was_on, is_on) = (before.bank.cycles[coil].is_fan_on(), after.bank.cycles[coil].is_fan_on())
+    if is_on and not was_on { expect dry_minutes[coil] >= 9 and unit.metal < -14.99 }
+    if was_on and not is_on {
+      working = coils.filter(other => after.bank.cycles[other].is_fan_on())
+      expect working.count(other => after.warehouse.coils[other].jam != :liquid_shut) >= 2
+    }
+
+    expect 0.0 <= unit.frost <= 240.0 and -35.0 < unit.metal < 35.0
+  }
+}
+
+test "no mischief breaks the rules in either warehouse" (steps: List<Mischief>) {
+  set_time_limit(120s)
+  var simulation = Simulation(), dry = [0; coil_count], twin_dry = [0; coil_count]
+  for step in steps {
+    var minutes = 4
+    match step {
+      :wait(longer) => minutes = longer
+      :start(coil) => simulation.start_defrost(coil) catch _ {}
+      :end(coil) => simulation.end_melt(coil)
+      :hold(coil, is_held) => simulation.scheduler.notes[coil].is_held = is_held
+      :jam(coil, jam) => simulation.set_jam(coil, jam)
+      :prop(door, is_open) => simulation.propped[door] = is_open
+      :truck(door) => _ = simulation.call_truck(door)
+      :weather(weather) => simulation.weather = weather
+    }
+
+    for _ in 0..minutes {
+      (plant, twin) = (copy simulation.plant, copy simulation.twin)
+      simulation.advance(1)
+      expect_rules_kept(plant, simulation.plant, edit dry)
+      expect_rules_kept(twin, simulation.twin, edit twin_dry)
+    }
+  }
+}
