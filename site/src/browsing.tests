@@ -1,0 +1,27 @@
+// Helpers for the page tests.
+import test_tabs { BrowserTab, open_tab, wait }
+
+import ./rules/simulation { Simulation }
+
+// The page opens at 17:22 on day 2.
+pub const opening_minute = 2482
+
+pub fn open_paused() -> BrowserTab {
+  tab = open_tab("/")
+  tab.click("Pause")
+  tab
+}
+
+// Runs a paused page for some simulated minutes, at its first speed.
+pub fn run_for(tab: BrowserTab, minutes: Int) {
+  tab.click("Run")
+  wait(500ms * minutes + 100ms)
+  tab.click("Pause")
+}
+
+// What the page should be showing, this long after it opened, if nobody has touched it.
+pub fn untouched(minutes: Int) -> Simulation {
+  var simulation = Simulation()
+  simulation.advance(opening_minute + minutes)
+  simulation
+}

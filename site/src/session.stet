@@ -1,0 +1,41 @@
+// The page's state: the simulation, and the clock that drives it.
+import ./rules/simulation { Simulation }
+import ./rules/trucks { minutes_per_day }
+
+// The page opens on a busy afternoon, with a whole day behind it to compare.
+const opening_time = minutes_per_day + 17 * 60 + 22
+
+pub table Speed | label: Str | tick: Duration | minutes: Int {
+  slow          | "2 min/s"  | 500ms          | 1
+  brisk         | "10 min/s" | 100ms          | 1
+  fast          | "1 h/s"    | 100ms          | 6
+}
+
+pub var simulation = opening()
+pub var is_running = true
+pub var speed = Speed.slow
+
+fn opening() -> Simulation {
+  var fresh = Simulation()
+  fresh.advance(opening_time)
+  fresh
+}
+
+task run_clock {
+  run while @is_running
+  restart on @speed
+
+  loop {
+    await sleep(@speed.tick)
+    if Window.is_visible() { @simulation.advance(@speed.minutes) }
+  }
+}
+
+pub fn toggle_running() { @is_running = not @is_running }
+
+pub fn run_at(chosen: Speed) {
+  @speed = chosen
+  @is_running = true
+}
+
+pub fn skip_ahead(minutes: Int) { @simulation.advance(minutes) }

@@ -1,0 +1,41 @@
+.bays { display: grid; grid-template-columns: repeat(3, 1fr); overflow-x: auto; border-radius: 10px }
+.bay { min-width: 0; background: #0b1724 }
+.picture { position: relative }
+svg { display: block; width: 100%; height: auto }
+
+/* This lies over its coil in the drawing. */
+.coil {
+  position: absolute;
+  top: 11%;
+  left: 1.5%;
+  display: flex;
+  align-items: end;
+  justify-content: center;
+  width: 47%;
+  height: 44%;
+  padding: 0 0 5px;
+  border-radius: 10px;
+}
+
+.coil + .coil { left: 51.5% }
+
+.tag {
+  padding: 2px 9px;
+  border-radius: 99px;
+  background: #08111ce0;
+  font-size: 0.8rem;
+  white-space: nowrap;
+}
+
+.tag b { color: var(--stage) }
+
+.footer { display: grid; grid-template-columns: 1fr auto; align-items: baseline; padding: 8px 14px 12px }
+.footer .note { grid-column: 1 / -1 }
+.bay + .bay .footer { border-left: 1px solid var(--line) }
+.air { color: var(--ice); font-size: 1.05rem }
+.air.warm { color: var(--alarm) }
+
+@media (max-width: 760px) {
+  .bays { grid-template-columns: repeat(3, 86%); scroll-snap-type: x mandatory }
+  .bay { scroll-snap-align: center }
+}

@@ -1,0 +1,87 @@
+// A cutaway of the warehouse. The drawing shows the real frost, and the labels the console's guess.
+import ../rules/layout { BayId, CoilId, bay_name, bays, coil_name, coils_in }
+import ../rules/plant { warm_limit }
+import ../rules/trucks { is_door_booked, next_truck }
+import ../session
+import ../words { degrees, kilograms, time_of_day }
+import ./cooler { Cooler, GasLine }
+import ./dock { Door, FogGradient, Rack, Room }
+
+live plant = session.simulation.plant
+live readings = @plant.warehouse.readings()
+live is_gas_flowing = @readings.any(reading => reading.flow == :hot_gas)
+
+pub view Scene() {
+  <section class="panel" aria-label="Warehouse">
+    <header><h2>"The freezer"</h2></header>
+    <FogGradient/>
+    <div class="bays">
+      for bay in bays {
+        <div class="bay" id="bay-{bay}">
+          <div class="picture">
+            <BayPicture bay={bay}/>
+            for coil in coils_in(bay) { <CoilLabel coil={coil}/> }
+          </div>
+          <BayFooter bay={bay}/>
+        </div>
+      }
+    </div>
+  </section>
+}
+
+view BayPicture(bay: BayId) {
+  live now = session.simulation.now
+  live is_open = session.simulation.is_door_open(bay)
+  live has_truck = is_door_booked(session.simulation.trucks, bay, @now, @now + 1)
+
+  <svg
+    viewBox="0 0 360 340"
+    role="img"
+    aria-label="Bay {bay_name(bay)}, with its door {if @is_open { "open" } else { "shut" }}"
+  >
+    <Room air={@plant.warehouse.air[bay]}/>
+    <Rack pattern={bay}/>
+    <GasLine is_flowing={@is_gas_flowing}/>
+    for coil in coils_in(bay) {
+      <Cooler
+        coil={@plant.warehouse.coils[coil]}
+        cycle={@plant.bank.cycles[coil]}
+        is_lending={@is_gas_flowing and @plant.bank.is_supplying(coil, @readings)}
+        x={16 + coil % 2 * 180}
+      />
+    }
+    <Door name={bay_name(bay)} is_open={@is_open} has_truck={@has_truck}/>
+  </svg>
+}
+
+view CoilLabel(coil: CoilId) {
+  stage = @plant.bank.cycles[coil].stage
+  frost = session.simulation.gauges[coil].frost()
+
+  <div class="coil stage-{stage.name}">
+    <span class="tag">
+      <b>"{coil_name(coil)} "</b>
+      if stage == :cooling and frost is not none { {kilograms(frost)} } else { {stage.label} }
+    </span>
+  </div>
+}
+
+view BayFooter(bay: BayId) {
+  air = @plant.warehouse.air[bay]
+
+  <div class="footer">
+    <h3>"Bay {bay_name(bay)}"</h3>
+    <b class="air" class.warm={air > warm_limit}>{degrees(air)}</b>
+    <p class="note">{truck_news(bay)}</p>
+  </div>
+}
+
+fn truck_news(door: BayId) -> Text {
+  now = session.simulation.now
+  truck = next_truck(session.simulation.trucks, door, now) else return "No trucks are due"
+  if truck.arrives <= now {
+    "Unloading until {time_of_day(truck.leaves)}"
+  } else {
+    "Next truck at {time_of_day(truck.arrives)}"
+  }
+}

@@ -1,0 +1,33 @@
+import test_tabs { css }
+
+import ../browsing { open_paused, run_for, untouched }
+
+with test_tabs
+
+test "the picture shows the defrost and the truck that the page opens on" {
+  tab = open_paused()
+  expect tab.texts(css(".tag"))[0] == "A1 Melting"
+  expect tab.count(css("#bay-0 .heated")) == 1 and tab.count(css(".heated.blowing")) == 0
+  expect tab.count(css(".lending.blowing")) == 5
+  expect tab.count(css(".door.open")) == 1 and tab.count(css("#bay-2 .door.open .trailer")) == 1
+  expect tab.texts(css(".bay .note"))
+    == ["Next truck at 19:02", "Next truck at 19:06", "Unloading until 17:35"]
+  run_for(tab, 16)
+  expect tab.count(css(".door.open")) == 0 and tab.count(css(".lending")) == 0
+  expect tab.texts(css(".tag"))[0] == "A1 Draining" and tab.count(css(".blowing")) == 5
+}
+
+test "each bay shows its own air, its real frost and the console's estimate" {
+  (tab, expected) = (open_paused(), untouched(0))
+  expect tab.texts(css(".air")) == expected.plant.warehouse.air.map(degrees)
+  for coil in 1..6 {
+    expect tab.texts(css(".tag"))[coil]
+      == "{coil_name(coil)} {expected.gauges[coil].frost() else -1} kg"
+    place = if coil % 2 == 0 { ".gas-line" } else { ".cooler" }
+    drawn = tab.attribute(css("#bay-{coil / 2} {place} + .cooler .frost rect"), "opacity")
+    expect (drawn?.to_float() else -1.0).is_near(
+      expected.plant.warehouse.coils[coil].frost / 100.0,
+      0.006,
+    )
+  }
+}
