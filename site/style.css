@@ -16,7 +16,17 @@
   --good: #6ee7b0;
 }
 
-body { background: var(--night); font-variant-numeric: tabular-nums }
+:root, .dark {
+  --background: var(--night);
+  --card: var(--panel);
+  --popover: #16283b;
+  --secondary: #1e334a;
+  --muted: #1a2d41;
+  --accent: #274059;
+  --border: var(--line);
+}
+
+body { font-variant-numeric: tabular-nums }
 
 /* Each stage has one color, wherever it's shown. */
 .stage-cooling { --stage: var(--ice) }

@@ -1,4 +1,7 @@
+import widgets/toasts
+
 import ./session
+import ./views/inspector { Inspector }
 import ./views/scene { Scene }
 import ./views/top_bar { TopBar }
 
@@ -7,6 +10,8 @@ view Page() {
     <TopBar/>
     <main>
       <Scene/>
+      <Inspector/>
     </main>
+    <toasts.ToastList/>
   </div>
 }

@@ -1,4 +1,8 @@
-// The page's state: the simulation, and the clock that drives it.
+// The page's state: the simulation, the clock that drives it, and what the operator can do to it.
+import widgets/toasts
+
+import ./explanations { explain_refusal }
+import ./rules/layout { CoilId }
 import ./rules/simulation { Simulation }
 import ./rules/trucks { minutes_per_day }
 
@@ -14,6 +18,9 @@ pub table Speed | label: Str | tick: Duration | minutes: Int {
 pub var simulation = opening()
 pub var is_running = true
 pub var speed = Speed.slow
+pub var selected: CoilId = 0
+
+pub live panel = @simulation.panel()
 
 fn opening() -> Simulation {
   var fresh = Simulation()
@@ -39,3 +46,15 @@ pub fn run_at(chosen: Speed) {
 }
 
 pub fn skip_ahead(minutes: Int) { @simulation.advance(minutes) }
+
+pub fn select(coil: CoilId) { @selected = coil }
+
+pub fn start_defrost(coil: CoilId) {
+  @simulation.start_defrost(coil) catch refusal {
+    toasts.show(explain_refusal(refusal, @panel, coil), kind: :warning)
+  }
+}
+
+pub fn end_melt(coil: CoilId) { @simulation.end_melt(coil) }
+
+pub fn set_held(coil: CoilId, is_held: Bool) { @simulation.scheduler.notes[coil].is_held = is_held }

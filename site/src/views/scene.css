@@ -18,6 +18,8 @@ svg { display: block; width: 100%; height: auto }
 }
 
 .coil + .coil { left: 51.5% }
+.coil:hover { background: #ffffff0d }
+.coil[aria-pressed=true] { background: #ffffff0a; box-shadow: inset 0 0 0 1.5px #ffffff8c }
 
 .tag {
   padding: 2px 9px;

@@ -58,12 +58,17 @@ view CoilLabel(coil: CoilId) {
   stage = @plant.bank.cycles[coil].stage
   frost = session.simulation.gauges[coil].frost()
 
-  <div class="coil stage-{stage.name}">
+  <button
+    class="plain coil stage-{stage.name}"
+    aria-label="Coil {coil_name(coil)}"
+    aria-pressed={coil == session.selected}
+    on.click={session.select(coil)}
+  >
     <span class="tag">
       <b>"{coil_name(coil)} "</b>
       if stage == :cooling and frost is not none { {kilograms(frost)} } else { {stage.label} }
     </span>
-  </div>
+  </button>
 }
 
 view BayFooter(bay: BayId) {

@@ -1,0 +1,44 @@
+// What the console says about each coil.
+import ./rules/bank { Refusal }
+import ./rules/cycle { chilled_metal, drain_minutes }
+import ./rules/layout { CoilId, bay_name, bay_of, coil_name, partner_of }
+import ./rules/scheduler { Panel, Scheduler, urgent_margin }
+import ./words { degrees, time_of_day }
+
+pub fn explain_standing(scheduler: Scheduler, panel: Panel, coil: CoilId) -> Text {
+  door = bay_name(bay_of(coil))
+  unless_urgent = "unless it reaches {scheduler.threshold + urgent_margin} kg"
+  match scheduler.standing(panel, coil) {
+    :defrosting => explain_stage(panel, coil)
+    :eligible => "It's eligible. The most frosted eligible coil goes next."
+    :held => "You're holding it, so the scheduler passes it over."
+    :unmeasured => "Its frost can't be judged until it has been cooling for a while."
+    :not_due => "It isn't due a defrost until it has {scheduler.threshold} kg of frost."
+    :resting =>
+      "It has had a turn, and rests until {time_of_day(scheduler.notes[coil].rests_until)}."
+    :door_open => "It's due, but waits for door {door} to shut, {unless_urgent}."
+    :truck_due => "It's due, but waits for a truck to come and go, {unless_urgent}."
+    :partner_defrosting =>
+      "It's due, but covers for {coil_name(partner_of(coil))}, {unless_urgent}."
+    :short_of_gas => explain_refusal(:short_of_gas, panel, coil)
+  }
+}
+
+fn explain_stage(panel: Panel, coil: CoilId) -> Text {
+  cycle = panel.bank.cycles[coil]
+  match cycle.stage {
+    :cooling => "Its fan is on."
+    :pumping_out => "Its fan is off, and its refrigerant is boiling away to make room for hot gas."
+    :melting => "It's calling for hot gas. The metal can't pass 0 °C until the frost has gone."
+    :draining => "It has to drip for {drain_minutes - cycle.minutes} more min with the gas off."
+    :chilling => "Its fan waits until it's refrigerated to {degrees(F64(chilled_metal) / 100.0)}, so that it sprays no water."
+  }
+}
+
+pub fn explain_refusal(refusal: Refusal, panel: Panel, coil: CoilId) -> Text {
+  supply = panel.bank.supply_for(coil, panel.readings)
+  match refusal {
+    :already_defrosting => "{coil_name(coil)} is already defrosting."
+    :short_of_gas => "Too little hot gas: {coil_name(coil)} needs {supply.needed} other coils cooling, and has {supply.cooling}."
+  }
+}

@@ -1,0 +1,79 @@
+// The selected coil: what the console reads and makes of it, and the operator's overrides.
+import icons { Icon }
+
+import ../explanations { explain_standing }
+import ../rules/cycle { Stage }
+import ../rules/layout { CoilId, coil_name }
+import ../session
+import ../words { degrees, kilograms }
+
+pub view Inspector() {
+  coil = session.selected
+
+  <section class="panel" id="inspector" aria-label="Selected coil">
+    <header>
+      <h2>"Coil {coil_name(coil)}"</h2>
+      <p class="note">"Pick any coil in the picture"</p>
+    </header>
+    <Stages current={session.panel.bank.cycles[coil].stage}/>
+    <p class="why">{explain_standing(session.simulation.scheduler, session.panel, coil)}</p>
+    <Overrides coil={coil} key={coil}/>
+    <Figures coil={coil}/>
+  </section>
+}
+
+view Stages(current: Stage) {
+  <ol class="stages">
+    for stage in Stage.all {
+      <li class="stage-{stage.name}" aria-current={if stage == current { "step" } else { "false" }}>
+        {stage.label}
+      </li>
+    }
+  </ol>
+}
+
+view Overrides(coil: CoilId) {
+  cycle = session.panel.bank.cycles[coil]
+
+  <div class="overrides">
+    <button disabled={not cycle.is_fan_on()} on.click={session.start_defrost(coil)}>
+      <Icon name={icons.flame}/>"Defrost now"
+    </button>
+    <button disabled={not cycle.wants_gas()} on.click={session.end_melt(coil)}>"End early"</button>
+    <label>
+      <input
+        type="checkbox"
+        role="switch"
+        checked={session.simulation.scheduler.notes[coil].is_held}
+        on.change={session.set_held(coil, checked)}
+      />
+      "Hold"
+    </label>
+  </div>
+}
+
+view Figures(coil: CoilId) {
+  reading = session.panel.readings[coil]
+  performance = session.simulation.gauges[coil].performance()
+
+  <dl class="figures">
+    <div><dt>"Air"</dt><dd>{degrees(F64(reading.air) / 100.0)}</dd></div>
+    <div><dt>"Metal"</dt><dd>{degrees(F64(reading.metal) / 100.0)}</dd></div>
+    <div>
+      <dt>"Fan"</dt>
+      <dd id="fan">
+        if session.panel.bank.cycles[coil].is_fan_on() { "On" } else { "Off" }
+      </dd>
+    </div>
+    <div><dt>"Cooling"</dt><dd>"{(F64(reading.watts) / 1000.0).to_fixed(1)} kW"</dd></div>
+    <div class="inferred">
+      <dt>"Performance"</dt>
+      <dd>
+        if performance is some(share) { "{(share * 100.0).to_fixed(0)}%" } else { "–" }
+      </dd>
+    </div>
+    <div class="inferred">
+      <dt>"Frost estimate"</dt><dd>{kilograms(session.panel.frost[coil])}</dd>
+    </div>
+  </dl>
+}

@@ -1,0 +1,62 @@
+import test_tabs { BrowserTab, css }
+
+import ../browsing { open_paused, run_for, untouched }
+
+with test_tabs
+
+fn stage_and_fan(tab: BrowserTab) -> List<Text> { tab.texts(css("[aria-current=step], #fan")) }
+
+test "picking a coil shows its readings, and what's inferred from them" {
+  (tab, expected) = (open_paused(), untouched(0))
+  tab.click("Coil B1")
+  (warehouse, gauge) = (expected.plant.warehouse, expected.gauges[2])
+  expect tab.texts(css(".figures dd")) == [
+    degrees(warehouse.air[1]),
+    degrees(warehouse.coils[2].metal),
+    "On",
+    "{(F64(warehouse.readings()[2].watts) / 1000.0).to_fixed(1)} kW",
+    "{((gauge.performance() else 0.0) * 100.0).to_fixed(0)}%",
+    "{gauge.frost() else -1} kg",
+  ]
+  expect tab.is_visible("It isn't due a defrost until it has 35 kg of frost.")
+  tab.click("Coil A2")
+  expect tab.is_visible("It's due, but covers for A1, unless it reaches 75 kg.")
+}
+
+test "the operator can start a second defrost, but is refused a third" {
+  tab = open_paused()
+  tab.click("Coil B1")
+  expect tab.is_disabled("End early")
+  tab.click("Defrost now")
+  expect stage_and_fan(tab) == ["Pumping out", "Off"] and tab.is_disabled("Defrost now")
+  tab.click("Coil C1")
+  tab.click("Defrost now")
+  expect tab.is_visible("Too little hot gas: C1 needs 6 other coils cooling, and has 3.")
+  expect stage_and_fan(tab) == ["Cooling", "On"]
+}
+
+test "ending a defrost early doesn't skip the draining or the chilling" {
+  tab = open_paused()
+  tab.click("End early")
+  run_for(tab, 5)
+  expect stage_and_fan(tab) == ["Draining", "Off"]
+  expect tab.is_visible("It has to drip for 1 more min with the gas off.")
+  run_for(tab, 3)
+  expect stage_and_fan(tab) == ["Chilling", "Off"]
+  run_for(tab, 1)
+  expect stage_and_fan(tab) == ["Cooling", "On"]
+}
+
+test "a held coil misses its turn, and takes it once it's released" {
+  tab = open_paused()
+  tab.click("Coil A2")
+  tab.click("Hold")
+  run_for(tab, 30)
+  expect stage_and_fan(tab) == ["Cooling", "On"]
+  tab.click("Coil B1")
+  expect not tab.is_checked("Hold")
+  tab.click("Coil A2")
+  tab.click("Hold")
+  run_for(tab, 1)
+  expect stage_and_fan(tab) == ["Pumping out", "Off"]
+}
