@@ -2,9 +2,11 @@
 import widgets/toasts
 
 import ./explanations { explain_refusal }
-import ./rules/layout { CoilId }
+import ./rules/coil { Jam }
+import ./rules/layout { BayId, CoilId, bay_name }
 import ./rules/simulation { Simulation }
 import ./rules/trucks { minutes_per_day }
+import ./words { time_of_day }
 
 // The page opens on a busy afternoon, with a whole day behind it to compare.
 const opening_time = minutes_per_day + 17 * 60 + 22
@@ -58,3 +60,12 @@ pub fn start_defrost(coil: CoilId) {
 pub fn end_melt(coil: CoilId) { @simulation.end_melt(coil) }
 
 pub fn set_held(coil: CoilId, is_held: Bool) { @simulation.scheduler.notes[coil].is_held = is_held }
+
+pub fn set_jam(coil: CoilId, jam: Jam) { @simulation.set_jam(coil, jam) }
+
+pub fn toggle_propped(door: BayId) { @simulation.propped[door] = not @simulation.propped[door] }
+
+pub fn call_truck(door: BayId) {
+  truck = @simulation.call_truck(door)
+  toasts.show("A truck will reach door {bay_name(door)} at {time_of_day(truck.arrives)}.")
+}

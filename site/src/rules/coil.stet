@@ -15,7 +15,7 @@ const set_point = -22.0
 const most_frost = 240.0
 
 pub table Jam | label: Str {
-  free        | "Working"
+  free        | "No jam"
   gas_shut    | "Gas valve won't open"
   gas_open    | "Gas valve won't close"
   liquid_shut | "Refrigerant valve shut"

@@ -1,5 +1,6 @@
 // Two identical warehouses get the same trucks, weather, doors and jams. The console runs one, and
 // fixed timers run its twin.
+import ./alarm { Alarm, next_alarm }
 import ./coil { Jam }
 import ./gauge { Gauge }
 import ./layout { BayId, CoilId, bay_count, coil_count, coils }
@@ -15,6 +16,7 @@ pub type Simulation {
   pub readonly plant: Plant = Plant(),
   pub readonly twin: Plant = Plant(),
   pub readonly gauges: [Gauge; coil_count] = [Gauge(); coil_count],
+  pub readonly alarms: [Alarm?; coil_count] = [none; coil_count],
   pub scheduler: Scheduler = Scheduler {},
   pub timers: Timers = Timers {},
   pub weather: Weather = :damp,
@@ -70,7 +72,10 @@ fn Simulation.run_console(edit self, doors: OpenDoors) {
   cycles = copy @plant.bank.cycles
   @plant.run(@now, doors, @weather)
   readings = @plant.warehouse.readings()
-  for coil in coils { @gauges[coil].observe(cycles[coil].stage, readings[coil]) }
+  for coil in coils {
+    @gauges[coil].observe(cycles[coil].stage, readings[coil])
+    @alarms[coil] = next_alarm(cycles[coil].stage, readings[coil].flow, @alarms[coil])
+  }
 
   panel = @panel()
   @scheduler.take_notes(panel)

@@ -1,9 +1,10 @@
 import ./layout { bay_of }
 
-test "the estimates stay near the real frost" {
+test "with nothing jammed, no alarm is raised and the estimates stay near the real frost" {
   var simulation = Simulation()
   for _ in 0..2 * minutes_per_day {
     simulation.advance(1)
+    expect simulation.alarms.all(alarm => alarm is none)
     for coil in coils {
       estimate = simulation.gauges[coil].frost() else continue
       expect F64(estimate).is_near(simulation.plant.warehouse.coils[coil].frost, 8.0)

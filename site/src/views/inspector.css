@@ -15,7 +15,9 @@
 
 /* The sentence changes as the clock runs, and mustn't move the buttons below it. */
 .why { min-height: 2lh; font-size: 0.82rem }
+.why.alarm { color: var(--alarm) }
 
+.jam { grid-template-columns: auto 1fr; align-items: center; gap: 12px }
 .overrides { display: flex; flex-wrap: wrap; align-items: center; gap: 8px }
 .overrides > label { margin-left: auto }
 

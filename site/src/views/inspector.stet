@@ -2,6 +2,7 @@
 import icons { Icon }
 
 import ../explanations { explain_standing }
+import ../rules/coil { Jam }
 import ../rules/cycle { Stage }
 import ../rules/layout { CoilId, coil_name }
 import ../session
@@ -16,8 +17,13 @@ pub view Inspector() {
       <p class="note">"Pick any coil in the picture"</p>
     </header>
     <Stages current={session.panel.bank.cycles[coil].stage}/>
-    <p class="why">{explain_standing(session.simulation.scheduler, session.panel, coil)}</p>
+    if session.simulation.alarms[coil] is some(alarm) {
+      <p class="why alarm">{alarm.advice}</p>
+    } else {
+      <p class="why">{explain_standing(session.simulation.scheduler, session.panel, coil)}</p>
+    }
     <Overrides coil={coil} key={coil}/>
+    <JamPicker coil={coil} key={coil}/>
     <Figures coil={coil}/>
   </section>
 }
@@ -50,6 +56,18 @@ view Overrides(coil: CoilId) {
       "Hold"
     </label>
   </div>
+}
+
+view JamPicker(coil: CoilId) {
+  <label class="jam">
+    "Jam a valve"
+    <select
+      value={session.simulation.plant.warehouse.coils[coil].jam}
+      on.change={session.set_jam(coil, value)}
+    >
+      for jam in Jam.all { <option value={jam.name}>{jam.label}</option> }
+    </select>
+  </label>
 }
 
 view Figures(coil: CoilId) {

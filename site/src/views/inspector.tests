@@ -1,6 +1,7 @@
 import test_tabs { BrowserTab, css }
 
 import ../browsing { open_paused, run_for, untouched }
+import ../rules/alarm { Alarm }
 
 with test_tabs
 
@@ -59,4 +60,38 @@ test "a held coil misses its turn, and takes it once it's released" {
   tab.click("Hold")
   run_for(tab, 1)
   expect stage_and_fan(tab) == ["Pumping out", "Off"]
+}
+
+test "a gas valve that won't close keeps the fan off until it's freed" {
+  tab = open_paused()
+  tab.type("Jam a valve", "Gas valve won't close")
+  tab.click("+1 hour")
+  expect stage_and_fan(tab) == ["Draining", "Off"] and tab.is_visible(Alarm.leaking.advice)
+  expect tab.texts(css(".alarmed .tag")) == ["A1 Gas leak"]
+  tab.type("Jam a valve", "No jam")
+  run_for(tab, 12)
+  expect stage_and_fan(tab) == ["Cooling", "On"] and tab.count(css(".alarmed")) == 0
+}
+
+test "a gas valve that won't open is found out by a defrost" {
+  tab = open_paused()
+  tab.click("Coil A2")
+  tab.type("Jam a valve", "Gas valve won't open")
+  run_for(tab, 2)
+  expect tab.count(css(".alarmed")) == 0
+  tab.click("+1 hour")
+  expect tab.texts(css(".alarmed .tag")) == ["A2 No gas"]
+  tab.click("Coil B1")
+  expect tab.value("Jam a valve") == "free"
+}
+
+test "a starved coil isn't taken for a frosted one, and supplies no gas" {
+  tab = open_paused()
+  tab.click("Coil C1")
+  tab.type("Jam a valve", "Refrigerant valve shut")
+  tab.click("Coil B1")
+  tab.click("Defrost now")
+  expect tab.is_visible("Too little hot gas: B1 needs 4 other coils cooling, and has 3.")
+  tab.click("+1 hour")
+  expect tab.texts(css(".alarmed .tag")) == ["C1 Starved"]
 }

@@ -1,7 +1,7 @@
 .bays { display: grid; grid-template-columns: repeat(3, 1fr); overflow-x: auto; border-radius: 10px }
 .bay { min-width: 0; background: #0b1724 }
 .picture { position: relative }
-svg { display: block; width: 100%; height: auto }
+.picture > svg { display: block; width: 100%; height: auto }
 
 /* This lies over its coil in the drawing. */
 .coil {
@@ -30,10 +30,15 @@ svg { display: block; width: 100%; height: auto }
 }
 
 .tag b { color: var(--stage) }
+.alarmed .tag { background: #8f1f26 }
+.alarmed .tag b { color: inherit }
+.jammed { display: inline; width: 12px; height: 12px; margin-left: 5px; vertical-align: -1px }
 
 .footer { display: grid; grid-template-columns: 1fr auto; align-items: baseline; padding: 8px 14px 12px }
 .footer .note { grid-column: 1 / -1 }
 .bay + .bay .footer { border-left: 1px solid var(--line) }
+.door-buttons { display: flex; flex-wrap: wrap; grid-column: 1 / -1; gap: 6px; margin-top: 8px }
+.door-buttons [aria-pressed=true] { background: var(--truck); color: var(--night) }
 .air { color: var(--ice); font-size: 1.05rem }
 .air.warm { color: var(--alarm) }
 

@@ -1,4 +1,6 @@
 // A cutaway of the warehouse. The drawing shows the real frost, and the labels the console's guess.
+import icons { Icon }
+
 import ../rules/layout { BayId, CoilId, bay_name, bays, coil_name, coils_in }
 import ../rules/plant { warm_limit }
 import ../rules/trucks { is_door_booked, next_truck }
@@ -58,15 +60,25 @@ view CoilLabel(coil: CoilId) {
   stage = @plant.bank.cycles[coil].stage
   frost = session.simulation.gauges[coil].frost()
 
+  alarm = session.simulation.alarms[coil]
+
   <button
     class="plain coil stage-{stage.name}"
+    class.alarmed={alarm is not none}
     aria-label="Coil {coil_name(coil)}"
     aria-pressed={coil == session.selected}
     on.click={session.select(coil)}
   >
     <span class="tag">
       <b>"{coil_name(coil)} "</b>
-      if stage == :cooling and frost is not none { {kilograms(frost)} } else { {stage.label} }
+      if alarm is some(raised) {
+        {raised.label}
+      } else if stage == :cooling and frost is not none {
+        {kilograms(frost)}
+      } else {
+        {stage.label}
+      }
+      if @plant.warehouse.coils[coil].jam != :free { <Icon name={icons.wrench} class="jammed"/> }
     </span>
   </button>
 }
@@ -78,6 +90,27 @@ view BayFooter(bay: BayId) {
     <h3>"Bay {bay_name(bay)}"</h3>
     <b class="air" class.warm={air > warm_limit}>{degrees(air)}</b>
     <p class="note">{truck_news(bay)}</p>
+    <DoorButtons door={bay}/>
+  </div>
+}
+
+view DoorButtons(door: BayId) {
+  <div class="door-buttons">
+    <button
+      class="small"
+      aria-label="Prop door {bay_name(door)}"
+      aria-pressed={session.simulation.propped[door]}
+      on.click={session.toggle_propped(door)}
+    >
+      <Icon name={icons.door_open}/>"Prop door"
+    </button>
+    <button
+      class="small"
+      aria-label="Call truck to door {bay_name(door)}"
+      on.click={session.call_truck(door)}
+    >
+      <Icon name={icons.truck}/>"Call truck"
+    </button>
   </div>
 }
 

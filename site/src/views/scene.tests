@@ -31,3 +31,26 @@ test "each bay shows its own air, its real frost and the console's estimate" {
     )
   }
 }
+
+test "a propped door stays open and frosts its coil, until it's let go" {
+  tab = open_paused()
+  tab.click("Prop door B")
+  tab.click("+1 hour")
+  expect tab.count(css("#bay-1 .door.open")) == 1 and tab.count(css("#bay-1 .trailer")) == 0
+  frost = tab.texts(css(".tag"))[2].split(' ').list()[1].to_int() else 0
+  expect frost > (untouched(60).gauges[2].frost() else 99) + 8
+  tab.click("Prop door B")
+  expect tab.count(css("#bay-1 .door.open")) == 0
+}
+
+test "trucks that are called in come one after the other" {
+  tab = open_paused()
+  tab.click("Call truck to door B")
+  tab.click("Call truck to door B")
+  expect tab.is_visible("A truck will reach door B at 17:37.")
+
+  // The 19:06 truck leaves no room for a second before it.
+  expect tab.is_visible("A truck will reach door B at 19:41.")
+  run_for(tab, 15)
+  expect tab.texts(css("#bay-1 .note")) == ["Unloading until 18:22"]
+}
