@@ -2,6 +2,7 @@
 // fixed timers run its twin.
 import ./alarm { Alarm, next_alarm }
 import ./coil { Jam }
+import ./forecast { Booking }
 import ./gauge { Gauge }
 import ./layout { BayId, CoilId, bay_count, coil_count, coils }
 import ./plant { Plant }
@@ -47,6 +48,10 @@ pub fn Simulation.panel(self) -> Panel {
     open_doors: @open_doors(),
     trucks: @trucks,
   }
+}
+
+pub fn Simulation.bookings(self) -> List<Booking> {
+  forecast.bookings(@scheduler, @panel(), @alarms, @weather.moisture)
 }
 
 pub fn Simulation.advance(edit self, minutes: Int) {

@@ -1,0 +1,100 @@
+// Books defrosts ahead, by playing the real scheduler against an imagined future. That future is
+// built from the panel and a rule of thumb, and never from the warehouse, so bookings can move.
+import ./alarm { Alarm }
+import ./cycle { Stage, chilled_metal }
+import ./layout { CoilId, bays, coils, exposure }
+import ./readings { Flow }
+import ./scheduler { Panel, Scheduler }
+import ./trucks { is_door_booked }
+
+pub const horizon = 14 * 60
+
+const usual_melt_minutes = 14
+const frost_per_minute = 0.019
+
+// The share of the moisture that reaches a coil that usually sticks to it.
+const catch_rate = 0.86
+
+pub data Booking { coil: CoilId, starts: Int, ends: Int }
+
+// A door that's open with no truck is expected to stay open, and a faulty coil to stay faulty.
+type Future { panel: Panel, frost: List<F64>, is_propped: List<Bool>, is_stuck: List<Bool> }
+
+// `moisture` is the weather report's figure for an open door, in kg a minute.
+pub fn bookings(
+  take scheduler: Scheduler,
+  panel: Panel,
+  alarms: [Alarm?],
+  moisture: F64,
+) -> List<Booking> {
+  var future = Future(panel, alarms), booked = List<Booking>()
+  for _ in 0..horizon {
+    future.advance(moisture)
+    now = future.panel.now
+    for edit booking in booked {
+      if booking.ends == now and not future.panel.bank.cycles[booking.coil].is_fan_on() {
+        booking.ends += 1
+      }
+    }
+
+    scheduler.take_notes(future.panel)
+    coil = scheduler.choose(future.panel) else continue
+    future.panel.bank.start_defrost(coil, future.panel.readings) catch _ {
+      panic("the scheduler's choice was refused")
+    }
+
+    booked.push(Booking { coil, starts: now, ends: now + 1 })
+  }
+
+  booked
+}
+
+fn Future.new(take panel: Panel, alarms: [Alarm?]) -> Future {
+  now = panel.now
+  panel.trucks.retain(truck => truck.leaves > now)
+  Future {
+    frost: panel.frost.map(estimate => F64(estimate else 0)),
+    is_propped: bays.map(
+      door => panel.open_doors[door] and not is_door_booked(panel.trucks, door, now, now + 1)
+    ),
+    is_stuck: alarms.map(alarm => alarm is some(:starved) | some(:leaking)),
+    panel,
+  }
+}
+
+fn Future.advance(edit self, moisture: F64) {
+  for coil in coils {
+    if not @is_stuck[coil] { @imagine_coil(coil, moisture) }
+  }
+
+  @panel.bank.tick(@panel.readings)
+  for coil in coils {
+    if @panel.bank.cycles[coil].minutes >= usual_melt_minutes { @panel.bank.end_melt(coil) }
+  }
+
+  @panel.now += 1
+  for door in bays {
+    has_truck = is_door_booked(@panel.trucks, door, @panel.now, @panel.now + 1)
+    @panel.open_doors[door] = @is_propped[door] or has_truck
+  }
+}
+
+fn Future.imagine_coil(edit self, coil: CoilId, moisture: F64) {
+  cycle = @panel.bank.cycles[coil]
+  @panel.readings[coil].flow = usual_flow(cycle.stage)
+  @panel.readings[coil].metal = chilled_metal
+  if cycle.is_fan_on() {
+    share = bays.sum(door => if @panel.open_doors[door] { exposure(coil, door) } else { 0.0 })
+    @frost[coil] += frost_per_minute + catch_rate * moisture * share
+    @panel.frost[coil] = @frost[coil].round().to_int()
+  } else {
+    @frost[coil] = 0.0
+    @panel.frost[coil] = none
+  }
+}
+
+table usual_flow(stage: Stage) -> Flow {
+  :cooling or :chilling     => :refrigerant
+  :melting                  => :hot_gas
+  :pumping_out or :draining => :still
+}
