@@ -69,7 +69,10 @@ pub fn Simulation.advance(edit self, minutes: Int) {
 fn Simulation.extend_timetable(edit self) {
   yesterday = @now - minutes_per_day
   @trucks.retain(truck => truck.leaves > yesterday)
-  @trucks.append(trucks_on(@now / minutes_per_day + 2))
+  for truck in trucks_on(@now / minutes_per_day + 2) {
+    // The operator may have called in so many trucks that one of them has this slot.
+    if not is_door_booked(@trucks, truck.door, truck.arrives, truck.leaves) { @trucks.push(truck) }
+  }
 }
 
 fn Simulation.run_console(edit self, doors: OpenDoors) {

@@ -39,6 +39,14 @@ test "a coil that can't be cleared doesn't take the others' turns" {
   expect simulation.plant.warehouse.coils[0].frost < 60.0
 }
 
+test "a queue of trucks that's days long never puts two at one door" {
+  var simulation = Simulation()
+  for _ in 0..70 { _ = simulation.call_truck(0) }
+  simulation.advance(minutes_per_day)
+  queue = simulation.trucks.filter(truck => truck.door == 0).sorted_by(truck => truck.arrives)
+  for i in 1..queue.size { expect queue[i - 1].leaves <= queue[i].arrives }
+}
+
 type Mischief =
   | wait(u8)
   | start(CoilId)
