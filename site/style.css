@@ -64,3 +64,17 @@ body { font-variant-numeric: tabular-nums }
 @media (prefers-reduced-motion: reduce) {
   svg * { animation: none !important }
 }
+
+.legend {
+  display: flex;
+  flex-wrap: wrap;
+  gap: 2px 14px;
+  margin: 0;
+  padding: 0;
+  color: var(--muted-foreground);
+  font-size: 0.78rem;
+  list-style: none;
+}
+
+.legend li { display: flex; align-items: center; gap: 6px; margin: 0 }
+.swatch { width: 16px; height: 11px; border-radius: 3px }

@@ -1,8 +1,10 @@
 import widgets/toasts
+import widgets/tooltips
 
 import ./session
 import ./views/inspector { Inspector }
 import ./views/scene { Scene }
+import ./views/timeline { Timeline }
 import ./views/top_bar { TopBar }
 
 view Page() {
@@ -11,7 +13,9 @@ view Page() {
     <main>
       <Scene/>
       <Inspector/>
+      <Timeline/>
     </main>
     <toasts.ToastList/>
+    <tooltips.Tooltips/>
   </div>
 }

@@ -42,3 +42,18 @@ pub fn explain_refusal(refusal: Refusal, panel: Panel, coil: CoilId) -> Text {
     :short_of_gas => "Too little hot gas: {coil_name(coil)} needs {supply.needed} other coils cooling, and has {supply.cooling}."
   }
 }
+
+pub fn short_standing(scheduler: Scheduler, panel: Panel, coil: CoilId) -> Text {
+  match scheduler.standing(panel, coil) {
+    :defrosting => panel.bank.cycles[coil].stage.label
+    :eligible => "Eligible"
+    :held => "Held by you"
+    :unmeasured => "No estimate"
+    :not_due => "Not due"
+    :resting => "Resting"
+    :door_open => "Door is open"
+    :truck_due => "Truck is due"
+    :partner_defrosting => "Covering {coil_name(partner_of(coil))}"
+    :short_of_gas => "Short of gas"
+  }
+}

@@ -23,6 +23,7 @@ pub var speed = Speed.slow
 pub var selected: CoilId = 0
 
 pub live panel = @simulation.panel()
+pub live bookings = @simulation.bookings()
 
 fn opening() -> Simulation {
   var fresh = Simulation()

@@ -1,0 +1,38 @@
+.scroller { display: grid; flex: 1; overflow-x: auto }
+.lane { display: grid; grid-template-columns: 250px 1fr; align-items: center; min-width: 800px; min-height: 24px }
+.lane > .note { padding-left: 6px }
+.door-lane { border-top: 1px solid var(--line) }
+
+.heading {
+  display: grid;
+  grid-template-columns: 20px 62px 44px 1fr;
+  align-items: center;
+  gap: 8px;
+  min-height: 24px;
+  margin-right: 6px;
+  padding: 0 6px;
+  border-radius: 5px;
+  font-size: 0.8rem;
+  white-space: nowrap;
+}
+
+.heading:hover, .heading[aria-pressed=true] { background: var(--muted) }
+.heading b { color: var(--stage) }
+.bar { position: relative; height: 7px; border-radius: 2px; background: var(--line) }
+.fill { display: block; height: 100%; border-radius: 2px; background: #d8f2ff }
+.notch { position: absolute; inset-block: -3px; width: 2px; background: var(--gas) }
+.estimate { text-align: right }
+.standing { color: var(--muted-foreground) }
+
+.axis, .track { position: relative; height: 100% }
+.axis > * { position: absolute; top: 3px; color: var(--muted-foreground); font-size: 0.75rem; translate: -50% }
+.axis > b { color: var(--foreground) }
+.past { position: absolute; inset-block: 0; border-right: 1px solid #ffffffa0; background: #00000038 }
+.block { position: absolute; inset-block: 4px 6px; min-width: 3px; border-radius: 3px }
+
+.kind-truck { background: #7d92a8 }
+.kind-done { background: var(--gas) }
+.kind-booked { border: 1.5px dashed var(--gas); background: #ff944722 }
+.kind-manual { background: var(--good) }
+.kind-timer { inset-block: auto 1px; background: var(--twin) }
+.block.kind-timer, .swatch.kind-timer { height: 3px }

@@ -1,0 +1,144 @@
+// The trucks and the defrosts on one time axis, with a row for each door and each coil.
+import ../explanations { short_standing }
+import ../rules/forecast { horizon }
+import ../rules/layout { BayId, CoilId, bay_name, bays, coil_name, coils_in }
+import ../rules/plant { Defrost, Starter }
+import ../session
+import ../words { kilograms, time_of_day }
+
+const look_back = 6 * 60
+const tick_minutes = 2 * 60
+
+table Kind | label: Str {
+  truck    | "Truck"
+  done     | "Defrost"
+  booked   | "Booked"
+  manual   | "Yours"
+  timer    | "Timers' defrost"
+}
+
+table kind_of(starter: Starter) -> Kind {
+  :scheduler => :done
+  :operator  => :manual
+  :timer     => :timer
+}
+
+live now = session.simulation.now
+live first = @now - look_back
+live last = @now + horizon
+
+fn percent(minutes: Int) -> F64 {
+  (F64(minutes) * 100.0 / F64(look_back + horizon)).round_to(2)
+}
+
+pub view Timeline() {
+  <section class="panel" aria-label="Schedule">
+    <header>
+      <h2>"Whose turn is it?"</h2>
+      <ul class="legend">
+        for kind in Kind.all {
+          <li><span class="swatch kind-{kind.name}"></span>{kind.label}</li>
+        }
+      </ul>
+    </header>
+    <div class="scroller">
+      <Axis/>
+      for bay in bays {
+        <DoorLane door={bay}/>
+        for coil in coils_in(bay) { <CoilLane coil={coil}/> }
+      }
+    </div>
+  </section>
+}
+
+view Axis() {
+  <div class="lane">
+    <span class="note">"Estimated frost"</span>
+    <div class="axis">
+      for tick in (@first + 30).ceil_div(tick_minutes)..=(@last - 40) / tick_minutes {
+        minute = tick * tick_minutes
+        if (minute - @now).abs() > 70 {
+          <span style.left="{percent(minute - @first)}%">{time_of_day(minute)}</span>
+        }
+      }
+      <b style.left="{percent(look_back)}%">"Now"</b>
+    </div>
+  </div>
+}
+
+view DoorLane(door: BayId) {
+  <div class="lane door-lane" id="door-lane-{door}">
+    <span class="note">
+      "Door {bay_name(door)}"
+      if session.simulation.propped[door] { ", propped open" }
+    </span>
+    <Track>
+      for truck in session.simulation.trucks.filter(truck => truck.door == door) key truck.arrives {
+        <Block kind={:truck} from={truck.arrives} until={truck.leaves}/>
+      }
+    </Track>
+  </div>
+}
+
+view CoilLane(coil: CoilId) {
+  <div class="lane" id="coil-lane-{coil}">
+    <CoilHeading coil={coil}/>
+    <Track>
+      <Defrosts defrosts={session.simulation.twin.defrosts} coil={coil}/>
+      <Defrosts defrosts={session.simulation.plant.defrosts} coil={coil}/>
+      for i, booking in session.bookings.filter(booking => booking.coil == coil) key i {
+        <Block kind={:booked} from={booking.starts} until={booking.ends}/>
+      }
+    </Track>
+  </div>
+}
+
+// The bar is full at 100 kg, and has a notch at the threshold.
+view CoilHeading(coil: CoilId) {
+  frost = session.panel.frost[coil]
+
+  <button
+    class="plain heading stage-{session.panel.bank.cycles[coil].stage.name}"
+    aria-pressed={coil == session.selected}
+    on.click={session.select(coil)}
+  >
+    <b>{coil_name(coil)}</b>
+    <span class="bar">
+      <span class="fill" style.width="{min(frost else 0, 100)}%"></span>
+      <span class="notch" style.left="{session.simulation.scheduler.threshold}%"></span>
+    </span>
+    <span class="estimate">{kilograms(frost)}</span>
+    <span class="standing">
+      {short_standing(session.simulation.scheduler, session.panel, coil)}
+    </span>
+  </button>
+}
+
+view Track(children: view()) {
+  <div class="track">
+    <span class="past" style.width="{percent(look_back)}%"></span>
+    children()
+  </div>
+}
+
+view Defrosts(defrosts: [Defrost], coil: CoilId) {
+  for defrost in defrosts.filter(defrost => defrost.coil == coil) key defrost.started {
+    <Block kind={kind_of(defrost.starter)} from={defrost.started} until={defrost.ended else @now}/>
+  }
+}
+
+view Block(kind: Kind, from: Int, until: Int) {
+  if until <= @first or from >= @last { return }
+
+  left = max(from, @first)
+  description = "{kind.label}, {time_of_day(from)} to {time_of_day(until)}"
+
+  <span
+    class="block kind-{kind.name}"
+    role="img"
+    aria-label={description}
+    data-tip={description}
+    style.left="{percent(left - @first)}%"
+    style.width="{percent(min(until, @last) - left)}%"
+  ></span>
+}

@@ -1,0 +1,48 @@
+import test_tabs { BrowserTab, css }
+
+import ../browsing { open_paused, run_for, untouched }
+
+with test_tabs
+
+fn has_block(tab: BrowserTab, lane: Str, description: Str) -> Bool {
+  tab.count(css("#{lane} .block[aria-label=\"{description}\"]")) == 1
+}
+
+test "each coil's row has its estimate and its standing" {
+  tab = open_paused()
+  expect tab.texts(css(".estimate")) == untouched(0).gauges.map(gauge => kilograms(gauge.frost()))
+  expect tab.texts(css(".standing"))
+    == ["Melting", "Covering A1", "Not due", "Not due", "Not due", "Not due"]
+}
+
+test "trucks, defrosts and the timers' turns are in their own rows, at their own times" {
+  tab = open_paused()
+  expect has_block(tab, "coil-lane-0", "Defrost, 17:18 to 17:22")
+  expect has_block(tab, "coil-lane-2", "Timers' defrost, 13:00 to 13:37")
+  expect has_block(tab, "door-lane-2", "Truck, 17:03 to 17:35")
+
+  // The axis begins at 11:22 and spans 1,200 minutes. This truck is 341 in, and stays for 32.
+  style = tab.attribute(css("[aria-label=\"Truck, 17:03 to 17:35\"]"), "style") else ""
+  expect style.contains("left: 28.42%") and style.contains("width: 2.67%")
+}
+
+test "a booking makes way for a truck, and is then kept" {
+  tab = open_paused()
+  expect has_block(tab, "coil-lane-1", "Booked, 17:44 to 18:10")
+  tab.click("Call truck to door A")
+  expect has_block(tab, "coil-lane-1", "Booked, 18:22 to 18:48")
+  tab.click("+1 hour")
+  run_for(tab, 2)
+  expect has_block(tab, "coil-lane-1", "Defrost, 18:22 to 18:24")
+}
+
+test "a hold cancels a coil's bookings, but the operator can still defrost it" {
+  tab = open_paused()
+  tab.click(css("#coil-lane-2 .heading"))
+  expect tab.count(css("#coil-lane-2 .kind-booked")) > 0
+  tab.click("Hold")
+  expect tab.count(css("#coil-lane-2 .kind-booked")) == 0
+  tab.click("Defrost now")
+  run_for(tab, 3)
+  expect has_block(tab, "coil-lane-2", "Yours, 17:22 to 17:25")
+}
