@@ -4,6 +4,7 @@ import widgets/tooltips
 import ./session
 import ./views/inspector { Inspector }
 import ./views/scene { Scene }
+import ./views/scoreboard { Scoreboard }
 import ./views/timeline { Timeline }
 import ./views/top_bar { TopBar }
 
@@ -14,6 +15,7 @@ view Page() {
       <Scene/>
       <Inspector/>
       <Timeline/>
+      <Scoreboard/>
     </main>
     <toasts.ToastList/>
     <tooltips.Tooltips/>

@@ -4,6 +4,7 @@ import ./alarm { Alarm, next_alarm }
 import ./coil { Jam }
 import ./forecast { Booking }
 import ./gauge { Gauge }
+import ./history { History }
 import ./layout { BayId, CoilId, bay_count, coil_count, coils }
 import ./plant { Plant }
 import ./scheduler { Panel, Scheduler, is_melt_over }
@@ -18,6 +19,7 @@ pub type Simulation {
   pub readonly twin: Plant = Plant(),
   pub readonly gauges: [Gauge; coil_count] = [Gauge(); coil_count],
   pub readonly alarms: [Alarm?; coil_count] = [none; coil_count],
+  pub readonly history: History = History(Plant(), Plant()),
   pub scheduler: Scheduler = Scheduler {},
   pub timers: Timers = Timers {},
   pub weather: Weather = :damp,
@@ -62,6 +64,7 @@ pub fn Simulation.advance(edit self, minutes: Int) {
     @run_console(doors)
     @twin.run(@now, doors, @weather)
     @timers.run(edit @twin, @now)
+    @history.record(@now, @plant, @twin, @gauges.map(gauge => gauge.frost()))
   }
 }
 

@@ -1,0 +1,79 @@
+// The last 24 hours of both warehouses, in periods of five minutes.
+import ./plant { Meters, Plant }
+import ./trucks { minutes_per_day }
+
+pub const period_minutes = 5
+
+// What one plant did over a stretch of time: its meters at each end, and its worst moments.
+pub data Span {
+  opening: Meters,
+  closing: Meters,
+  warmest_air: F64,
+  warmest_stock: F64,
+  most_frost: F64,
+}
+
+fn instant(plant: Plant) -> Span {
+  Span {
+    opening: plant.meters,
+    closing: plant.meters,
+    warmest_air: plant.warmest_air(),
+    warmest_stock: plant.warehouse.stock.max() else panic("there are no bays"),
+    most_frost: frost_in(plant).max() else panic("there are no coils"),
+  }
+}
+
+fn frost_in(plant: Plant) -> List<F64> { plant.warehouse.coils.map(coil => coil.frost) }
+
+fn Span.extend(edit self, later: Span) {
+  @closing = later.closing
+  @warmest_air = max(@warmest_air, later.warmest_air)
+  @warmest_stock = max(@warmest_stock, later.warmest_stock)
+  @most_frost = max(@most_frost, later.most_frost)
+}
+
+pub fn Span.energy(self) -> F64 { @closing.energy() - @opening.energy() }
+
+pub fn Span.defrosts(self) -> Int { @closing.defrosts - @opening.defrosts }
+
+pub fn Span.warm_minutes(self) -> Int { @closing.warm_minutes - @opening.warm_minutes }
+
+pub data Comparison { plant: Span, twin: Span }
+
+fn Comparison.new(plant: Plant, twin: Plant) -> Comparison {
+  Comparison { plant: instant(plant), twin: instant(twin) }
+}
+
+fn Comparison.extend(edit self, later: Comparison) {
+  @plant.extend(later.plant)
+  @twin.extend(later.twin)
+}
+
+// The share of the timers' energy that the console saved. It's negative if the timers won.
+pub fn Comparison.saving(self) -> F64 { 1.0 - @plant.energy() / @twin.energy() }
+
+// `frost` and `estimates` are for the console's coils, as the period ended.
+pub data Period { ends: Int, spans: Comparison, frost: List<F64>, estimates: List<Int?> }
+
+pub type History { pub readonly periods: List<Period> = [], unfinished: Comparison }
+
+pub fn History.new(plant: Plant, twin: Plant) -> History {
+  History { unfinished: Comparison(plant, twin) }
+}
+
+// This has to be called every minute, or it will miss the peaks.
+pub fn History.record(edit self, now: Int, plant: Plant, twin: Plant, estimates: [Int?]) {
+  latest = Comparison(plant, twin)
+  @unfinished.extend(latest)
+  if now % period_minutes != 0 { return }
+
+  spans = replace(edit @unfinished, latest)
+  @periods.push(Period { ends: now, spans, frost: frost_in(plant), estimates: copy estimates })
+  if @periods.size > minutes_per_day / period_minutes { _ = @periods.remove(0) }
+}
+
+pub fn History.totals(self) -> Comparison? {
+  var totals = copy (try @periods.first()).spans
+  for period in @periods { totals.extend(period.spans) }
+  totals
+}

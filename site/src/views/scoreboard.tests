@@ -1,0 +1,40 @@
+import test_tabs { css }
+
+import ../browsing { open_paused, untouched }
+import ../rules/plant { Plant }
+
+with test_tabs
+
+fn kilowatt_hours(day: [Plant]) -> F64 {
+  (first, last) = (day[0].meters, day[1440].meters)
+  last.compressor + last.fans + last.gas - first.compressor - first.fans - first.gas
+}
+
+// Works out a column from the plant's state at every minute, without the history.
+fn column_for(day: [Plant]) -> List<Text> {
+  frost = day.flat_map(plant => plant.warehouse.coils.map(coil => coil.frost))
+  [
+    "{kilowatt_hours(day).to_fixed(0)} kWh",
+    degrees(day.map(plant => plant.warehouse.air.max() else 0.0).max() else 0.0),
+    degrees(day.map(plant => plant.warehouse.stock.max() else 0.0).max() else 0.0),
+    "{day[1..].count(plant => plant.warehouse.air.any(air => air > -18.0))} min",
+    "{day[1440].defrosts.count(defrost => defrost.started > 1040)}",
+    "{(frost.max() else 0.0).to_fixed(0)} kg",
+  ]
+}
+
+test "every figure agrees with a minute by minute count" {
+  // The last whole period ended at 17:20, two minutes before the page opened.
+  var simulation = untouched(-1442), ours = List<Plant>(), theirs = List<Plant>()
+  for _ in 0..=1440 {
+    ours.push(simulation.plant)
+    theirs.push(simulation.twin)
+    simulation.advance(1)
+  }
+
+  tab = open_paused()
+  expect tab.texts(css("#scoreboard td:nth-child(2)")) == column_for(ours)
+  expect tab.texts(css("#scoreboard td:nth-child(3)")) == column_for(theirs)
+  saved = (kilowatt_hours(theirs) - kilowatt_hours(ours)) * 100.0 / kilowatt_hours(theirs)
+  expect tab.texts(css(".verdict"))[0].starts_with("{saved.to_fixed(1)}% less electricity")
+}
