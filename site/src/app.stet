@@ -7,6 +7,7 @@ import ./views/scene { Scene }
 import ./views/scoreboard { Scoreboard }
 import ./views/timeline { Timeline }
 import ./views/top_bar { TopBar }
+import ./views/trends { Trends }
 
 view Page() {
   <div class="dark console" class.paused={not session.is_running}>
@@ -16,6 +17,7 @@ view Page() {
       <Inspector/>
       <Timeline/>
       <Scoreboard/>
+      <Trends/>
     </main>
     <toasts.ToastList/>
     <tooltips.Tooltips/>

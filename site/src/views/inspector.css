@@ -17,7 +17,8 @@
 .why { min-height: 2lh; font-size: 0.82rem }
 .why.alarm { color: var(--alarm) }
 
-.jam { grid-template-columns: auto 1fr; align-items: center; gap: 12px }
+.jam { display: flex; flex-flow: row nowrap; align-items: center; gap: 12px; white-space: nowrap }
+.jam select { flex: 1 }
 .overrides { display: flex; flex-wrap: wrap; align-items: center; gap: 8px }
 .overrides > label { margin-left: auto }
 

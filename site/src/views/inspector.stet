@@ -7,6 +7,7 @@ import ../rules/cycle { Stage }
 import ../rules/layout { CoilId, coil_name }
 import ../session
 import ../words { degrees, kilograms }
+import ./trends { FrostTrend }
 
 pub view Inspector() {
   coil = session.selected
@@ -25,6 +26,7 @@ pub view Inspector() {
     <Overrides coil={coil} key={coil}/>
     <JamPicker coil={coil} key={coil}/>
     <Figures coil={coil}/>
+    <FrostTrend coil={coil}/>
   </section>
 }
 
