@@ -7,6 +7,7 @@ import ../rules/cycle { Stage }
 import ../rules/layout { CoilId, coil_name }
 import ../session
 import ../words { degrees, kilograms }
+import ./scene
 import ./trends { FrostTrend }
 
 pub view Inspector() {
@@ -15,7 +16,13 @@ pub view Inspector() {
   <section class="panel" id="inspector" aria-label="Selected coil">
     <header>
       <h2>"Coil {coil_name(coil)}"</h2>
-      <p class="note">"Pick any coil in the picture"</p>
+      <p class="note">
+        if scene.is_showing_twin {
+          "In the console's freezer, not the twin"
+        } else {
+          "Pick any coil in the picture"
+        }
+      </p>
     </header>
     <Stages current={session.panel.bank.cycles[coil].stage}/>
     if session.simulation.alarms[coil] is some(alarm) {

@@ -1,4 +1,12 @@
-.bays { display: grid; grid-template-columns: repeat(3, 1fr); overflow-x: auto; border-radius: 10px }
+.bays {
+  display: grid;
+  grid-template-columns: repeat(3, 1fr);
+  margin: 0;
+  padding: 0;
+  overflow-x: auto;
+  border-radius: 10px;
+}
+
 .bay { min-width: 0; background: #0b1724 }
 .picture { position: relative }
 .picture > svg { display: block; width: 100%; height: auto }
@@ -18,7 +26,7 @@
 }
 
 .coil + .coil { left: 51.5% }
-.coil:hover { background: #ffffff0d }
+button.coil:hover { background: #ffffff0d }
 .coil[aria-pressed=true] { background: #ffffff0a; box-shadow: inset 0 0 0 1.5px #ffffff8c }
 
 .tag {

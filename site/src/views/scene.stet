@@ -1,5 +1,6 @@
 // A cutaway of the warehouse. The drawing shows the real frost, and the labels the console's guess.
 import icons { Icon }
+import widgets/tabs
 
 import ../rules/layout { BayId, CoilId, bay_name, bays, coil_name, coils_in }
 import ../rules/plant { warm_limit }
@@ -9,25 +10,46 @@ import ../words { degrees, kilograms, time_of_day }
 import ./cooler { Cooler, GasLine }
 import ./dock { Door, FogGradient, Rack, Room }
 
-live plant = session.simulation.plant
+table Freezer | label: Str          | caption: Str {
+  ours        | "Console's freezer" | "You can see the frost. The console can't, so the kilograms are its estimates."
+  twin        | "Twin on timers"    | "Same trucks, doors and jams. Your overrides don't reach it."
+}
+
+var shown = Freezer.ours
+
+pub live is_showing_twin = @shown == :twin
+live plant = if @is_showing_twin { session.simulation.twin } else { session.simulation.plant }
 live readings = @plant.warehouse.readings()
 live is_gas_flowing = @readings.any(reading => reading.flow == :hot_gas)
 
 pub view Scene() {
   <section class="panel" aria-label="Warehouse">
-    <header><h2>"The freezer"</h2></header>
+    <header>
+      <tabs.Tabs
+        id="freezers"
+        aria-label="Freezer"
+        items={Freezer.all}
+        selected={@shown}
+        on.select={@shown = value}
+      >
+        view label(freezer) { {freezer.label} }
+      </tabs.Tabs>
+      <p class="note">{@shown.caption}</p>
+    </header>
     <FogGradient/>
-    <div class="bays">
+    <tabs.Panel id="freezers" class="bays">
       for bay in bays {
         <div class="bay" id="bay-{bay}">
           <div class="picture">
             <BayPicture bay={bay}/>
-            for coil in coils_in(bay) { <CoilLabel coil={coil}/> }
+            for coil in coils_in(bay) {
+              if @is_showing_twin { <TwinLabel coil={coil}/> } else { <CoilLabel coil={coil}/> }
+            }
           </div>
           <BayFooter bay={bay}/>
         </div>
       }
-    </div>
+    </tabs.Panel>
   </section>
 }
 
@@ -78,9 +100,22 @@ view CoilLabel(coil: CoilId) {
       } else {
         {stage.label}
       }
-      if @plant.warehouse.coils[coil].jam != :free { <Icon name={icons.wrench} class="jammed"/> }
+      <JamMark coil={coil}/>
     </span>
   </button>
+}
+
+// The timers estimate nothing and notice nothing.
+view TwinLabel(coil: CoilId) {
+  stage = @plant.bank.cycles[coil].stage
+
+  <div class="coil stage-{stage.name}">
+    <span class="tag"><b>"{coil_name(coil)} "</b>{stage.label}<JamMark coil={coil}/></span>
+  </div>
+}
+
+view JamMark(coil: CoilId) {
+  if @plant.warehouse.coils[coil].jam != :free { <Icon name={icons.wrench} class="jammed"/> }
 }
 
 view BayFooter(bay: BayId) {

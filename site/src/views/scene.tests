@@ -54,3 +54,15 @@ test "trucks that are called in come one after the other" {
   run_for(tab, 15)
   expect tab.texts(css("#bay-1 .note")) == ["Unloading until 18:22"]
 }
+
+test "the twin has its own defrosts and air, and shares a jam but not an override" {
+  tab = open_paused()
+  tab.click("Coil B1")
+  tab.click("Defrost now")
+  tab.type("Jam a valve", "Gas valve won't open")
+  tab.click("Twin on timers")
+  expect tab.texts(css(".tag"))
+    == ["A1 Cooling", "A2 Cooling", "B1 Cooling", "B2 Cooling", "C1 Cooling", "C2 Melting"]
+  expect tab.texts(css(".air")) == untouched(0).twin.warehouse.air.map(degrees)
+  expect tab.count(css("#bay-1 .jammed")) == 1
+}
