@@ -1,3 +1,4 @@
+import widgets/dialog
 import widgets/toasts
 import widgets/tooltips
 
@@ -8,6 +9,7 @@ import ./views/scoreboard { Scoreboard }
 import ./views/timeline { Timeline }
 import ./views/top_bar { TopBar }
 import ./views/trends { Trends }
+import ./views/tuning { Tuning }
 
 view Page() {
   <div class="dark console" class.paused={not session.is_running}>
@@ -18,7 +20,9 @@ view Page() {
       <Timeline/>
       <Scoreboard/>
       <Trends/>
+      <Tuning/>
     </main>
+    <dialog.ConfirmDialog/>
     <toasts.ToastList/>
     <tooltips.Tooltips/>
   </div>

@@ -4,8 +4,11 @@ import widgets/toasts
 import ./explanations { explain_refusal }
 import ./rules/coil { Jam }
 import ./rules/layout { BayId, CoilId, bay_name }
+import ./rules/scheduler { Threshold }
 import ./rules/simulation { Simulation }
+import ./rules/timers { GasMinutes, Hours }
 import ./rules/trucks { minutes_per_day }
+import ./rules/warehouse { Weather }
 import ./words { time_of_day }
 
 // The page opens on a busy afternoon, with a whole day behind it to compare.
@@ -70,3 +73,13 @@ pub fn call_truck(door: BayId) {
   truck = @simulation.call_truck(door)
   toasts.show("A truck will reach door {bay_name(door)} at {time_of_day(truck.arrives)}.")
 }
+
+pub fn set_weather(weather: Weather) { @simulation.weather = weather }
+
+pub fn set_threshold(threshold: Threshold) { @simulation.scheduler.threshold = threshold }
+
+pub fn set_timer_hours(hours: Hours) { @simulation.timers.hours_apart = hours }
+
+pub fn set_timer_gas(minutes: GasMinutes) { @simulation.timers.gas_minutes = minutes }
+
+pub fn start_over() { @simulation = opening() }
