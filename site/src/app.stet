@@ -1,8 +1,11 @@
 import widgets/dialog
+import widgets/shortcuts
 import widgets/toasts
 import widgets/tooltips
 
+import ./commands
 import ./session
+import ./views/guide { Guide }
 import ./views/inspector { Inspector }
 import ./views/scene { Scene }
 import ./views/scoreboard { Scoreboard }
@@ -12,7 +15,15 @@ import ./views/trends { Trends }
 import ./views/tuning { Tuning }
 
 view Page() {
-  <div class="dark console" class.paused={not session.is_running}>
+  var listener = shortcuts.Listener()
+
+  <div
+    class="dark console"
+    class.paused={not session.is_running}
+    on.keydown={
+      if @listener.press(event, commands.commands) is some(chosen) { commands.run(chosen) }
+    }
+  >
     <TopBar/>
     <main>
       <Scene/>
@@ -22,6 +33,7 @@ view Page() {
       <Trends/>
       <Tuning/>
     </main>
+    if session.is_guide_open { <Guide on.close={session.show_guide(false)}/> }
     <dialog.ConfirmDialog/>
     <toasts.ToastList/>
     <tooltips.Tooltips/>

@@ -33,3 +33,31 @@ test "nothing is missed while the tab is hidden" {
   tab.show()
   expect tab.texts(css(".clock")) == ["Day 2 17:22"]
 }
+
+test "the clock waits while the guide is being read" {
+  tab = open_tab("/")
+  tab.click("How it works")
+  wait(20s)
+  expect tab.is_visible("Why coils take turns")
+  tab.click("Close")
+  wait(1100ms)
+  expect tab.texts(css(".clock")) == ["Day 2 17:24"]
+}
+
+test "the keys work the clock and the selected coil" {
+  tab = open_tab("/")
+  for key in ["p", "n", "n", "d", "d"] { tab.press(key) }
+  expect tab.is_visible("B1 is already defrosting.")
+  tab.press("e")
+  expect tab.texts(css(".tag"))[2] == "B1 Draining"
+  tab.press("h")
+  wait(2s)
+  expect tab.texts(css(".clock")) == ["Day 2 18:22"]
+  tab.press("?")
+  expect tab.is_visible("Why coils take turns")
+}
+
+test "random use doesn't break the page" {
+  set_time_limit(120s)
+  open_paused().run_random_steps(60)
+}

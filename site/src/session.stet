@@ -24,6 +24,7 @@ pub var simulation = opening()
 pub var is_running = true
 pub var speed = Speed.slow
 pub var selected: CoilId = 0
+pub var is_guide_open = false
 
 pub live panel = @simulation.panel()
 pub live bookings = @simulation.bookings()
@@ -35,7 +36,7 @@ fn opening() -> Simulation {
 }
 
 task run_clock {
-  run while @is_running
+  run while @is_running and not @is_guide_open
   restart on @speed
 
   loop {
@@ -52,6 +53,8 @@ pub fn run_at(chosen: Speed) {
 }
 
 pub fn skip_ahead(minutes: Int) { @simulation.advance(minutes) }
+
+pub fn show_guide(is_open: Bool) { @is_guide_open = is_open }
 
 pub fn select(coil: CoilId) { @selected = coil }
 

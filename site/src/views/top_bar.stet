@@ -17,6 +17,9 @@ pub view TopBar() {
       {time_of_day(session.simulation.now)}
     </p>
     <ClockControls/>
+    <button class="ghost" on.click={session.show_guide(true)}>
+      <Icon name={icons.info}/>"How it works"
+    </button>
   </header>
 }
 
