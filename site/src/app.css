@@ -3,6 +3,6 @@
 main { display: grid; grid-template-columns: minmax(0, 1fr) 360px; gap: 14px }
 
 @media (max-width: 1100px) {
-  .console { padding-inline: 10px }
+  .console { --plot-height: 120px; padding-inline: 10px }
   main { grid-template-columns: minmax(0, 1fr) }
 }

@@ -61,3 +61,12 @@ test "random use doesn't break the page" {
   set_time_limit(120s)
   open_paused().run_random_steps(60)
 }
+
+test "the page fits a phone, a tablet and a laptop" {
+  set_time_limit(120s)
+  tab = open_paused()
+  for width in [360, 800, 1150] {
+    tab.resize(width, 800)
+    expect not tab.overflows_horizontally(css("html"))
+  }
+}

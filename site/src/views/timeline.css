@@ -1,5 +1,5 @@
-.scroller { display: grid; flex: 1; overflow-x: auto }
-.lane { display: grid; grid-template-columns: 250px 1fr; align-items: center; min-width: 800px; min-height: 24px }
+.lanes { display: grid; flex: 1 }
+.lane { display: grid; grid-template-columns: 250px 1fr; align-items: center; min-height: 24px }
 .lane > .note { padding-left: 6px }
 .door-lane { border-top: 1px solid var(--line) }
 
@@ -36,3 +36,12 @@
 .kind-manual { background: var(--good) }
 .kind-timer { inset-block: auto 1px; background: var(--twin) }
 .block.kind-timer, .swatch.kind-timer { height: 3px }
+
+/* A phone keeps each coil's name and estimate, and leaves the rest of the row to the time axis. */
+@media (max-width: 760px) {
+  .lane { grid-template-columns: 84px 1fr }
+  .lane > .note { font-size: 0.7rem; line-height: 1.1 }
+  .heading { grid-template-columns: 16px 1fr; gap: 4px; min-height: 32px }
+  .corner { visibility: hidden }
+  .bar, .standing, .axis > .minor { display: none }
+}

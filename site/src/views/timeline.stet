@@ -41,7 +41,7 @@ pub view Timeline() {
         }
       </ul>
     </header>
-    <div class="scroller">
+    <div class="lanes">
       <Axis/>
       for bay in bays {
         <DoorLane door={bay}/>
@@ -53,17 +53,25 @@ pub view Timeline() {
 
 view Axis() {
   <div class="lane">
-    <span class="note">"Estimated frost"</span>
+    <span class="note corner">"Estimated frost"</span>
     <div class="axis">
       for tick in (@first + 30).ceil_div(tick_minutes)..=(@last - 40) / tick_minutes {
-        minute = tick * tick_minutes
-        if (minute - @now).abs() > 70 {
-          <span style.left="{percent(minute - @first)}%">{time_of_day(minute)}</span>
-        }
+        <Tick minute={tick * tick_minutes}/>
       }
       <b style.left="{percent(look_back)}%">"Now"</b>
     </div>
   </div>
+}
+
+// A time gives way to the word "Now". A phone has no room for the minor ones.
+view Tick(minute: Int) {
+  distance = (minute - @now).abs()
+
+  if distance <= 70 { return }
+
+  is_minor = minute % (6 * 60) != 0 or distance < 170
+
+  <span class.minor={is_minor} style.left="{percent(minute - @first)}%">{time_of_day(minute)}</span>
 }
 
 view DoorLane(door: BayId) {

@@ -21,4 +21,9 @@ p { margin: 0 }
 
 @media (max-width: 760px) {
   header { position: static }
+  .clock { flex: 1 }
+  .controls { flex-basis: 100%; order: 1 }
+  .controls > button { flex: 1 }
+  .segmented { flex-basis: 100%; order: 1 }
+  .segmented button { flex: 1 }
 }
