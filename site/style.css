@@ -16,7 +16,10 @@
   --good: #6ee7b0;
 }
 
-:root, .dark {
+/* The console is always dark, whatever the device prefers. */
+html, body { background: var(--night); font-variant-numeric: tabular-nums }
+
+.dark {
   --background: var(--night);
   --card: var(--panel);
   --popover: #16283b;
@@ -25,8 +28,6 @@
   --accent: #274059;
   --border: var(--line);
 }
-
-body { font-variant-numeric: tabular-nums }
 
 /* Each stage has one color, wherever it's shown. */
 .stage-cooling { --stage: var(--ice) }

@@ -22,12 +22,12 @@ type Future { panel: Panel, frost: List<F64>, is_propped: List<Bool>, is_stuck: 
 
 // `moisture` is the weather report's figure for an open door, in kg a minute.
 pub fn bookings(
-  take scheduler: Scheduler,
+  scheduler: Scheduler,
   panel: Panel,
   alarms: [Alarm?],
   moisture: F64,
 ) -> List<Booking> {
-  var future = Future(panel, alarms), booked = List<Booking>()
+  var future = Future(panel, alarms), stand_in = copy scheduler, booked = List<Booking>()
   for _ in 0..horizon {
     future.advance(moisture)
     now = future.panel.now
@@ -37,8 +37,8 @@ pub fn bookings(
       }
     }
 
-    scheduler.take_notes(future.panel)
-    coil = scheduler.choose(future.panel) else continue
+    stand_in.take_notes(future.panel)
+    coil = stand_in.choose(future.panel) else continue
     future.panel.bank.start_defrost(coil, future.panel.readings) catch _ {
       panic("the scheduler's choice was refused")
     }

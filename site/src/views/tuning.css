@@ -1,4 +1,4 @@
 label { --owner: var(--ice); font-weight: 400 }
 .timers { --owner: var(--twin) }
 b { color: var(--owner) }
-input { width: 100%; --primary: var(--owner); accent-color: var(--owner) }
+input { width: 100% }
