@@ -77,7 +77,18 @@ pub fn Bank.end_melt(edit self, coil: CoilId) {
   @cycles[coil].end_melt()
 }
 
+spec fn after_reading(before: Cycle, reading: Reading) -> Cycle {
+  var cycle = before
+  cycle.tick(reading)
+  cycle
+}
+
 pub fn Bank.tick(edit self, readings: Readings) {
+  // Each coil counts the minute once, and by its own sensors.
+  claim every coil: CoilId {
+    @cycles[coil] == after_reading(old @cycles[coil], readings[coil])
+  }
+
   // Time alone never starts a defrost.
   claim every coil: CoilId {
     if @cycles[coil].wants_gas() { old @cycles[coil].wants_gas() }

@@ -39,6 +39,7 @@ fn Simulation.open_doors(self) -> OpenDoors {
 // All that the console knows about its warehouse.
 pub fn Simulation.panel(self) -> Panel {
   claim every coil: CoilId { result.frost[coil] == @gauges[coil].frost() }
+  claim result.bank == @plant.bank and result.readings == @plant.warehouse.readings()
 
   var frost: [Int?; coil_count] = [none; coil_count]
   for coil in 0..coil_count { frost[coil] = @gauges[coil].frost() }
@@ -90,14 +91,25 @@ fn Simulation.run_console(edit self, doors: OpenDoors) {
 
   panel = @panel()
   @scheduler.take_notes(panel)
-  if @scheduler.choose(panel) is some(coil) {
-    @plant.start_defrost(coil, :scheduler, @now) catch _ {
-      panic("the scheduler's choice was refused")
+  @start_chosen_defrost(panel)
+  for coil in coils {
+    if is_melt_over(panel, coil) { @plant.end_melt(coil) }
+  }
+}
+
+fn Simulation.start_chosen_defrost(edit self, panel: Panel) {
+  // The coil that the scheduler chooses is started, and no other is touched.
+  claim every coil: CoilId {
+    if old @scheduler.choose(panel) == coil {
+      @plant.bank.cycles[coil].stage == :pumping_out
+    } else {
+      @plant.bank.cycles[coil] == old @plant.bank.cycles[coil]
     }
   }
 
-  for coil in coils {
-    if is_melt_over(panel, coil) { @plant.end_melt(coil) }
+  chosen = @scheduler.choose(panel) else return
+  @plant.start_defrost(chosen, :scheduler, @now) catch _ {
+    panic("the scheduler's choice was refused")
   }
 }
 

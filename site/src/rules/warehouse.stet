@@ -45,6 +45,7 @@ pub fn Warehouse.new() -> Warehouse {
 pub fn Warehouse.set_jam(edit self, coil: CoilId, jam: Jam) { @coils[coil].set_jam(jam) }
 
 pub fn Warehouse.readings(self) -> Readings {
+  claim every coil: CoilId { result[coil] == @reading(coil) }
   claim every coil: CoilId { result[coil].flow == @coils[coil].flow }
 
   [@reading(0), @reading(1), @reading(2), @reading(3), @reading(4), @reading(5)]
