@@ -2,7 +2,8 @@
 import ./rules/bank { Refusal }
 import ./rules/cycle { chilled_metal, drain_minutes }
 import ./rules/layout { CoilId, bay_name, bay_of, coil_name, partner_of }
-import ./rules/scheduler { Panel, Scheduler, urgent_margin }
+import ./rules/scheduler { Panel, Scheduler, Standing, urgent_margin }
+import ./rules/turn { Candidate, Turn }
 import ./words { degrees, time_of_day }
 
 pub fn explain_standing(scheduler: Scheduler, panel: Panel, coil: CoilId) -> Text {
@@ -56,4 +57,27 @@ pub fn short_standing(scheduler: Scheduler, panel: Panel, coil: CoilId) -> Text 
     :partner_defrosting => "Covering {coil_name(partner_of(coil))}"
     :short_of_gas => "Short of gas"
   }
+}
+
+pub fn explain_turn(turn: Turn) -> Text {
+  rivals = if turn.runner_up is some(next) {
+    "ahead of {with_frost(next)}"
+  } else {
+    "the only eligible coil"
+  }
+
+  taken = "At {time_of_day(turn.minute)} the scheduler took {with_frost(turn.taken)}, {rivals}."
+  waiting = turn.passed_over else return taken
+  "{taken} It passed over {with_frost(waiting)}, {reason_to_wait(waiting.standing)}."
+}
+
+fn with_frost(candidate: Candidate) -> Text { "{coil_name(candidate.coil)} ({candidate.frost} kg)" }
+
+table reason_to_wait(standing: Standing) -> Str {
+  :held               => "which you were holding"
+  :resting            => "which was resting"
+  :door_open          => "whose door was open"
+  :truck_due          => "which had a truck due"
+  :partner_defrosting => "which was covering for its partner"
+  else                => "which wasn't eligible"
 }

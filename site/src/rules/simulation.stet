@@ -10,6 +10,7 @@ import ./plant { Plant }
 import ./scheduler { Panel, Scheduler, is_melt_over }
 import ./timers { Timers }
 import ./trucks { Truck, extra_truck, is_door_booked, minutes_per_day, trucks_on }
+import ./turn { Turn }
 import ./warehouse { OpenDoors, Weather }
 
 pub type Simulation {
@@ -20,6 +21,7 @@ pub type Simulation {
   pub readonly gauges: [Gauge; coil_count] = [Gauge(); coil_count],
   pub readonly alarms: [Alarm?; coil_count] = [none; coil_count],
   pub readonly history: History = History(Plant(), Plant()),
+  pub readonly latest_turn: Turn? = none,
   pub scheduler: Scheduler = Scheduler {},
   pub timers: Timers = Timers {},
   pub weather: Weather = :damp,
@@ -108,6 +110,7 @@ fn Simulation.start_chosen_defrost(edit self, panel: Panel) {
   }
 
   chosen = @scheduler.choose(panel) else return
+  @latest_turn = Turn(@scheduler, panel, chosen)
   @plant.start_defrost(chosen, :scheduler, @now) catch _ {
     panic("the scheduler's choice was refused")
   }

@@ -3,6 +3,8 @@
 .lane > .note { padding-left: 6px }
 .door-lane { border-top: 1px solid var(--line) }
 
+.turn { padding-left: 6px; font-size: 0.82rem }
+
 .heading {
   display: grid;
   grid-template-columns: 20px 62px 44px 1fr;

@@ -1,5 +1,5 @@
 // The trucks and the defrosts on one time axis, with a row for each door and each coil.
-import ../explanations { short_standing }
+import ../explanations { explain_turn, short_standing }
 import ../rules/forecast { horizon }
 import ../rules/layout { BayId, CoilId, bay_name, bays, coil_name, coils_in }
 import ../rules/plant { Defrost, Starter }
@@ -48,6 +48,7 @@ pub view Timeline() {
         for coil in coils_in(bay) { <CoilLane coil={coil}/> }
       }
     </div>
+    if session.simulation.latest_turn is some(turn) { <p class="turn">{explain_turn(turn)}</p> }
   </section>
 }
 

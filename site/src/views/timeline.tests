@@ -46,3 +46,28 @@ test "a hold cancels a coil's bookings, but the operator can still defrost it" {
   run_for(tab, 3)
   expect has_block(tab, "coil-lane-2", "Yours, 17:22 to 17:25")
 }
+
+test "the scheduler says which coil it took, and which it passed over" {
+  tab = open_paused()
+  tab.click("Coil A2")
+  tab.click("Hold")
+  tab.type(css("#threshold"), "15")
+  run_for(tab, 1)
+  expect tab.texts(css(".estimate"))[1..4] == ["39 kg", "29 kg", "20 kg"]
+  expect tab.texts(css(".turn")) == [
+    "At 17:23 the scheduler took B1 (29 kg), ahead of B2 (20 kg). "
+      + "It passed over A2 (39 kg), which you were holding.",
+  ]
+}
+
+test "the operator's own defrost isn't put down to the scheduler" {
+  // A2 has been covering for A1, whose fan restarts at 17:45.
+  (tab, expected) = (open_paused(), untouched(23))
+  expect expected.plant.defrosts.last_where(defrost => defrost.coil == 0)?.ended == 2505
+  expect expected.gauges[1].frost() == 41
+  run_for(tab, 23)
+  tab.click("Coil C1")
+  tab.click("Defrost now")
+  expect tab.texts(css(".turn"))
+    == ["At 17:45 the scheduler took A2 (41 kg), the only eligible coil."]
+}
