@@ -1,5 +1,5 @@
 // What the console says about each coil.
-import ./rules/bank { Refusal }
+import ./rules/bank { Balance, Refusal }
 import ./rules/cycle { chilled_metal, drain_minutes }
 import ./rules/layout { CoilId, bay_name, bay_of, coil_name, partner_of }
 import ./rules/scheduler { Panel, Scheduler, Standing, urgent_margin }
@@ -42,6 +42,13 @@ pub fn explain_refusal(refusal: Refusal, panel: Panel, coil: CoilId) -> Text {
     :already_defrosting => "{coil_name(coil)} is already defrosting."
     :short_of_gas => "Too little hot gas: {coil_name(coil)} needs {supply.needed} other coils cooling, and has {supply.cooling}."
   }
+}
+
+pub fn explain_balance(balance: Balance) -> Text {
+  counts = "{balance.supplying} cooling, {balance.drawing} drawing gas."
+  if balance.supplying < balance.needed() { return "{counts} That's too few to supply it in full." }
+  if balance.spare() == 0 { return "{counts} None can be spared for a defrost." }
+  "{counts} {balance.spare().with_noun("coil", "coils")} can be spared for a defrost."
 }
 
 pub fn short_standing(scheduler: Scheduler, panel: Panel, coil: CoilId) -> Text {

@@ -26,6 +26,26 @@ pub fn Bank.is_drawing(self, coil: CoilId, readings: Readings) -> Bool {
   @cycles[coil].wants_gas() or readings[coil].flow == :hot_gas
 }
 
+// How many coils are making hot gas, and how many are drawing it.
+pub data Balance { supplying: Int, drawing: Int }
+
+pub fn Bank.balance(self, readings: Readings) -> Balance {
+  // There's a coil to spare just when the interlock would let a working coil defrost.
+  claim every coil: CoilId {
+    if @is_supplying(coil, readings) { (result.spare() > 0) == may_start(self, coil, readings) }
+  }
+
+  Balance {
+    supplying: coils.count(coil => @is_supplying(coil, readings)),
+    drawing: coils.count(coil => @is_drawing(coil, readings)),
+  }
+}
+
+pub fn Balance.needed(self) -> Int { @drawing * suppliers_per_defrost }
+
+// How many of the suppliers could start to defrost. Each would stop supplying, and need suppliers.
+pub fn Balance.spare(self) -> Int { max(@supplying - @needed(), 0) / (suppliers_per_defrost + 1) }
+
 // `cooling` counts the other coils that would be left at work if one more defrost started.
 pub data Supply { cooling: Int, needed: Int }
 

@@ -35,3 +35,10 @@ test "a leaking gas valve uses up two suppliers" {
   expect Bank().refusal(0, with_flows([fed, fed, fed, fed, fed, :hot_gas])) is none
   expect Bank().refusal(0, with_flows([fed, fed, fed, fed, :still, :hot_gas])) == :short_of_gas
 }
+
+test "each spare coil takes itself and two others out of the balance" {
+  spare = [(6, 0), (5, 0), (2, 0), (5, 1), (4, 1), (0, 3)].map(
+    ((supplying, drawing)) => Balance { supplying, drawing }.spare()
+  )
+  expect spare == [2, 1, 0, 1, 0, 0]
+}

@@ -2,7 +2,7 @@
 // in coil.stet.
 import random
 
-import ./bank { Bank, Readings, suppliers_per_defrost }
+import ./bank { Bank, Readings }
 import ./coil { Coil, Jam, Work }
 import ./layout { BayId, CoilId, bay_count, bay_of, bays, coil_count, exposure }
 import ./readings { Reading }
@@ -86,10 +86,9 @@ pub fn Warehouse.run(edit self, bank: Bank, doors: OpenDoors, weather: Weather) 
 
 // A defrost slows down if its suppliers fail after it has started.
 fn Warehouse.gas_supply(self, bank: Bank) -> F64 {
-  readings = @readings()
-  cooling = layout.coils.count(coil => bank.is_supplying(coil, readings))
-  needed = layout.coils.count(coil => bank.is_drawing(coil, readings)) * suppliers_per_defrost
-  if cooling >= needed { 1.0 } else { F64(cooling) / F64(needed) }
+  balance = bank.balance(@readings())
+  if balance.supplying >= balance.needed() { return 1.0 }
+  F64(balance.supplying) / F64(balance.needed())
 }
 
 fn Warehouse.heat_into(self, bay: BayId, is_door_open: Bool) -> F64 {

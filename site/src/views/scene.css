@@ -50,6 +50,10 @@ button.coil:hover { background: #ffffff0d }
 .air { color: var(--ice); font-size: 1.05rem }
 .air.warm { color: var(--alarm) }
 
+.balance { display: flex; align-items: center; gap: 6px; font-size: 0.82rem }
+.balance b, .flame { color: var(--gas) }
+.balance.short { color: var(--alarm) }
+
 @media (max-width: 760px) {
   .bays { grid-template-columns: repeat(3, 86%); scroll-snap-type: x mandatory }
   .bay { scroll-snap-align: center }

@@ -2,6 +2,7 @@
 import icons { Icon }
 import widgets/tabs
 
+import ../explanations { explain_balance }
 import ../rules/layout { BayId, CoilId, bay_name, bays, coil_name, coils_in }
 import ../rules/plant { warm_limit }
 import ../rules/trucks { is_door_booked, next_truck }
@@ -50,7 +51,17 @@ pub view Scene() {
         </div>
       }
     </tabs.Panel>
+    <GasBalance/>
   </section>
+}
+
+view GasBalance() {
+  live balance = @plant.bank.balance(@readings)
+
+  <p class="balance" class.short={@balance.supplying < @balance.needed()}>
+    <Icon name={icons.flame} class="flame"/>
+    <span><b>"Hot gas: "</b>{explain_balance(@balance)}</span>
+  </p>
 }
 
 view BayPicture(bay: BayId) {

@@ -66,3 +66,16 @@ test "the twin has its own defrosts and air, and shares a jam but not an overrid
   expect tab.texts(css(".air")) == untouched(0).twin.warehouse.air.map(degrees)
   expect tab.count(css("#bay-1 .jammed")) == 1
 }
+
+test "the hot gas balance follows defrosts and jams, in whichever freezer is shown" {
+  tab = open_paused()
+  expect tab.is_visible("Hot gas: 5 cooling, 1 drawing gas. 1 coil can be spared for a defrost.")
+  tab.click("Coil B1")
+  tab.click("Defrost now")
+  expect tab.is_visible("Hot gas: 4 cooling, 2 drawing gas. None can be spared for a defrost.")
+  tab.click("Coil C1")
+  tab.type("Jam a valve", "Refrigerant valve shut")
+  expect tab.is_visible("Hot gas: 3 cooling, 2 drawing gas. That's too few to supply it in full.")
+  tab.click("Twin on timers")
+  expect tab.is_visible("Hot gas: 4 cooling, 1 drawing gas. None can be spared for a defrost.")
+}
