@@ -1,5 +1,6 @@
 .verdict { display: flex; align-items: center; gap: 12px; font-size: 0.82rem; line-height: 1.3 }
 .verdict b { color: var(--good); font-size: 2.1rem; line-height: 1 }
+.warmer b { color: var(--truck) }
 .losing b { color: var(--alarm) }
 
 section :global(tr) { --row-background: var(--panel); height: auto }

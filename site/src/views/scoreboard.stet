@@ -44,17 +44,26 @@ pub view Scoreboard() {
       <p class="note">"Last 24 hours"</p>
     </header>
     if session.simulation.history.totals() is some(totals) {
-      <Verdict percent={totals.saving() * 100.0}/>
+      <Verdict totals={totals}/>
       <Scores totals={totals}/>
     }
   </section>
 }
 
-view Verdict(percent: F64) {
-  <p class="verdict" class.losing={percent < 0.0}>
+// Electricity that was saved by letting the freezer warm up isn't shown as a win.
+view Verdict(totals: Comparison) {
+  percent = totals.saving() * 100.0
+  extra_warmth = totals.plant.warm_minutes() - totals.twin.warm_minutes()
+
+  <p class="verdict" class.losing={percent < 0.0} class.warmer={extra_warmth > 0}>
     <b>"{percent.abs().to_fixed(1)}% "</b>
     <span>
-      "{if percent < 0.0 { "more" } else { "less" }} electricity than a twin warehouse that defrosts by the clock"
+      "{if percent < 0.0 { "more" } else { "less" }} electricity than "
+      if extra_warmth > 0 {
+        "the twin, with the air too warm for {extra_warmth} min longer"
+      } else {
+        "a twin warehouse that defrosts by the clock"
+      }
     </span>
   </p>
 }

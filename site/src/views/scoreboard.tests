@@ -38,3 +38,20 @@ test "every figure agrees with a minute by minute count" {
   saved = (kilowatt_hours(theirs) - kilowatt_hours(ours)) * 100.0 / kilowatt_hours(theirs)
   expect tab.texts(css(".verdict"))[0].starts_with("{saved.to_fixed(1)}% less electricity")
 }
+
+test "a saving that's made by letting the freezer warm up says so" {
+  tab = open_paused()
+  expect tab.count(css(".verdict.warmer")) == 0
+  for name in ["A1", "A2", "B1", "B2", "C1", "C2"] {
+    tab.click("Coil {name}")
+    tab.click("Hold")
+  }
+
+  tab.click("+1 day")
+  tab.click("+1 day")
+  minutes = tab.texts(css("#scoreboard td")).filter_map(cell => cell.strip_suffix(" min")?.to_int())
+  expect minutes[0] > minutes[1]
+  expect tab.texts(css(".verdict.warmer"))[0].ends_with(
+    "less electricity than the twin, with the air too warm for {minutes[0] - minutes[1]} min longer"
+  )
+}
