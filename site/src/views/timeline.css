@@ -25,6 +25,7 @@
 .notch { position: absolute; inset-block: -3px; width: 2px; background: var(--gas) }
 .estimate { text-align: right }
 .standing { color: var(--muted-foreground) }
+.standing.danger { color: var(--alarm) }
 
 .axis, .track { position: relative; height: 100% }
 .axis > * { position: absolute; top: 3px; color: var(--muted-foreground); font-size: 0.75rem; translate: -50% }

@@ -117,9 +117,13 @@ view CoilHeading(coil: CoilId) {
       <span class="notch" style.left="{session.simulation.scheduler.threshold}%"></span>
     </span>
     <span class="estimate">{kilograms(frost)}</span>
-    <span class="standing">
-      {short_standing(session.simulation.scheduler, session.panel, coil)}
-    </span>
+    if session.simulation.alarms[coil] is some(alarm) {
+      <span class="standing danger">{alarm.label}</span>
+    } else {
+      <span class="standing">
+        {short_standing(session.simulation.scheduler, session.panel, coil)}
+      </span>
+    }
   </button>
 }
 

@@ -71,3 +71,14 @@ test "the operator's own defrost isn't put down to the scheduler" {
   expect tab.texts(css(".turn"))
     == ["At 17:45 the scheduler took A2 (41 kg), the only eligible coil."]
 }
+
+test "a coil's row shows its alarm for as long as that lasts" {
+  tab = open_paused()
+  tab.click("Coil B1")
+  tab.type("Jam a valve", "Refrigerant valve shut")
+  run_for(tab, 1)
+  expect tab.texts(css("#coil-lane-2 .standing")) == ["Starved"]
+  tab.type("Jam a valve", "No jam")
+  run_for(tab, 1)
+  expect tab.texts(css("#coil-lane-2 .standing")) == ["No estimate"]
+}
