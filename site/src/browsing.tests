@@ -1,5 +1,5 @@
 // Helpers for the page tests.
-import test_tabs { BrowserTab, open_tab, wait }
+import test_tabs { BrowserTab, css, open_tab, wait }
 
 import ./rules/simulation { Simulation }
 
@@ -17,6 +17,10 @@ pub fn run_for(tab: BrowserTab, minutes: Int) {
   tab.click("Run")
   wait(500ms * minutes + 100ms)
   tab.click("Pause")
+}
+
+pub fn style_of(tab: BrowserTab, selector: Str) -> Text {
+  tab.attribute(css(selector), "style") else panic("it has no style")
 }
 
 // What the page should be showing, this long after it opened, if nobody has touched it.

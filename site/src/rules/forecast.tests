@@ -1,5 +1,7 @@
 import ./layout { bay_of }
 import ./simulation { Simulation }
+import ./trucks { minutes_per_day }
+import ./warehouse { Weather }
 
 fn after(minutes: Int) -> Simulation {
   var simulation = Simulation()
@@ -62,4 +64,26 @@ test "held and faulty coils aren't booked, and nor is any coil when gas is short
   simulation.set_jam(0, :free)
   simulation.advance(1)
   expect booked_coils(simulation) == [0, 1, 4, 5]
+}
+
+test "damper weather books more defrosts" {
+  var simulation = after(minutes_per_day + 5 * 60)
+  var counts = List<Int>()
+  for weather in Weather.all {
+    simulation.weather = weather
+    counts.push(simulation.bookings().size)
+  }
+
+  expect counts[0] < counts[1] < counts[2]
+}
+
+test "a propped door is expected to stay open, so its coil waits until its frost is urgent" {
+  var simulation = after(2482)
+  expect simulation.gauges[2].frost() == 29
+  simulation.propped[1] = true
+
+  // B1 has 46 kg to go, and gains 0.019 + 0.86 × 0.6 × 0.55 = 0.30 kg a minute. The trucks at the
+  // other doors add a little more.
+  booking = simulation.bookings().first_where(booking => booking.coil == 2) else panic("not booked")
+  expect 140 <= booking.starts - simulation.now <= 153
 }

@@ -47,6 +47,21 @@ test "a queue of trucks that's days long never puts two at one door" {
   for i in 1..queue.size { expect queue[i - 1].leaves <= queue[i].arrives }
 }
 
+test "until one of them defrosts, the two warehouses fare exactly alike" {
+  // A timer that's set to 24 hours first rings at 04:00.
+  var simulation = Simulation()
+  simulation.timers.hours_apart = 24
+  for coil in coils { simulation.scheduler.notes[coil].is_held = true }
+  simulation.weather = :muggy
+  simulation.propped[1] = true
+  simulation.set_jam(5, :liquid_shut)
+  _ = simulation.call_truck(0)
+  simulation.advance(239)
+  (plant, twin) = (simulation.plant, simulation.twin)
+  expect plant.warehouse.coils == twin.warehouse.coils and plant.warehouse.air == twin.warehouse.air
+  expect plant.meters == twin.meters
+}
+
 type Mischief =
   | wait(u8)
   | start(CoilId)

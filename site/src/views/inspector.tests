@@ -85,6 +85,15 @@ test "a gas valve that won't open is found out by a defrost" {
   expect tab.value("Jam a valve") == "free"
 }
 
+test "a coil whose defrost was cut short rests for an hour before it's taken again" {
+  tab = open_paused()
+  tab.click("End early")
+
+  // Its last minute of chilling begins at 17:30.
+  run_for(tab, 25)
+  expect tab.is_visible("It has had a turn, and rests until 18:30.")
+}
+
 test "a starved coil isn't taken for a frosted one, and supplies no gas" {
   tab = open_paused()
   tab.click("Coil C1")

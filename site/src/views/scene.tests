@@ -43,6 +43,25 @@ test "a propped door stays open and frosts its coil, until it's let go" {
   expect tab.count(css("#bay-1 .door.open")) == 0
 }
 
+test "a bay that's too warm turns red, and the others don't" {
+  tab = open_paused()
+  expect tab.count(css(".air.warm")) == 0
+  for name in ["C1", "C2"] {
+    tab.click("Coil {name}")
+    tab.type("Jam a valve", "Refrigerant valve shut")
+  }
+
+  tab.click("+1 hour")
+  air = tab.texts(css(".air"))
+    .map(label => label.replace("−", "-").replace(" °C", "").to_float() else 0.0)
+  expect air[0] < -18.0 and air[1] < -18.0 and air[2] > -18.0
+  expect tab.count(css(".air.warm")) == 1 and tab.count(css("#bay-2 .air.warm")) == 1
+  for bay in 0..3 {
+    tint = tab.attribute(css("#bay-{bay} .warmth"), "opacity")?.to_float() else -1.0
+    expect tint.is_near(max(air[bay] + 21.0, 0.0) * 0.045, 0.01)
+  }
+}
+
 test "trucks that are called in come one after the other" {
   tab = open_paused()
   tab.click("Call truck to door B")

@@ -1,6 +1,6 @@
 import test_tabs { BrowserTab, css }
 
-import ../browsing { open_paused, run_for, untouched }
+import ../browsing { open_paused, run_for, style_of, untouched }
 
 with test_tabs
 
@@ -13,6 +13,30 @@ test "each coil's row has its estimate and its standing" {
   expect tab.texts(css(".estimate")) == untouched(0).gauges.map(gauge => kilograms(gauge.frost()))
   expect tab.texts(css(".standing"))
     == ["Melting", "Covering A1", "Not due", "Not due", "Not due", "Not due"]
+}
+
+test "a coil's bar shows its estimate against the threshold" {
+  tab = open_paused()
+  tab.type(css("#threshold"), "60")
+  expect tab.texts(css("#coil-lane-2 .estimate")) == ["29 kg"]
+  expect style_of(tab, "#coil-lane-2 .fill").contains("width: 29%")
+  expect style_of(tab, "#coil-lane-2 .notch").contains("left: 60%")
+}
+
+test "the axis is labeled every two hours, apart from the time that's next to Now" {
+  tab = open_paused()
+  expect tab.texts(css(".axis > span")).join(" ")
+    == "12:00 14:00 16:00 20:00 22:00 00:00 02:00 04:00 06:00"
+
+  // Noon is 38 minutes into the axis's 1,200, and now is 360.
+  expect style_of(tab, ".axis > span:first-child").contains("left: 3.17%")
+  expect style_of(tab, ".axis > b").contains("left: 30")
+}
+
+test "a door's row says when it's propped" {
+  tab = open_paused()
+  tab.click("Prop door B")
+  expect tab.texts(css(".door-lane > .note")) == ["Door A", "Door B, propped open", "Door C"]
 }
 
 test "trucks, defrosts and the timers' turns are in their own rows, at their own times" {

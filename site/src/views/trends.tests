@@ -1,6 +1,6 @@
 import test_tabs { BrowserTab, css }
 
-import ../browsing { open_paused, untouched }
+import ../browsing { open_paused, style_of, untouched }
 
 with test_tabs
 
@@ -34,6 +34,20 @@ test "the frost chart follows the selected coil" {
     .is_near(latest.plant.warehouse.coils[3].frost, 0.1)
   expect drawn_value(tab, "frost-chart", "pen-console")
     .is_near(F64(latest.gauges[3].frost() else -1), 0.1)
+}
+
+test "the frost chart's dashed line follows the threshold" {
+  tab = open_paused()
+  tab.type(css("#threshold"), "70")
+  expect drawn_value(tab, "frost-chart", "mark").is_near(70.0, 0.1)
+}
+
+test "the times under a chart are where they belong" {
+  tab = open_paused()
+  expect tab.texts(css("#air-chart .time")) == ["18:00", "00:00", "06:00", "12:00"]
+
+  // The chart runs from 17:25 to 17:20, so midnight is 395 minutes into its 1,435.
+  expect style_of(tab, "#air-chart .level + .time + .time").contains("left: 27.5%")
 }
 
 test "pointing at a chart reads off an earlier time" {
