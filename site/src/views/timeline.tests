@@ -106,3 +106,84 @@ test "a coil's row shows its alarm for as long as that lasts" {
   run_for(tab, 1)
   expect tab.texts(css("#coil-lane-2 .standing")) == ["No estimate"]
 }
+
+// When each of a coil's blocks of one kind starts, from a label such as "Booked, 17:44 to 18:10".
+fn start_times(tab: BrowserTab, coil: CoilId, kind: Kind) -> List<Text> {
+  var times = List<Text>()
+  for position in 1..=tab.count(css("#coil-lane-{coil} .track > span")) {
+    block = css("#coil-lane-{coil} .kind-{kind.name}:nth-child({position})")
+    if tab.count(block) == 0 { continue }
+    label = tab.attribute(block, "aria-label") else panic("it has no label")
+    times.push(label.words().list()[1])
+  }
+
+  times
+}
+
+// At 19:22, a truck is unloading at door A until 19:29.
+fn prop_door_a_for_two_hours() -> BrowserTab {
+  tab = open_paused()
+  tab.click("Prop door A")
+  tab.click("+1 hour")
+  tab.click("+1 hour")
+  expect has_block(tab, "door-lane-0", "Truck, 19:02 to 19:29")
+  tab
+}
+
+test "a propped door isn't expected to shut when its truck leaves" {
+  tab = prop_door_a_for_two_hours()
+  (a1, a2) = (start_times(tab, 0, :booked), start_times(tab, 1, :booked))
+  expect (a1[0], a2[0]) == ("22:05", "21:17")
+  expect a1.size + a2.size == 5
+}
+
+test "a booking doesn't leap when a truck reaches a propped door" {
+  tab = open_paused()
+  tab.click("Prop door A")
+  tab.click("+1 hour")
+  run_for(tab, 39)
+  expect start_times(tab, 1, :booked)[0] == "21:16"
+  run_for(tab, 1)
+  expect tab.is_visible("Unloading until 19:29")
+  expect start_times(tab, 1, :booked)[0] == "21:17"
+}
+
+test "a propped door that's let go is at once expected to shut when its truck leaves" {
+  tab = prop_door_a_for_two_hours()
+  tab.click("Prop door A")
+  expect start_times(tab, 0, :booked)[0] == "21:33"
+  expect start_times(tab, 1, :booked)[0] == "19:29"
+  for _ in 0..3 { tab.click("+1 hour") }
+  expect start_times(tab, 0, :done) == ["17:18", "21:33"]
+  expect start_times(tab, 1, :done) == ["19:29"]
+}
+
+test "bookings move at once when a door is propped with a truck at it, and move back" {
+  tab = open_paused()
+  expect has_block(tab, "door-lane-2", "Truck, 17:03 to 17:35")
+  expect start_times(tab, 4, :booked) == ["06:44"]
+  expect start_times(tab, 5, :booked) == ["23:10"]
+  tab.click("Prop door C")
+  expect start_times(tab, 4, :booked)[0] == "21:06"
+  expect start_times(tab, 5, :booked)[0] == "22:28"
+  tab.click("Prop door C")
+  expect start_times(tab, 4, :booked) == ["06:44"]
+  expect start_times(tab, 5, :booked) == ["23:10"]
+}
+
+test "behind a propped door, the partner of a leaking coil is still booked" {
+  tab = open_paused()
+  tab.type("Jam a valve", "Gas valve won't close")
+  tab.click("Prop door A")
+  tab.click("Muggy")
+  tab.click("+1 day")
+  expect start_times(tab, 0, :booked) == []
+  expect start_times(tab, 1, :booked) == ["21:35", "02:12", "06:45"]
+}
+
+test "a propped door puts off its bay's real defrosts" {
+  tab = prop_door_a_for_two_hours()
+  for _ in 0..4 { tab.click("+1 hour") }
+  expect start_times(tab, 0, :done) == ["17:18", "22:47"]
+  expect start_times(tab, 1, :done) == ["21:51"]
+}
