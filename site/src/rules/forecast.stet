@@ -15,7 +15,8 @@ const frost_per_minute = 0.019
 // The share of the moisture that reaches a coil that usually sticks to it.
 const catch_rate = 0.86
 
-pub data Booking { coil: CoilId, starts: Int, ends: Int }
+// `frost` is the kg that the coil is forecast to have when its defrost starts.
+pub data Booking { coil: CoilId, starts: Int, ends: Int, frost: Int }
 
 // A door that's open with no truck is expected to stay open, and a faulty coil to stay faulty.
 type Future { panel: Panel, frost: List<F64>, is_propped: List<Bool>, is_stuck: List<Bool> }
@@ -43,7 +44,8 @@ pub fn bookings(
       panic("the scheduler's choice was refused")
     }
 
-    booked.push(Booking { coil, starts: now, ends: now + 1 })
+    frost = future.panel.frost[coil] else panic("the chosen coil has no estimate")
+    booked.push(Booking { coil, starts: now, ends: now + 1, frost })
   }
 
   booked

@@ -86,4 +86,5 @@ test "a propped door is expected to stay open, so its coil waits until its frost
   // other doors add a little more.
   booking = simulation.bookings().first_where(booking => booking.coil == 2) else panic("not booked")
   expect 140 <= booking.starts - simulation.now <= 153
+  expect booking.frost == 75
 }

@@ -56,6 +56,11 @@ pub fn Simulation.panel(self) -> Panel {
 }
 
 pub fn Simulation.bookings(self) -> List<Booking> {
+  // Behind a propped door, no coil is booked until its frost is urgent, whatever the trucks do.
+  claim every booking in result {
+    if @propped[booking.coil / 2] { booking.frost >= @scheduler.threshold + 40 }
+  }
+
   forecast.bookings(@scheduler, @panel(), @alarms, @weather.moisture)
 }
 

@@ -1,4 +1,4 @@
-import ./layout { bay_of }
+import ./layout { bay_of, bays }
 
 test "with nothing jammed, no alarm is raised and the estimates stay near the real frost" {
   var simulation = Simulation()
@@ -72,6 +72,22 @@ type Mischief =
   | truck(BayId)
   | weather(Weather)
 
+// Returns how many minutes to let pass before the next step.
+fn make_mischief(edit simulation: Simulation, step: Mischief) -> Int {
+  match step {
+    :wait(minutes) => return minutes
+    :start(coil) => simulation.start_defrost(coil) catch _ {}
+    :end(coil) => simulation.end_melt(coil)
+    :hold(coil, is_held) => simulation.scheduler.notes[coil].is_held = is_held
+    :jam(coil, jam) => simulation.set_jam(coil, jam)
+    :prop(door, is_open) => simulation.propped[door] = is_open
+    :truck(door) => _ = simulation.call_truck(door)
+    :weather(weather) => simulation.weather = weather
+  }
+
+  4
+}
+
 // Checks the rules against the warehouse itself, and not its sensors or its interlock.
 fn expect_rules_kept(before: Plant, after: Plant, edit dry_minutes: [Int; coil_count]) {
   for coil, unit in after.warehouse.coils {
@@ -91,23 +107,41 @@ test "no mischief breaks the rules in either warehouse" (steps: List<Mischief>) 
   set_time_limit(120s)
   var simulation = Simulation(), dry = [0; coil_count], twin_dry = [0; coil_count]
   for step in steps {
-    var minutes = 4
-    match step {
-      :wait(longer) => minutes = longer
-      :start(coil) => simulation.start_defrost(coil) catch _ {}
-      :end(coil) => simulation.end_melt(coil)
-      :hold(coil, is_held) => simulation.scheduler.notes[coil].is_held = is_held
-      :jam(coil, jam) => simulation.set_jam(coil, jam)
-      :prop(door, is_open) => simulation.propped[door] = is_open
-      :truck(door) => _ = simulation.call_truck(door)
-      :weather(weather) => simulation.weather = weather
-    }
-
+    minutes = make_mischief(edit simulation, step)
     for _ in 0..minutes {
       (plant, twin) = (copy simulation.plant, copy simulation.twin)
       simulation.advance(1)
       expect_rules_kept(plant, simulation.plant, edit dry)
       expect_rules_kept(twin, simulation.twin, edit twin_dry)
     }
+  }
+}
+
+// Lets each propped door go, and gives it one truck that never leaves in place of its timetable.
+fn with_trucks_for_props(take simulation: Simulation) -> Simulation {
+  for door in bays {
+    if not simulation.propped[door] { continue }
+    simulation.propped[door] = false
+    simulation.trucks.retain(truck => truck.door != door)
+    simulation.trucks.push(Truck { door, arrives: simulation.now, leaves: Int.max_value() })
+  }
+
+  simulation
+}
+
+test "bookings treat a propped door as one whose truck never leaves" (
+  door: BayId,
+  steps: List<Mischief>,
+) {
+  set_time_limit(120s)
+
+  // By 08:00 the dock is busy.
+  var simulation = Simulation()
+  simulation.advance(8 * 60)
+  simulation.propped[door] = true
+  for step in steps {
+    minutes = make_mischief(edit simulation, step)
+    expect simulation.bookings() == with_trucks_for_props(simulation).bookings()
+    simulation.advance(minutes)
   }
 }
