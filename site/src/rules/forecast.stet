@@ -1,8 +1,9 @@
 // Books defrosts ahead, by playing the real scheduler against an imagined future. That future is
-// built from the panel and a rule of thumb, and never from the warehouse, so bookings can move.
+// built from what the console knows and a rule of thumb, and never from the warehouse, so bookings
+// can move.
 import ./alarm { Alarm }
 import ./cycle { Stage, chilled_metal }
-import ./layout { CoilId, bays, coils, exposure }
+import ./layout { CoilId, bay_count, bays, coils, exposure }
 import ./readings { Flow }
 import ./scheduler { Panel, Scheduler }
 import ./trucks { is_door_booked }
@@ -18,17 +19,23 @@ const catch_rate = 0.86
 // `frost` is the kg that the coil is forecast to have when its defrost starts.
 pub data Booking { coil: CoilId, starts: Int, ends: Int, frost: Int }
 
-// A door that's open with no truck is expected to stay open, and a faulty coil to stay faulty.
-type Future { panel: Panel, frost: List<F64>, is_propped: List<Bool>, is_stuck: List<Bool> }
+// A propped door is expected to stay open, and a faulty coil to stay faulty.
+type Future { panel: Panel, frost: List<F64>, is_propped: [Bool; bay_count], is_stuck: List<Bool> }
 
 // `moisture` is the weather report's figure for an open door, in kg a minute.
 pub fn bookings(
   scheduler: Scheduler,
   panel: Panel,
   alarms: [Alarm?],
+  is_propped: [Bool; bay_count],
   moisture: F64,
 ) -> List<Booking> {
-  var future = Future(panel, alarms), stand_in = copy scheduler, booked = List<Booking>()
+  claim every booking in result {
+    if is_propped[booking.coil / 2] { booking.frost >= scheduler.threshold + 40 }
+  }
+
+  var future = Future(panel, alarms, is_propped)
+  var stand_in = copy scheduler, booked = List<Booking>()
   for _ in 0..horizon {
     future.advance(moisture)
     now = future.panel.now
@@ -51,14 +58,12 @@ pub fn bookings(
   booked
 }
 
-fn Future.new(take panel: Panel, alarms: [Alarm?]) -> Future {
+fn Future.new(take panel: Panel, alarms: [Alarm?], is_propped: [Bool; bay_count]) -> Future {
   now = panel.now
   panel.trucks.retain(truck => truck.leaves > now)
   Future {
     frost: panel.frost.map(estimate => F64(estimate else 0)),
-    is_propped: bays.map(
-      door => panel.open_doors[door] and not is_door_booked(panel.trucks, door, now, now + 1)
-    ),
+    is_propped,
     is_stuck: alarms.map(alarm => alarm is some(:starved) | some(:leaking)),
     panel,
   }

@@ -61,7 +61,7 @@ pub fn Simulation.bookings(self) -> List<Booking> {
     if @propped[booking.coil / 2] { booking.frost >= @scheduler.threshold + 40 }
   }
 
-  forecast.bookings(@scheduler, @panel(), @alarms, @weather.moisture)
+  forecast.bookings(@scheduler, @panel(), @alarms, @propped, @weather.moisture)
 }
 
 pub fn Simulation.advance(edit self, minutes: Int) {
