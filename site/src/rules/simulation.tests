@@ -1,4 +1,5 @@
 import ./layout { bay_of, bays }
+import ./mischief { Mischief, make_mischief }
 
 test "with nothing jammed, no alarm is raised and the estimates stay near the real frost" {
   var simulation = Simulation()
@@ -60,61 +61,6 @@ test "until one of them defrosts, the two warehouses fare exactly alike" {
   (plant, twin) = (simulation.plant, simulation.twin)
   expect plant.warehouse.coils == twin.warehouse.coils and plant.warehouse.air == twin.warehouse.air
   expect plant.meters == twin.meters
-}
-
-type Mischief =
-  | wait(u8)
-  | start(CoilId)
-  | end(CoilId)
-  | hold(CoilId, Bool)
-  | jam(CoilId, Jam)
-  | prop(BayId, Bool)
-  | truck(BayId)
-  | weather(Weather)
-
-// Returns how many minutes to let pass before the next step.
-fn make_mischief(edit simulation: Simulation, step: Mischief) -> Int {
-  match step {
-    :wait(minutes) => return minutes
-    :start(coil) => simulation.start_defrost(coil) catch _ {}
-    :end(coil) => simulation.end_melt(coil)
-    :hold(coil, is_held) => simulation.scheduler.notes[coil].is_held = is_held
-    :jam(coil, jam) => simulation.set_jam(coil, jam)
-    :prop(door, is_open) => simulation.propped[door] = is_open
-    :truck(door) => _ = simulation.call_truck(door)
-    :weather(weather) => simulation.weather = weather
-  }
-
-  4
-}
-
-// Checks the rules against the warehouse itself, and not its sensors or its interlock.
-fn expect_rules_kept(before: Plant, after: Plant, edit dry_minutes: [Int; coil_count]) {
-  for coil, unit in after.warehouse.coils {
-    dry_minutes[coil] = if unit.flow == :hot_gas { 0 } else { dry_minutes[coil] + 1 }
-    (was_on, is_on) = (before.bank.cycles[coil].is_fan_on(), after.bank.cycles[coil].is_fan_on())
-    if is_on and not was_on { expect dry_minutes[coil] >= 9 and unit.metal < -14.99 }
-    if was_on and not is_on {
-      working = coils.filter(other => after.bank.cycles[other].is_fan_on())
-      expect working.count(other => after.warehouse.coils[other].jam != :liquid_shut) >= 2
-    }
-
-    expect 0.0 <= unit.frost <= 240.0 and -35.0 < unit.metal < 35.0
-  }
-}
-
-test "no mischief breaks the rules in either warehouse" (steps: List<Mischief>) {
-  set_time_limit(120s)
-  var simulation = Simulation(), dry = [0; coil_count], twin_dry = [0; coil_count]
-  for step in steps {
-    minutes = make_mischief(edit simulation, step)
-    for _ in 0..minutes {
-      (plant, twin) = (copy simulation.plant, copy simulation.twin)
-      simulation.advance(1)
-      expect_rules_kept(plant, simulation.plant, edit dry)
-      expect_rules_kept(twin, simulation.twin, edit twin_dry)
-    }
-  }
 }
 
 // Lets each propped door go, and gives it one truck that never leaves in place of its timetable.

@@ -1,0 +1,174 @@
+// An operator does everything that the page allows, while an auditor checks README.md's rules after
+// each step and each minute. The auditor looks at the coils themselves, and uses neither the
+// interlock's sums nor its constants.
+import random
+
+import ./coil { Jam }
+import ./layout { BayId, CoilId, bays, coil_count, coils }
+import ./plant { Plant }
+import ./scheduler { Threshold }
+import ./simulation { Simulation }
+import ./timers { GasMinutes, Hours }
+import ./warehouse { Weather }
+
+pub type Mischief =
+  | wait(u8)
+  | start(CoilId)
+  | end(CoilId)
+  | hold(CoilId, Bool)
+  | jam(CoilId, Jam)
+  | prop(BayId, Bool)
+  | truck(BayId)
+  | weather(Weather)
+  | threshold(Threshold)
+  | timers(Hours, GasMinutes)
+
+// Returns how many minutes to let pass before the next step.
+pub fn make_mischief(edit simulation: Simulation, step: Mischief) -> Int {
+  match step {
+    :wait(minutes) => return minutes
+    :start(coil) => simulation.start_defrost(coil) catch _ {}
+    :end(coil) => simulation.end_melt(coil)
+    :hold(coil, is_held) => simulation.scheduler.notes[coil].is_held = is_held
+    :jam(coil, jam) => simulation.set_jam(coil, jam)
+    :prop(door, is_open) => simulation.propped[door] = is_open
+    :truck(door) => _ = simulation.call_truck(door)
+    :weather(weather) => simulation.weather = weather
+    :threshold(kg) => simulation.scheduler.threshold = kg
+    :timers(hours, minutes) => {
+      simulation.timers.hours_apart = hours
+      simulation.timers.gas_minutes = minutes
+    }
+  }
+
+  4
+}
+
+fn is_fan_on(plant: Plant, coil: CoilId) -> Bool { plant.bank.cycles[coil].stage == :cooling }
+
+fn is_cooling(plant: Plant, coil: CoilId) -> Bool {
+  unit = plant.warehouse.coils[coil]
+  is_fan_on(plant, coil) and unit.flow == :refrigerant and unit.jam != :liquid_shut
+}
+
+fn is_drawing(plant: Plant, coil: CoilId) -> Bool {
+  plant.bank.cycles[coil].stage is :pumping_out | :melting
+    or plant.warehouse.coils[coil].flow == :hot_gas
+}
+
+// Rule 1: two other coils are cooling for this one, and two for each other that draws gas.
+fn has_suppliers(plant: Plant, coil: CoilId) -> Bool {
+  others = coils.filter(other => other != coil)
+  drawing = others.count(other => is_drawing(plant, other))
+  others.count(other => is_cooling(plant, other)) >= 2 + 2 * drawing
+}
+
+// What has been seen of one coil since its fan stopped, or gas last went through it.
+data Drying { still_minutes: Int = 0, has_drained: Bool = false }
+
+// Watches one warehouse.
+data Watch { drying: [Drying; coil_count] = [Drying {}; coil_count], starts: Int = 0 }
+
+fn Watch.see_minute(edit self, before: Plant, after: Plant) {
+  for coil, unit in after.warehouse.coils {
+    edit seen = @drying[coil]
+    if is_fan_on(before, coil) or is_drawing(before, coil) { seen = Drying {} }
+    seen.still_minutes = if unit.flow == :still { seen.still_minutes + 1 } else { 0 }
+    seen.has_drained = seen.still_minutes >= 6 or (seen.has_drained and unit.flow != :hot_gas)
+    expect 0.0 <= unit.frost <= 240.0 and -35.0 < unit.metal < 35.0
+  }
+
+  @see_change(before, after)
+}
+
+fn Watch.see_change(edit self, before: Plant, after: Plant) {
+  for coil in coils {
+    (was_on, is_on) = (is_fan_on(before, coil), is_fan_on(after, coil))
+    if was_on and not is_on {
+      expect has_suppliers(after, coil)
+      @starts += 1
+    }
+
+    // Rule 2. The sensor rounds to a hundredth of a degree.
+    unit = after.warehouse.coils[coil]
+    if is_on and not was_on {
+      expect @drying[coil].has_drained and unit.flow == :refrigerant and unit.metal < -14.99
+    }
+  }
+}
+
+data Audit {
+  simulation: Simulation = Simulation(),
+  plant: Watch = Watch {},
+  twin: Watch = Watch {},
+  refusals: Int = 0,
+}
+
+// Returns how many minutes to let pass before the next step.
+fn Audit.take_step(edit self, step: Mischief) -> Int {
+  (plant, twin) = (copy @simulation.plant, copy @simulation.twin)
+  minutes = make_mischief(edit @simulation, step)
+  @plant.see_change(plant, @simulation.plant)
+  expect @simulation.twin.bank == twin.bank
+
+  // The operator is refused only when rule 1 says so.
+  if step is :start(coil) and is_fan_on(plant, coil) {
+    expect is_fan_on(@simulation.plant, coil) == not has_suppliers(plant, coil)
+    if is_fan_on(@simulation.plant, coil) { @refusals += 1 }
+  }
+
+  for coil in coils {
+    jam = if step is :jam(jammed, new) and jammed == coil { new } else { jam_in(plant, coil) }
+    expect jam_in(@simulation.plant, coil) == jam and jam_in(@simulation.twin, coil) == jam
+  }
+
+  minutes
+}
+
+fn jam_in(plant: Plant, coil: CoilId) -> Jam { plant.warehouse.coils[coil].jam }
+
+fn Audit.pass(edit self, minutes: Int) {
+  for _ in 0..minutes {
+    (plant, twin) = (copy @simulation.plant, copy @simulation.twin)
+    @simulation.advance(1)
+    @plant.see_minute(plant, @simulation.plant)
+    @twin.see_minute(twin, @simulation.twin)
+  }
+}
+
+test "no mischief breaks the rules in either warehouse" (steps: List<Mischief>) {
+  set_time_limit(120s)
+  var audit = Audit {}
+  for step in steps { audit.pass(audit.take_step(step)) }
+}
+
+// Most jams, holds and props are undone again, so that the warehouses keep on defrosting.
+fn busy_step(edit rng: random.Rng) -> Mischief {
+  (coil, door) = (coils[rng.below(coil_count)], bays[rng.below(3)])
+  match rng.below(16) {
+    0..=2 => :start(coil)
+    3 => :end(coil)
+    4 => :hold(coil, rng.below(4) == 0)
+    5..=6 => :jam(coil, Jam.all[rng.below(4)])
+    7 => :jam(coil, :free)
+    8 => :prop(door, rng.below(3) == 0)
+    9 => :truck(door)
+    10 => :weather(Weather.all[rng.below(3)])
+    11 => :threshold(15 + rng.below(30))
+    12 => :timers(3 + rng.below(4), 10 + rng.below(36))
+    else => :wait(u8(rng.below(90)))
+  }
+}
+
+// A drawn list is seldom long enough to bring a jam and two defrosts together, and its steps are
+// minutes apart. Here several often come at once, as they do on a paused page.
+test "a busy week breaks no rule" {
+  set_time_limit(120s)
+  var audit = Audit {}, rng = random.new(each(1..=3))
+  while audit.simulation.now < 7 * 24 * 60 {
+    minutes = audit.take_step(busy_step(edit rng))
+    if rng.below(2) == 0 { audit.pass(minutes) }
+  }
+
+  expect audit.plant.starts > 100 and audit.twin.starts > 100 and audit.refusals > 30
+}
