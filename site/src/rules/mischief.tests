@@ -4,6 +4,7 @@
 import random
 
 import ./coil { Jam }
+import ./gauge { Gauge }
 import ./layout { BayId, CoilId, bays, coil_count, coils }
 import ./plant { Plant }
 import ./scheduler { Threshold }
@@ -97,10 +98,75 @@ fn Watch.see_change(edit self, before: Plant, after: Plant) {
   }
 }
 
+// Works out rule 3 for itself. It has its own gauges, which are fed the sensors' readings alone.
+data Umpire {
+  gauges: [Gauge; coil_count] = [Gauge(); coil_count],
+  was_denied_gas: [Bool; coil_count] = [false; coil_count],
+  rests_until: [Int; coil_count] = [0; coil_count],
+  turns: Int = 0,
+}
+
+fn Umpire.see_minute(edit self, before: Plant, after: Simulation) {
+  for coil, reading in after.plant.warehouse.readings() {
+    cycle = before.bank.cycles[coil]
+    @gauges[coil].observe(cycle.stage, reading)
+    expect after.panel().frost[coil] == @gauges[coil].frost()
+
+    if reading.flow == :hot_gas {
+      @was_denied_gas[coil] = false
+    } else if cycle.stage == :melting and 2 <= cycle.minutes < 44 {
+      // A melt is given up if it has no gas in its third minute or later. The 45th ends it anyway.
+      @was_denied_gas[coil] = true
+      expect after.plant.bank.cycles[coil].stage == :draining
+    }
+
+    if is_fan_on(after.plant, coil) and not is_fan_on(before, coil) {
+      @rests_until[coil] = after.now + if @was_denied_gas[coil] { 180 } else { 60 }
+      expect after.scheduler.notes[coil].rests_until == @rests_until[coil]
+    }
+  }
+
+  taken = coils.filter(coil => is_fan_on(before, coil) and not is_fan_on(after.plant, coil))
+  eligible = coils.filter(coil => @is_eligible(before, after, coil))
+  most_frosted_first = eligible.sorted_by(coil => -(@gauges[coil].frost() else 0))
+  expect taken == most_frosted_first[..min(eligible.size, 1)]
+  @turns += taken.size
+}
+
+// The scheduler chose after the minute had passed, but before it had started or ended anything.
+fn Umpire.is_eligible(self, before: Plant, after: Simulation, coil: CoilId) -> Bool {
+  frost = @gauges[coil].frost() else return false
+  (door, plant, scheduler) = (coil / 2, after.plant, after.scheduler)
+  running = coils.filter(other => is_fan_on(before, other) or is_fan_on(plant, other))
+  others = coils.filter(other => other != coil)
+  cooling =
+    others.count(other => running.has(other) and plant.warehouse.coils[other].flow == :refrigerant)
+  drawing = others.count(
+    other => is_still_asking(before, other) or plant.warehouse.coils[other].flow == :hot_gas
+  )
+  is_truck_near = after.trucks.any(
+    truck => truck.door == door and truck.leaves > after.now and truck.arrives < after.now + 35
+  )
+  is_bay_ready =
+    not after.propped[door] and not is_truck_near and running.count(other => other / 2 == door) == 2
+  running.has(coil)
+    and frost >= scheduler.threshold
+    and cooling >= 2 + 2 * drawing
+    and not scheduler.notes[coil].is_held
+    and after.now >= @rests_until[coil]
+    and (is_bay_ready or frost >= scheduler.threshold + 40)
+}
+
+fn is_still_asking(before: Plant, coil: CoilId) -> Bool {
+  cycle = before.bank.cycles[coil]
+  cycle.stage == :pumping_out or (cycle.stage == :melting and cycle.minutes < 44)
+}
+
 data Audit {
   simulation: Simulation = Simulation(),
   plant: Watch = Watch {},
   twin: Watch = Watch {},
+  umpire: Umpire = Umpire {},
   refusals: Int = 0,
 }
 
@@ -133,6 +199,7 @@ fn Audit.pass(edit self, minutes: Int) {
     @simulation.advance(1)
     @plant.see_minute(plant, @simulation.plant)
     @twin.see_minute(twin, @simulation.twin)
+    @umpire.see_minute(plant, @simulation)
   }
 }
 
@@ -171,4 +238,5 @@ test "a busy week breaks no rule" {
   }
 
   expect audit.plant.starts > 100 and audit.twin.starts > 100 and audit.refusals > 30
+  expect audit.umpire.turns > 30
 }

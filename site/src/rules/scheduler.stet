@@ -123,6 +123,9 @@ pub fn Scheduler.take_notes(edit self, panel: Panel) {
     edit notes = @notes[coil]
     if is_left_without_gas(panel, coil) { notes.has_failed = true }
     if panel.readings[coil].flow == :hot_gas { notes.has_failed = false }
-    notes.rests_until = panel.now + if notes.has_failed { rest_after_failure } else { rest_minutes }
+
+    // The rest begins when the fan restarts, which is a minute from now at the soonest.
+    rest = if notes.has_failed { rest_after_failure } else { rest_minutes }
+    notes.rests_until = panel.now + 1 + rest
   }
 }

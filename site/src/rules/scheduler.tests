@@ -60,5 +60,7 @@ test "a melt that gets no gas is given up, and its coil rests for three hours" {
   panel.bank.tick(panel.readings)
   expect is_melt_over(panel, 0)
   scheduler.take_notes(panel)
-  expect scheduler.notes[0] == Notes { has_failed: true, rests_until: 780 }
+
+  // It's minute 600, and the fan can't restart before 601.
+  expect scheduler.notes[0] == Notes { has_failed: true, rests_until: 781 }
 }

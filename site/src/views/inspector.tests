@@ -89,9 +89,9 @@ test "a coil whose defrost was cut short rests for an hour before it's taken aga
   tab = open_paused()
   tab.click("End early")
 
-  // Its last minute of chilling begins at 17:30.
+  // Its fan restarts at 17:31, after six minutes of draining and three of chilling.
   run_for(tab, 25)
-  expect tab.is_visible("It has had a turn, and rests until 18:30.")
+  expect tab.is_visible("It has had a turn, and rests until 18:31.")
 }
 
 test "a starved coil isn't taken for a frosted one, and supplies no gas" {
