@@ -1,5 +1,6 @@
 // The six coils share one hot gas line. This is the interlock that every defrost goes through.
 import ./cycle { Cycle }
+import ./fan_safety { after_ending, after_reading, after_starting }
 import ./layout { CoilId, coil_count, coils }
 import ./readings { Reading }
 
@@ -83,6 +84,7 @@ pub spec fn may_start(bank: Bank, coil: CoilId, readings: Readings) -> Bool {
 pub fn Bank.start_defrost(edit self, coil: CoilId, readings: Readings) {
   claim succeeds == may_start(old self, coil, readings)
   claim if fails { identical(self, old self) } else { @cycles[coil].stage == :pumping_out }
+  claim if succeeds { @cycles[coil] == after_starting(old @cycles[coil]) }
   claim every other: CoilId { other == coil or @cycles[other] == old @cycles[other] }
 
   if @refusal(coil, readings) is some(refusal) { fail refusal }
@@ -94,13 +96,10 @@ pub fn Bank.end_melt(edit self, coil: CoilId) {
     @cycles[any_coil].is_fan_on() == old @cycles[any_coil].is_fan_on()
   }
 
-  @cycles[coil].end_melt()
-}
+  claim @cycles[coil] == after_ending(old @cycles[coil])
+  claim every other: CoilId { other == coil or @cycles[other] == old @cycles[other] }
 
-spec fn after_reading(before: Cycle, reading: Reading) -> Cycle {
-  var cycle = before
-  cycle.tick(reading)
-  cycle
+  @cycles[coil].end_melt()
 }
 
 pub fn Bank.tick(edit self, readings: Readings) {

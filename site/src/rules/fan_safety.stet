@@ -6,6 +6,26 @@ import ./readings { Reading }
 // Everything that can be done to a Cycle.
 pub type Event = start_defrost | end_melt | minute(Reading)
 
+// What each event makes of a Cycle. The bank, the plant and the simulation claim to move their
+// coils by these alone, which is how the proof below comes to cover them.
+pub spec fn after_starting(before: Cycle) -> Cycle {
+  var cycle = before
+  cycle.start_defrost()
+  cycle
+}
+
+pub spec fn after_ending(before: Cycle) -> Cycle {
+  var cycle = before
+  cycle.end_melt()
+  cycle
+}
+
+pub spec fn after_reading(before: Cycle, reading: Reading) -> Cycle {
+  var cycle = before
+  cycle.tick(reading)
+  cycle
+}
+
 // `still_minutes` counts the latest minutes in a row in which nothing flowed through the coil.
 spec data Witness { still_minutes: Int, has_drained: Bool, has_chilled: Bool }
 
@@ -31,11 +51,11 @@ spec data Watched { coil: Cycle, witness: Witness }
 spec fn after_event(before: Watched, event: Event) -> Watched {
   var coil = before.coil, witness = before.witness
   match event {
-    :start_defrost => coil.start_defrost()
-    :end_melt => coil.end_melt()
+    :start_defrost => coil = after_starting(coil)
+    :end_melt => coil = after_ending(coil)
     :minute(reading) => {
       if not coil.is_fan_on() { witness = after_seeing(witness, reading) }
-      coil.tick(reading)
+      coil = after_reading(coil, reading)
     }
   }
 

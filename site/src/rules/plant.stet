@@ -1,6 +1,7 @@
 // A warehouse with its interlock and its meters, which the console or the timers can run.
 import ./bank { Bank, may_start }
 import ./coil { Jam }
+import ./fan_safety { after_ending, after_reading, after_starting }
 import ./layout { CoilId, coils }
 import ./trucks { minutes_per_day }
 import ./warehouse { OpenDoors, Warehouse, Weather }
@@ -31,6 +32,9 @@ pub type Plant {
   // Only the last day's are kept.
   pub readonly defrosts: List<Defrost> = [],
 }
+  // Only these move a coil to another stage, and only `run` lets time pass in the warehouse.
+  claim every method except [start_defrost, end_melt, run] { @bank == old @bank }
+  claim every method except [set_jam, run] { identical(@warehouse, old @warehouse) }
 
 pub fn Plant.new() -> Plant { Plant { warehouse: Warehouse(), bank: Bank() } }
 
@@ -46,18 +50,47 @@ pub fn Plant.start_defrost(edit self, coil: CoilId, starter: Starter, now: Int) 
   // The interlock goes by sensors, but this is about what the coils are really doing.
   claim if succeeds { others_at_work(old self, coil) >= 2 }
   claim succeeds == may_start(old @bank, coil, old @warehouse.readings())
+  claim if fails { identical(self, old self) }
+  claim if succeeds { @bank.cycles[coil] == after_starting(old @bank.cycles[coil]) }
+  claim every other: CoilId {
+    other == coil or @bank.cycles[other] == old @bank.cycles[other]
+  }
 
   @bank.start_defrost(coil, @warehouse.readings())
   @meters.defrosts += 1
   @defrosts.push(Defrost { coil, starter, started: now })
 }
 
-pub fn Plant.end_melt(edit self, coil: CoilId) { @bank.end_melt(coil) }
+pub fn Plant.end_melt(edit self, coil: CoilId) {
+  claim @bank.cycles[coil] == after_ending(old @bank.cycles[coil])
+  claim every other: CoilId {
+    other == coil or @bank.cycles[other] == old @bank.cycles[other]
+  }
+
+  @bank.end_melt(coil)
+}
 
 pub fn Plant.set_jam(edit self, coil: CoilId, jam: Jam) { @warehouse.set_jam(coil, jam) }
 
+spec fn after_a_minute(
+  before: Warehouse,
+  bank: Bank,
+  doors: OpenDoors,
+  weather: Weather,
+) -> Warehouse {
+  var warehouse = before
+  _ = warehouse.run(bank, doors, weather)
+  warehouse
+}
+
 // Runs through the minute that ends at `now`.
 pub fn Plant.run(edit self, now: Int, doors: OpenDoors, weather: Weather) {
+  // One minute passes in the warehouse, and each coil counts it once, by what its sensors then say.
+  claim identical(@warehouse, after_a_minute(old @warehouse, old @bank, doors, weather))
+  claim every coil: CoilId {
+    @bank.cycles[coil] == after_reading(old @bank.cycles[coil], @warehouse.readings()[coil])
+  }
+
   for work in @warehouse.run(@bank, doors, weather) {
     @meters.compressor += work.compressor / 60.0
     @meters.fans += work.fan / 60.0
