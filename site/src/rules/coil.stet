@@ -63,6 +63,16 @@ table next_flow(stage: Stage, jam: Jam, flow: Flow) -> Flow {
 // `moisture` is the water that a clean coil would catch from the air in this minute, and
 // `gas_supply` is the share of the gas that it asks for that it would get.
 pub fn Coil.run(edit self, stage: Stage, air: F64, moisture: F64, gas_supply: F64 = 1.0) -> Work {
+  claim @jam == old @jam
+
+  // Gas gets in only during a melt, and stays after it only if its valve is stuck open.
+  claim if @flow == :hot_gas {
+    stage == :melting or (old @flow == :hot_gas and @jam == :gas_open)
+  }
+
+  // A stopped fan draws no power and cools no air.
+  claim if stage != :cooling { result.fan == 0.0 and result.cooling == 0.0 }
+
   @flow = next_flow(stage, @jam, @flow)
   var work = match @flow {
     :refrigerant => if stage == :cooling { @cool(air, moisture) } else { @chill() }

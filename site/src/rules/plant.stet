@@ -32,6 +32,10 @@ pub type Plant {
   // Only the last day's are kept.
   pub readonly defrosts: List<Defrost> = [],
 }
+  // Whatever is jammed, no fan ever blows over hot gas, and none gets in once a coil has drained.
+  claim every coil: CoilId {
+    if @bank.cycles[coil].stage is :chilling | :cooling { @warehouse.coils[coil].flow != :hot_gas }
+  }
   // Only these move a coil to another stage, and only `run` lets time pass in the warehouse.
   claim every method except [start_defrost, end_melt, run] { @bank == old @bank }
   claim every method except [set_jam, run] { identical(@warehouse, old @warehouse) }
@@ -42,13 +46,25 @@ spec fn others_at_work(plant: Plant, coil: CoilId) -> Int {
   coils.count(
     other => other != coil
       and plant.bank.cycles[other].is_fan_on()
+      and plant.warehouse.coils[other].flow == :refrigerant
       and plant.warehouse.coils[other].jam != :liquid_shut
+  )
+}
+
+spec fn others_on_gas(plant: Plant, coil: CoilId) -> Int {
+  coils.count(
+    other => other != coil
+      and (plant.bank.cycles[other].stage is :pumping_out | :melting
+        or plant.warehouse.coils[other].flow == :hot_gas)
   )
 }
 
 pub fn Plant.start_defrost(edit self, coil: CoilId, starter: Starter, now: Int) {
   // The interlock goes by sensors, but this is about what the coils are really doing.
-  claim if succeeds { others_at_work(old self, coil) >= 2 }
+  claim if succeeds {
+    others_at_work(old self, coil) >= 2 + 2 * others_on_gas(old self, coil)
+  }
+
   claim succeeds == may_start(old @bank, coil, old @warehouse.readings())
   claim if fails { identical(self, old self) }
   claim if succeeds { @bank.cycles[coil] == after_starting(old @bank.cycles[coil]) }
@@ -89,6 +105,20 @@ pub fn Plant.run(edit self, now: Int, doors: OpenDoors, weather: Weather) {
   claim identical(@warehouse, after_a_minute(old @warehouse, old @bank, doors, weather))
   claim every coil: CoilId {
     @bank.cycles[coil] == after_reading(old @bank.cycles[coil], @warehouse.readings()[coil])
+  }
+
+  // Gas reaches no coil but through a defrost that the interlock allowed.
+  claim every coil: CoilId {
+    if @warehouse.coils[coil].flow == :hot_gas and old @warehouse.coils[coil].flow != :hot_gas {
+      old @bank.cycles[coil].stage == :melting
+    }
+  }
+
+  // A fan restarts only over metal that's really cold, and really getting refrigerant.
+  claim every coil: CoilId {
+    if @bank.cycles[coil].is_fan_on() and not old @bank.cycles[coil].is_fan_on() {
+      @warehouse.coils[coil].flow == :refrigerant and @warehouse.coils[coil].metal < -14.99
+    }
   }
 
   for work in @warehouse.run(@bank, doors, weather) {

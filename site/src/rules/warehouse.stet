@@ -48,10 +48,17 @@ pub fn Warehouse.readings(self) -> Readings {
   claim every coil: CoilId { result[coil] == @reading(coil) }
   claim every coil: CoilId { result[coil].flow == @coils[coil].flow }
 
+  // Metal that reads as chilled is chilled, to within the sensor's last digit.
+  claim every coil: CoilId {
+    if result[coil].metal <= -15_00 { @coils[coil].metal < -14.99 }
+  }
+
   [@reading(0), @reading(1), @reading(2), @reading(3), @reading(4), @reading(5)]
 }
 
 fn Warehouse.reading(self, coil: CoilId) -> Reading {
+  claim if result.metal <= -15_00 { @coils[coil].metal < -14.99 }
+
   Reading {
     flow: @coils[coil].flow,
     air: digitized(@air[bay_of(coil)] * 100.0),
@@ -60,10 +67,25 @@ fn Warehouse.reading(self, coil: CoilId) -> Reading {
   }
 }
 
-fn digitized(value: F64) -> i32 { i32(value.round().to_int_clamped(-1_000_000, 1_000_000)) }
+// Should the physics ever give no number, that reads high, so that it can't pass for chilled metal.
+fn digitized(value: F64) -> i32 {
+  claim if result <= -15_00 { value <= -1499.25 }
+
+  if value.is_nan() { return 1_000_000 }
+  i32(value.round().to_int_clamped(-1_000_000, 1_000_000))
+}
+
+expect [-1499.4, -1499.6, -1e9, F64.nan()].map(digitized) == [-1499, -1500, -1_000_000, 1_000_000]
 
 // Runs for a minute, and returns what each coil did.
 pub fn Warehouse.run(edit self, bank: Bank, doors: OpenDoors, weather: Weather) -> List<Work> {
+  claim every coil: CoilId { @coils[coil].jam == old @coils[coil].jam }
+  claim every coil: CoilId {
+    if @coils[coil].flow == :hot_gas {
+      bank.cycles[coil].stage == :melting or old @coils[coil].flow == :hot_gas
+    }
+  }
+
   var heat = bays.map(bay => @heat_into(bay, doors[bay])), works = List<Work>()
   supply = @gas_supply(bank)
   for coil in layout.coils {
