@@ -26,6 +26,11 @@ pub spec fn after_reading(before: Cycle, reading: Reading) -> Cycle {
   cycle
 }
 
+// All that a controller can do to a coil between two minutes: nothing, start it, or end its melt.
+pub spec fn is_commanded(before: Cycle, after: Cycle) -> Bool {
+  after == before or after == after_starting(before) or after == after_ending(before)
+}
+
 // `still_minutes` counts the latest minutes in a row in which nothing flowed through the coil.
 spec data Witness { still_minutes: Int, has_drained: Bool, has_chilled: Bool }
 

@@ -88,7 +88,7 @@ pub fn Plant.end_melt(edit self, coil: CoilId) {
 
 pub fn Plant.set_jam(edit self, coil: CoilId, jam: Jam) { @warehouse.set_jam(coil, jam) }
 
-spec fn after_a_minute(
+pub spec fn after_a_minute(
   before: Warehouse,
   bank: Bank,
   doors: OpenDoors,

@@ -2,11 +2,12 @@
 // fixed timers run its twin.
 import ./alarm { Alarm, next_alarm }
 import ./coil { Jam }
+import ./fan_safety { after_ending, after_reading, after_starting, is_commanded }
 import ./forecast { Booking }
 import ./gauge { Gauge }
 import ./history { History }
 import ./layout { BayId, CoilId, bay_count, coil_count, coils }
-import ./plant { Plant }
+import ./plant { Plant, after_a_minute }
 import ./scheduler { Panel, Scheduler, is_melt_over }
 import ./timers { Timers }
 import ./trucks { Truck, extra_truck, is_door_booked, minutes_per_day, trucks_on }
@@ -27,6 +28,11 @@ pub type Simulation {
   pub weather: Weather = :damp,
   pub propped: OpenDoors = [false; bay_count],
 }
+  claim every coil: CoilId {
+    @twin.warehouse.coils[coil].jam == @plant.warehouse.coils[coil].jam
+  }
+  // Nothing reaches the twin but time and jams.
+  claim every method except [advance, run_minute, set_jam] { identical(@twin, old @twin) }
 
 pub fn Simulation.new() -> Simulation { Simulation { trucks: trucks_on(1) + trucks_on(2) } }
 
@@ -65,15 +71,49 @@ pub fn Simulation.bookings(self) -> List<Booking> {
 }
 
 pub fn Simulation.advance(edit self, minutes: Int) {
-  for _ in 0..minutes {
-    doors = @open_doors()
-    @now += 1
-    if @now % minutes_per_day == 0 { @extend_timetable() }
-    @run_console(doors)
-    @twin.run(@now, doors, @weather)
-    @timers.run(edit @twin, @now)
-    @history.record(@now, @plant, @twin, @gauges.map(gauge => gauge.frost()))
+  claim identical(some(self), after_minutes(old self, minutes))
+
+  for done in 0..minutes {
+    invariant identical(some(self), after_minutes(old self, done))
+
+    @run_minute()
   }
+}
+
+spec fn after_minutes(before: Simulation, minutes: Int) -> Simulation? {
+  if minutes <= 0 { return before }
+  a_minute_after(try after_minutes(before, minutes - 1))
+}
+
+// Only proofs call this. To them it's none if the minute panics, so they needn't rule that out.
+fn a_minute_after(take simulation: Simulation) -> Simulation? {
+  simulation.run_minute()
+  simulation
+}
+
+// Says that one minute has passed in a plant, under the doors and the weather of `conditions`. Each
+// coil counted it once by its own readings, and may then have been started or ended.
+spec fn is_a_minute_on(before: Plant, after: Plant, conditions: Simulation) -> Bool {
+  (doors, weather) = (conditions.open_doors(), conditions.weather)
+  identical(after.warehouse, after_a_minute(before.warehouse, before.bank, doors, weather))
+    and every coil: CoilId {
+      counted = after_reading(before.bank.cycles[coil], after.warehouse.readings()[coil])
+      is_commanded(counted, after.bank.cycles[coil])
+    }
+}
+
+fn Simulation.run_minute(edit self) {
+  claim @now == old @now + 1
+  claim is_a_minute_on(old @plant, @plant, old self)
+  claim is_a_minute_on(old @twin, @twin, old self)
+
+  doors = @open_doors()
+  @now += 1
+  if @now % minutes_per_day == 0 { @extend_timetable() }
+  @run_console(doors)
+  @twin.run(@now, doors, @weather)
+  @timers.run(edit @twin, @now)
+  @history.record(@now, @plant, @twin, @gauges.map(gauge => gauge.frost()))
 }
 
 // The timetable runs from yesterday to tomorrow.
@@ -87,6 +127,15 @@ fn Simulation.extend_timetable(edit self) {
 }
 
 fn Simulation.run_console(edit self, doors: OpenDoors) {
+  claim identical(
+    @plant.warehouse,
+    after_a_minute(old @plant.warehouse, old @plant.bank, doors, @weather),
+  )
+  claim every coil: CoilId {
+    counted = after_reading(old @plant.bank.cycles[coil], @plant.warehouse.readings()[coil])
+    is_commanded(counted, @plant.bank.cycles[coil])
+  }
+
   // A reading belongs to the stage that its minute was spent in, which may have just ended.
   cycles = copy @plant.bank.cycles
   @plant.run(@now, doors, @weather)
@@ -99,7 +148,17 @@ fn Simulation.run_console(edit self, doors: OpenDoors) {
   panel = @panel()
   @scheduler.take_notes(panel)
   @start_chosen_defrost(panel)
-  for coil in coils {
+  @end_finished_melts(panel)
+}
+
+fn Simulation.end_finished_melts(edit self, panel: Panel) {
+  claim identical(@plant.warehouse, old @plant.warehouse)
+  claim every coil: CoilId {
+    was = old @plant.bank.cycles[coil]
+    @plant.bank.cycles[coil] == if is_melt_over(panel, coil) { after_ending(was) } else { was }
+  }
+
+  for coil in 0..coil_count {
     if is_melt_over(panel, coil) { @plant.end_melt(coil) }
   }
 }
@@ -109,6 +168,7 @@ fn Simulation.start_chosen_defrost(edit self, panel: Panel) {
   claim every coil: CoilId {
     if old @scheduler.choose(panel) == coil {
       @plant.bank.cycles[coil].stage == :pumping_out
+        and @plant.bank.cycles[coil] == after_starting(old @plant.bank.cycles[coil])
     } else {
       @plant.bank.cycles[coil] == old @plant.bank.cycles[coil]
     }
@@ -129,6 +189,13 @@ pub fn Simulation.start_defrost(edit self, coil: CoilId) {
 pub fn Simulation.end_melt(edit self, coil: CoilId) { @plant.end_melt(coil) }
 
 pub fn Simulation.set_jam(edit self, coil: CoilId, jam: Jam) {
+  claim every other: CoilId {
+    was = old @plant.warehouse.coils[other].jam
+    @plant.warehouse.coils[other].jam == if other == coil { jam } else { was }
+  }
+
+  claim @plant.bank == old @plant.bank and @twin.bank == old @twin.bank
+
   @plant.set_jam(coil, jam)
   @twin.set_jam(coil, jam)
 }

@@ -1,4 +1,5 @@
 // The usual way to run a freezer: each coil gets gas by the clock, whether it needs it or not.
+import ./fan_safety { is_commanded }
 import ./layout { CoilId, coil_count, coils }
 import ./plant { Plant }
 
@@ -21,6 +22,11 @@ fn Timers.rings(self, coil: CoilId, now: Int) -> Bool {
 
 // The timers go through the same interlock as the console, so a turn may have to wait for gas.
 pub fn Timers.run(edit self, edit plant: Plant, now: Int) {
+  claim identical(plant.warehouse, old plant.warehouse)
+  claim every coil: CoilId {
+    is_commanded(old plant.bank.cycles[coil], plant.bank.cycles[coil])
+  }
+
   for coil in coils {
     cycle = plant.bank.cycles[coil]
     if cycle.stage == :melting and cycle.minutes >= @gas_minutes { plant.end_melt(coil) }
