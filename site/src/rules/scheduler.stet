@@ -118,7 +118,20 @@ fn is_left_without_gas(panel: Panel, coil: CoilId) -> Bool {
 
 // A coil rests after each turn. Otherwise one that can't be cleared would take every turn.
 pub fn Scheduler.take_notes(edit self, panel: Panel) {
-  for coil in coils {
+  claim @threshold == old @threshold
+  claim every coil: CoilId { @notes[coil].is_held == old @notes[coil].is_held }
+
+  // While a fan is off, its coil's rest is all still to come. Once it's on, the rest's end is
+  // fixed.
+  claim every coil: CoilId {
+    if panel.bank.cycles[coil].is_fan_on() {
+      @notes[coil] == old @notes[coil]
+    } else {
+      @notes[coil].rests_until == panel.now + 1 + if @notes[coil].has_failed { 180 } else { 60 }
+    }
+  }
+
+  for coil in 0..coil_count {
     if panel.bank.cycles[coil].stage == :cooling { continue }
     edit notes = @notes[coil]
     if is_left_without_gas(panel, coil) { notes.has_failed = true }

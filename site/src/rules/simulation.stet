@@ -1,12 +1,16 @@
 // Two identical warehouses get the same trucks, weather, doors and jams. The console runs one, and
 // fixed timers run its twin.
 import ./alarm { Alarm, next_alarm }
+import ./bank { Bank }
 import ./coil { Jam }
 import ./fan_safety { after_ending, after_reading, after_starting, is_commanded }
 import ./forecast { Booking }
 import ./gauge { Gauge }
 import ./history { History }
 import ./layout { BayId, CoilId, bay_count, coil_count, coils }
+import ./one_minute {
+  after_observing, doors_of, has_read_sensors, has_run_scheduler, is_a_minute_on, panel_of,
+}
 import ./plant { Plant, after_a_minute }
 import ./scheduler { Panel, Scheduler, is_melt_over }
 import ./timers { Timers }
@@ -31,6 +35,10 @@ pub type Simulation {
   claim every coil: CoilId {
     @twin.warehouse.coils[coil].jam == @plant.warehouse.coils[coil].jam
   }
+  // The console learns nothing, and its clock doesn't move, except as a minute passes.
+  claim every method except [advance, run_minute, run_console, read_sensors] {
+    identical(@gauges, old @gauges) and @alarms == old @alarms and @now == old @now
+  }
   // Nothing reaches the twin but time and jams.
   claim every method except [advance, run_minute, set_jam] { identical(@twin, old @twin) }
 
@@ -41,13 +49,14 @@ pub fn Simulation.is_door_open(self, door: BayId) -> Bool {
 }
 
 fn Simulation.open_doors(self) -> OpenDoors {
+  claim result == doors_of(self)
+
   [@is_door_open(0), @is_door_open(1), @is_door_open(2)]
 }
 
 // All that the console knows about its warehouse.
 pub fn Simulation.panel(self) -> Panel {
-  claim every coil: CoilId { result.frost[coil] == @gauges[coil].frost() }
-  claim result.bank == @plant.bank and result.readings == @plant.warehouse.readings()
+  claim result == panel_of(self)
 
   var frost: [Int?; coil_count] = [none; coil_count]
   for coil in 0..coil_count { frost[coil] = @gauges[coil].frost() }
@@ -91,21 +100,19 @@ fn a_minute_after(take simulation: Simulation) -> Simulation? {
   simulation
 }
 
-// Says that one minute has passed in a plant, under the doors and the weather of `conditions`. Each
-// coil counted it once by its own readings, and may then have been started or ended.
-spec fn is_a_minute_on(before: Plant, after: Plant, conditions: Simulation) -> Bool {
-  (doors, weather) = (conditions.open_doors(), conditions.weather)
-  identical(after.warehouse, after_a_minute(before.warehouse, before.bank, doors, weather))
-    and every coil: CoilId {
-      counted = after_reading(before.bank.cycles[coil], after.warehouse.readings()[coil])
-      is_commanded(counted, after.bank.cycles[coil])
-    }
-}
-
 fn Simulation.run_minute(edit self) {
   claim @now == old @now + 1
   claim is_a_minute_on(old @plant, @plant, old self)
   claim is_a_minute_on(old @twin, @twin, old self)
+  claim has_read_sensors(old self, self)
+  claim has_run_scheduler(old self, self)
+
+  // The operator's settings stay as they were.
+  claim @propped == old @propped and @weather == old @weather
+  claim @scheduler.threshold == old @scheduler.threshold
+  claim every coil: CoilId {
+    @scheduler.notes[coil].is_held == old @scheduler.notes[coil].is_held
+  }
 
   doors = @open_doors()
   @now += 1
@@ -136,19 +143,32 @@ fn Simulation.run_console(edit self, doors: OpenDoors) {
     is_commanded(counted, @plant.bank.cycles[coil])
   }
 
-  // A reading belongs to the stage that its minute was spent in, which may have just ended.
-  cycles = copy @plant.bank.cycles
-  @plant.run(@now, doors, @weather)
-  readings = @plant.warehouse.readings()
-  for coil in coils {
-    @gauges[coil].observe(cycles[coil].stage, readings[coil])
-    @alarms[coil] = next_alarm(cycles[coil].stage, readings[coil].flow, @alarms[coil])
-  }
+  claim has_read_sensors(old self, self)
+  claim has_run_scheduler(old self, self)
 
+  bank_before = copy @plant.bank
+  @plant.run(@now, doors, @weather)
+  @read_sensors(bank_before)
   panel = @panel()
   @scheduler.take_notes(panel)
   @start_chosen_defrost(panel)
   @end_finished_melts(panel)
+}
+
+// A reading belongs to the stage that its minute was spent in, which may have just ended.
+fn Simulation.read_sensors(edit self, bank_before: Bank) {
+  claim every coil: CoilId {
+    (stage, reading) = (bank_before.cycles[coil].stage, @plant.warehouse.readings()[coil])
+    identical(@gauges[coil], after_observing(old @gauges[coil], stage, reading))
+      and @alarms[coil] == next_alarm(stage, reading.flow, old @alarms[coil])
+  }
+
+  readings = @plant.warehouse.readings()
+  for coil in 0..coil_count {
+    stage = bank_before.cycles[coil].stage
+    @gauges[coil].observe(stage, readings[coil])
+    @alarms[coil] = next_alarm(stage, readings[coil].flow, @alarms[coil])
+  }
 }
 
 fn Simulation.end_finished_melts(edit self, panel: Panel) {

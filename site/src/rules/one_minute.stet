@@ -1,0 +1,99 @@
+// What a minute of the simulation has to do, for its claims. The rules are proved of the parts, and
+// this says that each part is run once and is given the truth.
+import ./alarm { next_alarm }
+import ./bank { Bank, Readings }
+import ./cycle { Stage }
+import ./fan_safety { after_ending, after_reading, after_starting, is_commanded }
+import ./gauge { Gauge }
+import ./layout { BayId, CoilId }
+import ./plant { Plant, after_a_minute }
+import ./readings { Reading }
+import ./scheduler { Panel, Scheduler, is_melt_over }
+import ./simulation { Simulation }
+import ./warehouse { OpenDoors }
+
+spec fn is_open(simulation: Simulation, door: BayId) -> Bool {
+  simulation.propped[door] or any truck in simulation.trucks {
+    truck.door == door and truck.arrives <= simulation.now < truck.leaves
+  }
+}
+
+pub spec fn doors_of(simulation: Simulation) -> OpenDoors {
+  [is_open(simulation, 0), is_open(simulation, 1), is_open(simulation, 2)]
+}
+
+// The real frost and the jams are no part of this.
+pub spec fn panel_of(simulation: Simulation) -> Panel {
+  gauges = simulation.gauges
+  Panel {
+    now: simulation.now,
+    bank: simulation.plant.bank,
+    readings: simulation.plant.warehouse.readings(),
+    frost: [
+      gauges[0].frost(),
+      gauges[1].frost(),
+      gauges[2].frost(),
+      gauges[3].frost(),
+      gauges[4].frost(),
+      gauges[5].frost(),
+    ],
+    open_doors: doors_of(simulation),
+    trucks: simulation.trucks,
+  }
+}
+
+// Says that one minute has passed in a plant, under the doors and the weather of `conditions`. Each
+// coil counted it once by its own readings, and may then have been started or ended.
+pub spec fn is_a_minute_on(before: Plant, after: Plant, conditions: Simulation) -> Bool {
+  (doors, weather) = (doors_of(conditions), conditions.weather)
+  identical(after.warehouse, after_a_minute(before.warehouse, before.bank, doors, weather))
+    and every coil: CoilId {
+      counted = after_reading(before.bank.cycles[coil], after.warehouse.readings()[coil])
+      is_commanded(counted, after.bank.cycles[coil])
+    }
+}
+
+pub spec fn after_observing(before: Gauge, stage: Stage, reading: Reading) -> Gauge {
+  var gauge = before
+  gauge.observe(stage, reading)
+  gauge
+}
+
+// Says that each gauge and alarm has been given its own coil's stage and reading, and nothing else.
+pub spec fn has_read_sensors(before: Simulation, after: Simulation) -> Bool {
+  every coil: CoilId {
+    stage = before.plant.bank.cycles[coil].stage
+    reading = after.plant.warehouse.readings()[coil]
+    identical(after.gauges[coil], after_observing(before.gauges[coil], stage, reading))
+      and after.alarms[coil] == next_alarm(stage, reading.flow, before.alarms[coil])
+  }
+}
+
+spec fn after_ticking(before: Bank, readings: Readings) -> Bank {
+  var bank = before
+  bank.tick(readings)
+  bank
+}
+
+spec fn after_notes(before: Scheduler, panel: Panel) -> Scheduler {
+  var scheduler = before
+  scheduler.take_notes(panel)
+  scheduler
+}
+
+// Says that the scheduler was shown the panel as the minute ended, and that it alone decided what
+// was started or ended.
+pub spec fn has_run_scheduler(before: Simulation, after: Simulation) -> Bool {
+  bank = after_ticking(before.plant.bank, after.plant.warehouse.readings())
+  panel = Panel { ..panel_of(after), bank }
+  after.scheduler == after_notes(before.scheduler, panel) and every coil: CoilId {
+    after.plant.bank.cycles[coil]
+      == if after.scheduler.choose(panel) == coil {
+        after_starting(bank.cycles[coil])
+      } else if is_melt_over(panel, coil) {
+        after_ending(bank.cycles[coil])
+      } else {
+        bank.cycles[coil]
+      }
+  }
+}
