@@ -66,7 +66,7 @@ pub fn start_defrost(coil: CoilId) {
 
 pub fn end_melt(coil: CoilId) { @simulation.end_melt(coil) }
 
-pub fn set_held(coil: CoilId, is_held: Bool) { @simulation.scheduler.notes[coil].is_held = is_held }
+pub fn set_held(coil: CoilId, is_held: Bool) { @simulation.set_held(coil, is_held) }
 
 pub fn set_jam(coil: CoilId, jam: Jam) { @simulation.set_jam(coil, jam) }
 
@@ -79,7 +79,7 @@ pub fn call_truck(door: BayId) {
 
 pub fn set_weather(weather: Weather) { @simulation.weather = weather }
 
-pub fn set_threshold(threshold: Threshold) { @simulation.scheduler.threshold = threshold }
+pub fn set_threshold(threshold: Threshold) { @simulation.set_threshold(threshold) }
 
 pub fn set_timer_hours(hours: Hours) { @simulation.timers.hours_apart = hours }
 

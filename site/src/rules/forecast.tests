@@ -54,8 +54,8 @@ fn booked_coils(simulation: Simulation) -> List<CoilId> {
 test "held and faulty coils aren't booked, and nor is any coil when gas is short" {
   var simulation = after(2482)
   simulation.set_jam(0, :gas_open)
-  simulation.scheduler.notes[3].is_held = true
-  simulation.scheduler.threshold = 15
+  simulation.set_held(3, true)
+  simulation.set_threshold(15)
   simulation.advance(40)
   expect booked_coils(simulation) == [1, 2, 4, 5]
   simulation.set_jam(2, :liquid_shut)

@@ -30,12 +30,12 @@ pub fn make_mischief(edit simulation: Simulation, step: Mischief) -> Int {
     :wait(minutes) => return minutes
     :start(coil) => simulation.start_defrost(coil) catch _ {}
     :end(coil) => simulation.end_melt(coil)
-    :hold(coil, is_held) => simulation.scheduler.notes[coil].is_held = is_held
+    :hold(coil, is_held) => simulation.set_held(coil, is_held)
     :jam(coil, jam) => simulation.set_jam(coil, jam)
     :prop(door, is_open) => simulation.propped[door] = is_open
     :truck(door) => _ = simulation.call_truck(door)
     :weather(weather) => simulation.weather = weather
-    :threshold(kg) => simulation.scheduler.threshold = kg
+    :threshold(kg) => simulation.set_threshold(kg)
     :timers(hours, minutes) => {
       simulation.timers.hours_apart = hours
       simulation.timers.gas_minutes = minutes

@@ -1,7 +1,7 @@
 // Two identical warehouses get the same trucks, weather, doors and jams. The console runs one, and
 // fixed timers run its twin.
 import ./alarm { Alarm, next_alarm }
-import ./bank { Bank }
+import ./bank { Bank, may_start }
 import ./coil { Jam }
 import ./fan_safety { after_ending, after_reading, after_starting, is_commanded }
 import ./forecast { Booking }
@@ -12,7 +12,7 @@ import ./one_minute {
   after_observing, doors_of, has_read_sensors, has_run_scheduler, is_a_minute_on, panel_of,
 }
 import ./plant { Plant, after_a_minute }
-import ./scheduler { Panel, Scheduler, is_melt_over }
+import ./scheduler { Panel, Scheduler, Threshold, is_melt_over }
 import ./timers { Timers }
 import ./trucks { Truck, extra_truck, is_door_booked, minutes_per_day, trucks_on }
 import ./turn { Turn }
@@ -27,7 +27,7 @@ pub type Simulation {
   pub readonly alarms: [Alarm?; coil_count] = [none; coil_count],
   pub readonly history: History = History(Plant(), Plant()),
   pub readonly latest_turn: Turn? = none,
-  pub scheduler: Scheduler = Scheduler {},
+  pub readonly scheduler: Scheduler = Scheduler {},
   pub timers: Timers = Timers {},
   pub weather: Weather = :damp,
   pub propped: OpenDoors = [false; bay_count],
@@ -38,6 +38,17 @@ pub type Simulation {
   // The console learns nothing, and its clock doesn't move, except as a minute passes.
   claim every method except [advance, run_minute, run_console, read_sensors] {
     identical(@gauges, old @gauges) and @alarms == old @alarms and @now == old @now
+  }
+  claim every pub method except [advance, set_held, set_threshold] { @scheduler == old @scheduler }
+  // The operator can start a defrost or end its melt, but can't hurry a coil or its warehouse
+  // along.
+  claim every pub method except [advance] {
+    every coil: CoilId {
+      is_commanded(old @plant.bank.cycles[coil], @plant.bank.cycles[coil])
+    }
+  }
+  claim every pub method except [advance, set_jam] {
+    identical(@plant.warehouse, old @plant.warehouse)
   }
   // Nothing reaches the twin but time and jams.
   claim every method except [advance, run_minute, set_jam] { identical(@twin, old @twin) }
@@ -203,10 +214,21 @@ fn Simulation.start_chosen_defrost(edit self, panel: Panel) {
 
 // The operator's overrides reach only the console's warehouse.
 pub fn Simulation.start_defrost(edit self, coil: CoilId) {
+  claim succeeds == may_start(old @plant.bank, coil, old @plant.warehouse.readings())
+  claim if succeeds { @plant.bank.cycles[coil].stage == :pumping_out }
+
   @plant.start_defrost(coil, :operator, @now)
 }
 
 pub fn Simulation.end_melt(edit self, coil: CoilId) { @plant.end_melt(coil) }
+
+pub fn Simulation.set_held(edit self, coil: CoilId, is_held: Bool) {
+  @scheduler.notes[coil].is_held = is_held
+}
+
+pub fn Simulation.set_threshold(edit self, threshold: Threshold) {
+  @scheduler.threshold = threshold
+}
 
 pub fn Simulation.set_jam(edit self, coil: CoilId, jam: Jam) {
   claim every other: CoilId {
@@ -216,6 +238,9 @@ pub fn Simulation.set_jam(edit self, coil: CoilId, jam: Jam) {
 
   claim @plant.bank == old @plant.bank and @twin.bank == old @twin.bank
 
+  // A gas valve can be jammed without the console's seeing anything.
+  claim if jam != :liquid_shut { panel_of(self) == panel_of(old self) }
+
   @plant.set_jam(coil, jam)
   @twin.set_jam(coil, jam)
 }
@@ -224,4 +249,13 @@ pub fn Simulation.call_truck(edit self, door: BayId) -> Truck {
   truck = extra_truck(@trucks, door, @now)
   @trucks.push(truck)
   truck
+}
+
+// Whatever the real frost and the jams, two consoles that see the same things make the same
+// bookings.
+pub proof fn bookings_go_by_what_is_seen(a: Simulation, b: Simulation) {
+  require panel_of(a) == panel_of(b), a.alarms == b.alarms, a.scheduler == b.scheduler
+  require a.propped == b.propped, a.weather == b.weather
+
+  claim a.bookings() == b.bookings()
 }

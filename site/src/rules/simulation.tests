@@ -52,7 +52,7 @@ test "until one of them defrosts, the two warehouses fare exactly alike" {
   // A timer that's set to 24 hours first rings at 04:00.
   var simulation = Simulation()
   simulation.timers.hours_apart = 24
-  for coil in coils { simulation.scheduler.notes[coil].is_held = true }
+  for coil in coils { simulation.set_held(coil, true) }
   simulation.weather = :muggy
   simulation.propped[1] = true
   simulation.set_jam(5, :liquid_shut)

@@ -67,6 +67,18 @@ fn Warehouse.reading(self, coil: CoilId) -> Reading {
   }
 }
 
+// Frost and jams reach the sensors only by what they do to the flows, temperatures and cooling.
+pub proof fn sensors_see_no_frost_or_jam(a: Warehouse, b: Warehouse) {
+  require identical(a.air, b.air), identical(a.meter_errors, b.meter_errors)
+  require every coil: CoilId {
+    a.coils[coil].flow == b.coils[coil].flow
+      and identical(a.coils[coil].metal, b.coils[coil].metal)
+      and identical(a.coils[coil].cooling, b.coils[coil].cooling)
+  }
+
+  claim a.readings() == b.readings()
+}
+
 // Should the physics ever give no number, that reads high, so that it can't pass for chilled metal.
 fn digitized(value: F64) -> i32 {
   claim if result <= -15_00 { value <= -1499.25 }
