@@ -98,6 +98,12 @@ pub fn Warehouse.run(edit self, bank: Bank, doors: OpenDoors, weather: Weather) 
     }
   }
 
+  // A fan that the interlock has stopped really is stopped.
+  claim result.size == coil_count
+  claim every coil: CoilId {
+    if not bank.cycles[coil].is_fan_on() { result[coil].fan == 0.0 and result[coil].cooling == 0.0 }
+  }
+
   var heat = bays.map(bay => @heat_into(bay, doors[bay])), works = List<Work>()
   supply = @gas_supply(bank)
   for coil in layout.coils {
