@@ -48,16 +48,28 @@ test "a queue of trucks that's days long never puts two at one door" {
   for i in 1..queue.size { expect queue[i - 1].leaves <= queue[i].arrives }
 }
 
+test "at midnight the timetable gains tomorrow, and keeps yesterday and a truck that's at its door" {
+  var simulation = Simulation()
+  simulation.advance(2 * minutes_per_day - 30)
+  late = simulation.call_truck(2)
+  simulation.advance(30)
+  expect simulation.trucks == trucks_on(2) + trucks_on(3) + [late] + trucks_on(4)
+  expect simulation.panel().open_doors == [false, false, true]
+}
+
 test "until one of them defrosts, the two warehouses fare exactly alike" {
   // A timer that's set to 24 hours first rings at 04:00.
   var simulation = Simulation()
   simulation.timers.hours_apart = 24
   for coil in coils { simulation.set_held(coil, true) }
-  simulation.weather = :muggy
+  simulation.weather = each(Weather.dry, Weather.damp, Weather.muggy)
   simulation.propped[1] = true
   simulation.set_jam(5, :liquid_shut)
+  simulation.set_jam(4, :liquid_shut)
   _ = simulation.call_truck(0)
-  simulation.advance(239)
+  simulation.advance(100)
+  simulation.set_jam(4, :free)
+  simulation.advance(139)
   (plant, twin) = (simulation.plant, simulation.twin)
   expect plant.warehouse.coils == twin.warehouse.coils and plant.warehouse.air == twin.warehouse.air
   expect plant.meters == twin.meters

@@ -26,6 +26,17 @@ test "a timer that's refused gas takes its turn as soon as there is some" {
   expect plant.defrosts.map(defrost => (Int(defrost.coil), defrost.started)) == [(2, 101)]
 }
 
+test "a timer that rings during its coil's defrost doesn't queue another" {
+  // B1's timer rings at 01:00 and 07:00, and its stuck valve keeps it draining in between.
+  var timers = Timers {}, plant = Plant()
+  plant.set_jam(2, :gas_open)
+  run_between(edit timers, edit plant, 0, 430)
+  plant.set_jam(2, :free)
+  run_between(edit timers, edit plant, 430, 780)
+  turns = plant.defrosts.filter(defrost => defrost.coil == 2)
+  expect turns.map(defrost => defrost.started) == [60, 780]
+}
+
 test "an hour's meters agree with a sum by hand" {
   var timers = Timers {}, plant = Plant()
   run_between(edit timers, edit plant, 0, 60)
