@@ -1,4 +1,4 @@
-import test_tabs { css }
+import test_tabs { BrowserTab, css }
 
 import ../browsing { open_paused, untouched }
 import ../rules/plant { Plant }
@@ -39,14 +39,17 @@ test "every figure agrees with a minute by minute count" {
   expect tab.texts(css(".verdict"))[0].starts_with("{saved.to_fixed(1)}% less electricity")
 }
 
-test "a saving that's made by letting the freezer warm up says so" {
-  tab = open_paused()
-  expect tab.count(css(".verdict.warmer")) == 0
+fn hold_every_coil(tab: BrowserTab) {
   for name in ["A1", "A2", "B1", "B2", "C1", "C2"] {
     tab.click("Coil {name}")
     tab.click("Hold")
   }
+}
 
+test "a saving that's made by letting the freezer warm up says so" {
+  tab = open_paused()
+  expect tab.count(css(".verdict.warmer")) == 0
+  hold_every_coil(tab)
   tab.click("+1 day")
   tab.click("+1 day")
   minutes = tab.texts(css("#scoreboard td")).filter_map(cell => cell.strip_suffix(" min")?.to_int())
@@ -54,4 +57,32 @@ test "a saving that's made by letting the freezer warm up says so" {
   expect tab.texts(css(".verdict.warmer"))[0].ends_with(
     "less electricity than the twin, with the air too warm for {minutes[0] - minutes[1]} min longer"
   )
+}
+
+// Neither warehouse can keep its air cold in this.
+fn open_with_every_door_propped() -> BrowserTab {
+  tab = open_paused()
+  tab.click("Muggy")
+  for door in ["A", "B", "C"] { tab.click("Prop door {door}") }
+  tab
+}
+
+test "when both freezers are too warm all day, a saving that warms the stock says so" {
+  tab = open_with_every_door_propped()
+  hold_every_coil(tab)
+  for _ in 0..3 { tab.click("+1 day") }
+  expect tab.texts(css("#scoreboard td:nth-child(2)"))[2..4] == ["−8.3 °C", "1440 min"]
+  expect tab.texts(css("#scoreboard td:nth-child(3)"))[2..4] == ["−16.5 °C", "1440 min"]
+  expect tab.texts(css(".verdict.warmer"))
+    == ["70.2% less electricity than the twin, with the stock 8.2 °C warmer"]
+}
+
+test "timers that save by letting their freezer warm up aren't shown as winning" {
+  tab = open_with_every_door_propped()
+  tab.type(css("#timer-hours"), "24")
+  tab.click("+1 day")
+  expect tab.texts(css("#scoreboard td:nth-child(2)"))[3] == "909 min"
+  expect tab.texts(css("#scoreboard td:nth-child(3)"))[3] == "1295 min"
+  expect tab.texts(css(".verdict.warmer"))
+    == ["87.3% more electricity than the twin, which had the air too warm for 386 min longer"]
 }
