@@ -3,6 +3,7 @@ import fields
 import extra/data_table
 
 import ../rules/history { Comparison, Span }
+import ../rules/verdict { Warmth, caveat_for }
 import ../session
 import ../words { degrees }
 
@@ -50,22 +51,28 @@ pub view Scoreboard() {
   </section>
 }
 
-// Electricity that was saved by letting the freezer warm up isn't shown as a win.
 view Verdict(totals: Comparison) {
   percent = totals.saving() * 100.0
-  extra_warmth = totals.plant.warm_minutes() - totals.twin.warm_minutes()
+  caveat = caveat_for(totals)
 
-  <p class="verdict" class.losing={percent < 0.0} class.warmer={extra_warmth > 0}>
+  <p class="verdict" class.losing={percent < 0.0} class.warmer={caveat is not none}>
     <b>"{percent.abs().to_fixed(1)}% "</b>
     <span>
       "{if percent < 0.0 { "more" } else { "less" }} electricity than "
-      if extra_warmth > 0 {
-        "the twin, with the air too warm for {extra_warmth} min longer"
-      } else {
-        "a twin warehouse that defrosts by the clock"
+      match caveat {
+        some(:console(warmth)) => "the twin, with {describe(warmth)}"
+        some(:twin(warmth)) => "the twin, which had {describe(warmth)}"
+        none => "a twin warehouse that defrosts by the clock"
       }
     </span>
   </p>
+}
+
+fn describe(warmth: Warmth) -> Text {
+  match warmth {
+    :air(minutes) => "the air too warm for {minutes} min longer"
+    :stock(extra) => "the stock {degrees(extra)} warmer"
+  }
 }
 
 view Scores(totals: Comparison) {
