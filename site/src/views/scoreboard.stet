@@ -54,8 +54,9 @@ pub view Scoreboard() {
 view Verdict(totals: Comparison) {
   percent = totals.saving() * 100.0
   caveat = caveat_for(totals)
+  is_losing = percent < 0.0 and caveat is not some(:twin(_))
 
-  <p class="verdict" class.losing={percent < 0.0} class.warmer={caveat is not none}>
+  <p class="verdict" class.losing={is_losing} class.warmer={caveat is not none}>
     <b>"{percent.abs().to_fixed(1)}% "</b>
     <span>
       "{if percent < 0.0 { "more" } else { "less" }} electricity than "
@@ -71,7 +72,7 @@ view Verdict(totals: Comparison) {
 fn describe(warmth: Warmth) -> Text {
   match warmth {
     :air(minutes) => "the air too warm for {minutes} min longer"
-    :stock(extra) => "the stock {degrees(extra)} warmer"
+    :stock => "warmer stock"
   }
 }
 

@@ -74,7 +74,7 @@ test "when both freezers are too warm all day, a saving that warms the stock say
   expect tab.texts(css("#scoreboard td:nth-child(2)"))[2..4] == ["−8.3 °C", "1440 min"]
   expect tab.texts(css("#scoreboard td:nth-child(3)"))[2..4] == ["−16.5 °C", "1440 min"]
   expect tab.texts(css(".verdict.warmer"))
-    == ["70.2% less electricity than the twin, with the stock 8.2 °C warmer"]
+    == ["70.2% less electricity than the twin, with warmer stock"]
 }
 
 test "timers that save by letting their freezer warm up aren't shown as winning" {
@@ -85,4 +85,5 @@ test "timers that save by letting their freezer warm up aren't shown as winning"
   expect tab.texts(css("#scoreboard td:nth-child(3)"))[3] == "1295 min"
   expect tab.texts(css(".verdict.warmer"))
     == ["87.3% more electricity than the twin, which had the air too warm for 386 min longer"]
+  expect tab.count(css(".verdict.losing")) == 0
 }
