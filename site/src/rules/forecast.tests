@@ -88,3 +88,15 @@ test "a propped door is expected to stay open, so its coil waits until its frost
   expect 140 <= booking.starts - simulation.now <= 153
   expect booking.frost == 75
 }
+
+// A1 began its defrost at minute 2478 with 44 kg, and none of that has melted by 2482.
+test "a coil whose defrost cleared nothing is booked again as soon as it can go" {
+  var simulation = after(2482)
+  if each(true, false) { simulation.end_melt(0) } else { simulation.set_jam(0, :gas_shut) }
+  simulation.advance(3)
+  booking = simulation.bookings().first_where(booking => booking.coil == 0) else panic("not booked")
+  simulation.advance(5 * 60)
+  real =
+    simulation.plant.defrosts.first_where(defrost => defrost.coil == 0 and defrost.started > 2482)
+  expect real?.started == booking.starts
+}

@@ -187,3 +187,12 @@ test "a propped door puts off its bay's real defrosts" {
   expect start_times(tab, 0, :done) == ["17:18", "22:47"]
   expect start_times(tab, 1, :done) == ["21:51"]
 }
+
+test "ending a defrost early brings its coil's next booking forward at once" {
+  tab = open_paused()
+  expect start_times(tab, 0, :booked) == ["06:29"]
+  tab.click("End early")
+
+  // A1 rests until 18:31, and then waits for the truck that leaves at 19:29.
+  expect start_times(tab, 0, :booked)[0] == "19:29"
+}
