@@ -100,3 +100,45 @@ test "a coil whose defrost cleared nothing is booked again as soon as it can go"
     simulation.plant.defrosts.first_where(defrost => defrost.coil == 0 and defrost.started > 2482)
   expect real?.started == booking.starts
 }
+
+// The ways in which a coil can lose its estimate. A defrost that's left long enough finishes.
+type Stoppage = ended_early | gas_cut_off | starved
+type Minutes = Int where 0 <= it <= 40
+
+fn stop_for_a_while(edit simulation: Simulation, coil: CoilId, how: Stoppage, minutes: Minutes) {
+  if how == :starved {
+    simulation.set_jam(coil, :liquid_shut)
+  } else {
+    simulation.start_defrost(coil)
+  }
+
+  simulation.advance(minutes)
+  if how == :ended_early { simulation.end_melt(coil) }
+  if how == :gas_cut_off { simulation.set_jam(coil, :gas_shut) }
+  while simulation.plant.bank.cycles[coil].wants_gas() { simulation.advance(1) }
+  simulation.set_jam(coil, :free)
+  simulation.advance(1)
+}
+
+test "however a coil was stopped, its booking foretells the frost that it would really have" (
+  coil: CoilId,
+  how: Stoppage,
+  stopped: Minutes,
+  since: Minutes,
+) {
+  set_time_limit(120s)
+
+  // By 15:00, coils that have been held since the start are thick with frost.
+  var simulation = Simulation()
+  for held in coils { simulation.set_held(held, true) }
+  simulation.set_threshold(15)
+  simulation.advance(15 * 60)
+  stop_for_a_while(edit simulation, coil, how, stopped)
+  simulation.advance(since)
+
+  var released = copy simulation
+  released.set_held(coil, false)
+  booking = released.bookings().first() else panic("not booked")
+  simulation.advance(booking.starts - simulation.now)
+  expect F64(booking.frost).is_near(simulation.plant.warehouse.coils[coil].frost, 12.0)
+}
