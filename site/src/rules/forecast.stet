@@ -62,7 +62,7 @@ fn Future.new(take panel: Panel, alarms: [Alarm?], is_propped: [Bool; bay_count]
   now = panel.now
   panel.trucks.retain(truck => truck.leaves > now)
   Future {
-    frost: panel.frost.map(estimate => F64(estimate else 0)),
+    frost: panel.presumed_frost.map(kg => F64(kg)),
     is_propped,
     is_stuck: alarms.map(alarm => alarm is some(:starved) | some(:leaking)),
     panel,
@@ -95,7 +95,8 @@ fn Future.imagine_coil(edit self, coil: CoilId, moisture: F64) {
     @frost[coil] += frost_per_minute + catch_rate * moisture * share
     @panel.frost[coil] = @frost[coil].round().to_int()
   } else {
-    @frost[coil] = 0.0
+    // Only a melt clears a coil, and one that's under way is expected to finish.
+    if cycle.stage == :melting { @frost[coil] = 0.0 }
     @panel.frost[coil] = none
   }
 }

@@ -27,3 +27,15 @@ test "a defrost wipes the estimate" {
   gauge.observe(:chilling, cooling(0, 8_00))
   expect gauge.frost() is none
 }
+
+test "a stopped coil is presumed to keep its frost, less what's seen to melt" {
+  var gauge = after(30, cooling(10_000, 8_00))
+  gauge.observe(:pumping_out, Reading { ..cooling(0, 0), flow: :still })
+  melting = Reading { ..cooling(0, 0), flow: :hot_gas }
+  gauge.observe(:melting, melting)
+  expect gauge.presumed_frost() == 50
+  for _ in 0..2 { gauge.observe(:melting, Reading { ..melting, metal: 0 }) }
+  expect gauge.presumed_frost() == 40
+  gauge.observe(:melting, Reading { ..melting, metal: 1_00 })
+  expect gauge.presumed_frost() == 0
+}

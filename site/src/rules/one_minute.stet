@@ -37,6 +37,14 @@ pub spec fn panel_of(simulation: Simulation) -> Panel {
       gauges[4].frost(),
       gauges[5].frost(),
     ],
+    presumed_frost: [
+      gauges[0].presumed_frost(),
+      gauges[1].presumed_frost(),
+      gauges[2].presumed_frost(),
+      gauges[3].presumed_frost(),
+      gauges[4].presumed_frost(),
+      gauges[5].presumed_frost(),
+    ],
     open_doors: doors_of(simulation),
     trucks: simulation.trucks,
   }

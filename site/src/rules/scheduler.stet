@@ -18,12 +18,13 @@ const patience_for_gas = 3
 // The estimated frost, in kg, at which a coil is due a defrost.
 pub type Threshold = Int where 15 <= it <= 90
 
-// `frost` has the gauges' estimates.
+// `frost` has the gauges' estimates. `presumed_frost` fills their gaps, for the bookings alone.
 pub data Panel {
   now: Int,
   bank: Bank,
   readings: Readings,
   frost: [Int?; coil_count],
+  presumed_frost: [Int; coil_count],
   open_doors: [Bool; bay_count],
   trucks: List<Truck>,
 }

@@ -7,6 +7,7 @@ pub fn panel_with(frost: [Int?; coil_count]) -> Panel {
     bank: Bank(),
     readings: [reading; coil_count],
     frost,
+    presumed_frost: [0; coil_count],
     open_doors: [false; bay_count],
     trucks: [],
   }

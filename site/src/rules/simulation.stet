@@ -70,12 +70,18 @@ pub fn Simulation.panel(self) -> Panel {
   claim result == panel_of(self)
 
   var frost: [Int?; coil_count] = [none; coil_count]
-  for coil in 0..coil_count { frost[coil] = @gauges[coil].frost() }
+  var presumed_frost = [0; coil_count]
+  for coil in 0..coil_count {
+    frost[coil] = @gauges[coil].frost()
+    presumed_frost[coil] = @gauges[coil].presumed_frost()
+  }
+
   Panel {
     now: @now,
     bank: @plant.bank,
     readings: @plant.warehouse.readings(),
     frost,
+    presumed_frost,
     open_doors: @open_doors(),
     trucks: @trucks,
   }
