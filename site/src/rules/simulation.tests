@@ -1,5 +1,6 @@
 import ./layout { bay_of, bays }
 import ./mischief { Mischief, make_mischief }
+import ./plant { Defrost }
 
 test "with nothing jammed, no alarm is raised and the estimates stay near the real frost" {
   var simulation = Simulation()
@@ -18,10 +19,7 @@ test "on ordinary days, the console misses every truck and beats the timers" {
   for _ in 0..4 {
     simulation.advance(minutes_per_day)
     expect simulation.plant.defrosts.size >= 8
-    for defrost in simulation.plant.defrosts {
-      until = defrost.ended else simulation.now
-      expect not is_door_booked(simulation.trucks, bay_of(defrost.coil), defrost.started, until)
-    }
+    for defrost in simulation.plant.defrosts { expect not meets_a_truck(simulation, defrost) }
   }
 
   expect simulation.plant.meters.energy() < simulation.twin.meters.energy()
@@ -102,4 +100,20 @@ test "bookings treat a propped door as one whose truck never leaves" (
     expect simulation.bookings() == with_trucks_for_props(simulation).bookings()
     simulation.advance(minutes)
   }
+}
+
+fn meets_a_truck(simulation: Simulation, defrost: Defrost) -> Bool {
+  until = defrost.ended else simulation.now
+  is_door_booked(simulation.trucks, bay_of(defrost.coil), defrost.started, until)
+}
+
+test "at the highest threshold, the long defrosts still miss every truck" {
+  var simulation = Simulation()
+  simulation.set_threshold(90)
+  for _ in 0..30 {
+    simulation.advance(minutes_per_day)
+    expect simulation.plant.defrosts.filter(defrost => meets_a_truck(simulation, defrost)) == []
+  }
+
+  expect simulation.plant.meters.defrosts > 100
 }
