@@ -117,3 +117,36 @@ test "at the highest threshold, the long defrosts still miss every truck" {
 
   expect simulation.plant.meters.defrosts > 100
 }
+
+type ProppedMinutes = Int where 60 <= it <= 600
+
+// A timetable seldom has a gap that's only just long enough, so this tries every gap.
+test "whatever its frost, a coil that can wait is cooling again before its truck comes" (
+  coil: CoilId,
+  weather: Weather,
+  minutes: ProppedMinutes,
+) {
+  set_time_limit(120s)
+  var frosted = Simulation(), door = bay_of(coil), gaps_taken = 0
+  for held in coils { frosted.set_held(held, true) }
+  frosted.weather = weather
+  frosted.propped[door] = true
+  for _ in 0..minutes {
+    // At 130 kg a coil is urgent under any threshold, and doesn't wait for trucks.
+    if (frosted.gauges[coil].frost() else 0) < 120 { frosted.advance(1) }
+  }
+
+  frosted.propped[door] = false
+  frosted.set_held(coil, false)
+  frost = frosted.gauges[coil].frost() else panic("it has no estimate")
+  frosted.set_threshold((frost - 5).clamp(15, 90))
+  for gap in 20..=60 {
+    var simulation = copy frosted
+    simulation.trucks = [Truck { door, arrives: frosted.now + gap, leaves: frosted.now + 100 }]
+    simulation.advance(gap)
+    expect simulation.plant.bank.cycles[coil].is_fan_on()
+    gaps_taken += simulation.plant.meters.defrosts
+  }
+
+  expect gaps_taken > 0 or frost <= 15
+}
