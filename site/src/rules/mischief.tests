@@ -144,8 +144,9 @@ fn Umpire.is_eligible(self, before: Plant, after: Simulation, coil: CoilId) -> B
   drawing = others.count(
     other => is_still_asking(before, other) or plant.warehouse.coils[other].flow == :hot_gas
   )
+  clear_until = after.now + 35 + max(frost - 60, 0) / 4
   is_truck_near = after.trucks.any(
-    truck => truck.door == door and truck.leaves > after.now and truck.arrives < after.now + 35
+    truck => truck.door == door and truck.leaves > after.now and truck.arrives < clear_until
   )
   is_bay_ready =
     not after.propped[door] and not is_truck_near and running.count(other => other / 2 == door) == 2

@@ -4,9 +4,6 @@ import ./bank { Bank, Readings, may_start }
 import ./layout { CoilId, bay_count, bay_of, coil_count, coils, partner_of }
 import ./trucks { Truck, is_door_booked }
 
-// A defrost is started only if its door should stay shut for this long.
-pub const clear_minutes = 35
-
 // With this many kg over the threshold, a coil can no longer wait for its door or its partner.
 pub const urgent_margin = 40
 
@@ -37,6 +34,9 @@ pub data Scheduler {
   notes: [Notes; coil_count] = [Notes {}; coil_count],
 }
 
+// A defrost is started only if its door should stay shut for this long. Thick frost takes longer.
+fn clear_minutes(frost: Int) -> Int { max(35, 20 + frost / 4) }
+
 // Whether a coil may be picked, or else the first reason why not.
 pub type Standing =
   | eligible
@@ -61,7 +61,7 @@ pub fn Scheduler.standing(self, panel: Panel, coil: CoilId) -> Standing {
   if frost < @threshold + urgent_margin {
     door = bay_of(coil)
     if panel.open_doors[door] { return :door_open }
-    if is_door_booked(panel.trucks, door, panel.now, panel.now + clear_minutes) {
+    if is_door_booked(panel.trucks, door, panel.now, panel.now + clear_minutes(frost)) {
       return :truck_due
     }
 
@@ -74,7 +74,8 @@ pub fn Scheduler.standing(self, panel: Panel, coil: CoilId) -> Standing {
 spec fn is_eligible(scheduler: Scheduler, panel: Panel, coil: CoilId) -> Bool {
   frost = panel.frost[coil] else return false
   is_door_quiet = not panel.open_doors[coil / 2] and every truck in panel.trucks {
-    truck.door != coil / 2 or truck.leaves <= panel.now or truck.arrives >= panel.now + 35
+    is_far_off = truck.arrives >= panel.now + 35 and truck.arrives >= panel.now + 20 + frost / 4
+    truck.door != coil / 2 or truck.leaves <= panel.now or is_far_off
   }
 
   is_bay_cooled =
