@@ -47,3 +47,12 @@ test "an hour's meters agree with a sum by hand" {
   expect plant.meters.fans.is_near(6.0 * 1.4 * 1.125, 0.1)
   expect (plant.meters.gas, plant.meters.warm_minutes) == (0.0, 0)
 }
+
+test "when there isn't gas for every turn, the last coil still gets its share" {
+  // With A1 leaking, there's gas for one defrost at a time, and five don't fit in three hours.
+  var timers = Timers { hours_apart: 3, gas_minutes: 45 }, plant = Plant()
+  plant.set_jam(0, :gas_open)
+  run_between(edit timers, edit plant, 0, 3 * 1440)
+  turns = coils[1..].map(coil => plant.defrosts.count(defrost => defrost.coil == coil))
+  expect turns.filter(count => count < 4) == []
+}
