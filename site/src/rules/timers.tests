@@ -1,3 +1,5 @@
+import ./coil { Jam }
+
 fn run_between(edit timers: Timers, edit plant: Plant, from: Int, until: Int) {
   for now in from + 1..=until {
     plant.run(now, [false; 3], :damp)
@@ -55,4 +57,34 @@ test "when there isn't gas for every turn, the last coil still gets its share" {
   run_between(edit timers, edit plant, 0, 3 * 1440)
   turns = coils[1..].map(coil => plant.defrosts.count(defrost => defrost.coil == coil))
   expect turns.filter(count => count < 4) == []
+}
+
+// Only short periods make the turns queue.
+type FewHours = Int where 3 <= it <= 5
+
+test "no coil has two turns while another waits for one" (
+  hours_apart: FewHours,
+  gas_minutes: GasMinutes,
+  jams: [(CoilId, Jam); 2],
+) {
+  var timers = Timers { hours_apart, gas_minutes }, plant = Plant()
+  for (coil, jam) in jams { plant.set_jam(coil, jam) }
+
+  // For each coil whose timer has rung, the coils that have gone since.
+  var gone_ahead = Map<CoilId, List<CoilId>>()
+  for now in 1..=1440 {
+    plant.run(now, [false; 3], :damp)
+    running = coils.filter(coil => plant.bank.cycles[coil].is_fan_on())
+    for coil in running {
+      if timers.rings(coil, now) { _ = gone_ahead.get_or_insert(coil, []) }
+    }
+
+    timers.run(edit plant, now)
+    started = running.filter(coil => not plant.bank.cycles[coil].is_fan_on())
+    for coil in started { expect gone_ahead.swap_remove(coil) is not none }
+    for _, edit ahead in gone_ahead {
+      expect not started.any(coil => ahead.has(coil))
+      ahead.extend(started)
+    }
+  }
 }
