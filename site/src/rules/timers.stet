@@ -9,7 +9,8 @@ pub type GasMinutes = Int where 10 <= it <= 45
 pub data Timers {
   hours_apart: Hours = 6,
   gas_minutes: GasMinutes = 25,
-  is_waiting: [Bool; coil_count] = [false; coil_count],
+  // The coils whose timers have rung, in the order that they did.
+  waiting: List<CoilId> = [],
 }
 
 // The coils' turns are spread evenly, and a bay never has two in a row.
@@ -30,10 +31,13 @@ pub fn Timers.run(edit self, edit plant: Plant, now: Int) {
   for coil in coils {
     cycle = plant.bank.cycles[coil]
     if cycle.stage == :melting and cycle.minutes >= @gas_minutes { plant.end_melt(coil) }
-    if cycle.stage == :cooling and @rings(coil, now) { @is_waiting[coil] = true }
-    if @is_waiting[coil] {
-      plant.start_defrost(coil, :timer, now) catch _ { continue }
-      @is_waiting[coil] = false
+    if cycle.stage == :cooling and @rings(coil, now) and not @waiting.has(coil) {
+      @waiting.push(coil)
     }
+  }
+
+  for coil in copy @waiting {
+    plant.start_defrost(coil, :timer, now) catch _ { continue }
+    @waiting.retain(other => other != coil)
   }
 }
