@@ -44,3 +44,10 @@ test "nothing melts once every other coil has stopped cooling" {
 
   expect warehouse.coils[0].frost == 30.0
 }
+
+test "a freezer that has stopped cooling warms up to the air outside, and no further" {
+  var warehouse = Warehouse()
+  for coil in layout.coils { warehouse.set_jam(coil, :liquid_shut) }
+  for _ in 0..60 * 1440 { _ = warehouse.run(Bank(), all_shut, :damp) }
+  for air in warehouse.air { expect air.is_near(14.0, 0.1) }
+}
