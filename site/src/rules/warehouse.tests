@@ -51,3 +51,24 @@ test "a freezer that has stopped cooling warms up to the air outside, and no fur
   for _ in 0..60 * 1440 { _ = warehouse.run(Bank(), all_shut, :damp) }
   for air in warehouse.air { expect air.is_near(14.0, 0.1) }
 }
+
+type Celsius = Int where -34 <= it <= 35
+
+test "without hot gas, no bay gets warmer than the warmest thing in or around the freezer" (
+  air: [Celsius; bay_count],
+  stock: [Celsius; bay_count],
+  doors: OpenDoors,
+  jams: [Jam; coil_count],
+) {
+  var warehouse = Warehouse(), warmest = 14.0
+  for coil in layout.coils { warehouse.set_jam(coil, jams[coil]) }
+  for bay in bays {
+    (warehouse.air[bay], warehouse.stock[bay]) = (F64(air[bay]), F64(stock[bay]))
+    warmest = max(warmest, F64(max(air[bay], stock[bay])))
+  }
+
+  for _ in 0..1440 {
+    _ = warehouse.run(Bank(), doors, :muggy)
+    expect warehouse.air.all(now => now <= warmest) and warehouse.stock.all(now => now <= warmest)
+  }
+}
