@@ -12,6 +12,7 @@ const stock_heat_capacity = 9000.0
 const stock_conductance = 4.0
 const mixing_conductance = 2.5
 const wall_heat = 21.0
+const wall_conductance = 1.5
 const door_conductance = 0.6
 const outside_air = 14.0
 const seeping_moisture = 0.022
@@ -135,7 +136,11 @@ fn Warehouse.heat_into(self, bay: BayId, is_door_open: Bool) -> F64 {
   neighbors = bays.filter(other => (other - bay).abs() == 1)
   mixed = neighbors.sum(other => mixing_conductance * (@air[other] - @air[bay]))
   through_door = if is_door_open { door_conductance * (outside_air - @air[bay]) } else { 0.0 }
-  wall_heat + mixed + through_door
+
+  // The walls' load is taken as steady below 0 °C. Above that it dies away, as it has to by the
+  // time that the bay is as warm as the air outside.
+  through_walls = min(wall_heat, wall_conductance * (outside_air - @air[bay]))
+  through_walls + mixed + through_door
 }
 
 fn moisture_at(coil: CoilId, doors: OpenDoors, weather: Weather) -> F64 {
