@@ -1,4 +1,4 @@
-import test_tabs { BrowserTab, css }
+import test_tabs { BrowserTab, css, role }
 
 import ../browsing { open_paused, run_for, style_of, untouched }
 
@@ -195,4 +195,15 @@ test "ending a defrost early brings its coil's next booking forward at once" {
 
   // A1 rests until 18:31, and then waits for the truck that leaves at 19:29.
   expect start_times(tab, 0, :booked)[0] == "19:29"
+}
+
+test "the keyboard can read a booking's times, as the pointer can" {
+  tab = open_paused()
+  tab.focus(css("#coil-lane-2 .heading"))
+  tab.press("tab")
+  expect tab.texts(role(:tooltip)) == ["Booked, 19:41 to 20:07"]
+  tab.press("left")
+  expect tab.texts(role(:tooltip)) == ["Timers' defrost, 13:00 to 13:37"]
+  tab.press("tab")
+  expect tab.is_focused(css("#coil-lane-3 .heading"))
 }

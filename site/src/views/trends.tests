@@ -58,3 +58,15 @@ test "pointing at a chart reads off an earlier time" {
   tab.hover(css("h1"))
   expect tab.texts(css("#air-chart li"))[0] == "17:20"
 }
+
+test "the keyboard can read off an earlier time, as the pointer can" {
+  tab = open_paused()
+  tab.focus("Jam a valve")
+  tab.press("tab")
+  tab.press("left")
+  expect tab.texts(css("#frost-chart li"))[0] == "17:15"
+  tab.press("pageup")
+  expect tab.texts(css("#frost-chart li"))[0] == "16:15"
+  tab.press("tab")
+  expect tab.texts(css("#frost-chart li"))[0] == "17:20"
+}
