@@ -1,4 +1,4 @@
-import test_tabs { css, open_tab, wait }
+import test_tabs { BrowserTab, css, open_tab, wait }
 
 import ./browsing { open_paused }
 
@@ -69,4 +69,38 @@ test "the page fits a phone, a tablet and a laptop" {
     tab.resize(width, 800)
     expect not tab.overflows_horizontally(css("html"))
   }
+}
+
+// Reads the focused tip and its neighbors, by the arrow keys.
+fn read_row_of_tips(tab: BrowserTab) -> List<Text> {
+  var tips = List<Text>()
+  tab.press("home")
+  loop {
+    tip = tab.attribute(css(":focus"), "data-tip") else panic("the focus has left the row")
+    if tips.last() == tip { return tips }
+    tips.push(tip)
+    tab.press("right")
+  }
+}
+
+test "the keyboard reaches every tip and every chart on the page" {
+  set_time_limit(120s)
+  tab = open_paused()
+  tab.click("Coil B1")
+  tab.click("Defrost now")
+  tab.click("+1 hour")
+
+  var tips = 0, charts = 0
+  while not tab.is_focused(css("#timer-gas")) {
+    tab.press("tab")
+    if tab.count(css("[data-tip]:focus")) == 1 { tips += read_row_of_tips(tab).size }
+    if tab.count(css("figure :focus")) == 1 {
+      tab.press("home")
+      expect tab.texts(css("figure:focus-within li"))[0] == "18:25"
+      charts += 1
+    }
+  }
+
+  expect (tips, charts) == (tab.count(css("[data-tip]")), tab.count(css("figure")))
+  expect tips > 0 and charts > 0
 }
