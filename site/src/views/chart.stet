@@ -1,5 +1,6 @@
-// A line chart of the history's periods. Its legend gives the values under the pointer, or else the
-// latest ones.
+// A line chart of the history's periods. Its legend gives the values at the time that the pointer
+// or the arrow keys have picked, or else the latest ones.
+import ../rules/history { period_minutes }
 import ../words { time_of_day }
 
 pub type Pen = console | timers | actual
@@ -41,10 +42,24 @@ fn path_of(values: [F64?], scale: Scale) -> Text {
 
 // `mark` is a level to draw a dashed line at.
 pub view Chart(title: Str, unit: Str, times: [Int], lines: [Line], mark: F64? = none, ...figure) {
-  var pointer: F64? = none
+  var picked: Int? = none
   live last = max(times.size - 1, 0)
-  live index = ((@pointer else 1.0) * F64(@last)).round().to_int_clamped(0, @last)
+  live index = (@picked else @last).clamp(0, @last)
   live scale = scale_for((lines.flat_map(line => line.values) + [mark]).filter_map(value => value))
+
+  fn pick_by_key(key: KeyEvent) {
+    @picked = match key.key {
+      "ArrowLeft" => @index - 1
+      "ArrowRight" => @index + 1
+      "PageUp" => @index - 60 / period_minutes
+      "PageDown" => @index + 60 / period_minutes
+      "Home" => 0
+      "End" => @last
+      else => return
+    }
+
+    key.prevent_default()
+  }
 
   <figure ...>
     <figcaption>
@@ -53,21 +68,25 @@ pub view Chart(title: Str, unit: Str, times: [Int], lines: [Line], mark: F64? = 
     </figcaption>
     <div
       class="plot"
-      on.pointermove={@pointer = event.x / max(event.width, 1.0)}
-      on.pointerleave={@pointer = none}
+      role="slider"
+      tabindex="0"
+      aria-label="{title} over the last 24 hours"
+      aria-valuemin="0"
+      aria-valuemax={@last}
+      aria-valuenow={@index}
+      aria-valuetext={times.get(@index).map(time => time_of_day(time))}
+      on.pointermove={@picked = (event.x / max(event.width, 1.0) * F64(@last)).round().to_int()}
+      on.pointerleave={@picked = none}
+      on.keydown={pick_by_key(event)}
+      on.blur={@picked = none}
     >
       <Grid scale={@scale} times={times}/>
-      <svg
-        viewBox="0 0 {side} {side}"
-        preserveAspectRatio="none"
-        role="img"
-        aria-label="{title} over the last 24 hours"
-      >
+      <svg viewBox="0 0 {side} {side}" preserveAspectRatio="none" aria-hidden="true">
         if mark is some(level) { <path class="mark" d="M0 {@scale.y(level)} H{side}"/> }
         for line in lines.reversed() {
           <path class="pen-{line.pen.name}" d={path_of(line.values, @scale)}/>
         }
-        if @pointer is not none {
+        if @picked is not none {
           <path class="cursor" d="M{x_at(@index, times.size)} 0 V{side}"/>
         }
       </svg>

@@ -19,6 +19,7 @@ pub view Guide(on.close) {
     <ThingsToTry/>
     <h3>"Keys"</h3>
     <shortcuts.Sheet commands={commands.commands}/>
+    <p>"Tab to a chart, or to a row of the timeline, and the arrow keys move through its times."</p>
   </dialog.Dialog>
 }
 

@@ -1,8 +1,10 @@
 // The trucks and the defrosts on one time axis, with a row for each door and each coil.
+import widgets/list_keys
+
 import ../explanations { explain_turn, short_standing }
 import ../rules/forecast { horizon }
 import ../rules/layout { BayId, CoilId, bay_name, bays, coil_name, coils_in }
-import ../rules/plant { Defrost, Starter }
+import ../rules/plant { Starter }
 import ../session
 import ../words { kilograms, time_of_day }
 
@@ -22,6 +24,8 @@ table kind_of(starter: Starter) -> Kind {
   :operator  => :manual
   :timer     => :timer
 }
+
+data Entry { kind: Kind, from: Int, until: Int }
 
 live now = session.simulation.now
 live first = @now - look_back
@@ -81,25 +85,34 @@ view DoorLane(door: BayId) {
       "Door {bay_name(door)}"
       if session.simulation.propped[door] { ", propped open" }
     </span>
-    <Track>
-      for truck in session.simulation.trucks.filter(truck => truck.door == door) key truck.arrives {
-        <Block kind={:truck} from={truck.arrives} until={truck.leaves}/>
-      }
-    </Track>
+    <Track row="door-{door}" entries={trucks_at(door)}/>
   </div>
+}
+
+fn trucks_at(door: BayId) -> List<Entry> {
+  trucks = session.simulation.trucks.filter(truck => truck.door == door)
+  trucks.map(truck => Entry { kind: :truck, from: truck.arrives, until: truck.leaves })
 }
 
 view CoilLane(coil: CoilId) {
   <div class="lane" id="coil-lane-{coil}">
     <CoilHeading coil={coil}/>
-    <Track>
-      <Defrosts defrosts={session.simulation.twin.defrosts} coil={coil}/>
-      <Defrosts defrosts={session.simulation.plant.defrosts} coil={coil}/>
-      for i, booking in session.bookings.filter(booking => booking.coil == coil) key i {
-        <Block kind={:booked} from={booking.starts} until={booking.ends}/>
-      }
-    </Track>
+    <Track row="coil-{coil}" entries={defrosts_of(coil) + bookings_of(coil)}/>
   </div>
+}
+
+fn defrosts_of(coil: CoilId) -> List<Entry> {
+  defrosts = session.simulation.twin.defrosts + session.simulation.plant.defrosts
+  defrosts.filter(defrost => defrost.coil == coil).map(defrost => Entry {
+    kind: kind_of(defrost.starter),
+    from: defrost.started,
+    until: defrost.ended else @now,
+  })
+}
+
+fn bookings_of(coil: CoilId) -> List<Entry> {
+  bookings = session.bookings.filter(booking => booking.coil == coil)
+  bookings.map(booking => Entry { kind: :booked, from: booking.starts, until: booking.ends })
 }
 
 // The bar is full at 100 kg, and has a notch at the threshold.
@@ -127,31 +140,47 @@ view CoilHeading(coil: CoilId) {
   </button>
 }
 
-view Track(children: view()) {
-  <div class="track">
+// Tab stops once in each row, at what's on now or comes next, and the arrows move along it.
+view Track(row: Str, entries: [Entry]) {
+  var focused: Int? = none
+  live shown = entries
+    .filter(entry => entry.until > @first and entry.from < @last)
+    .sorted_by(entry => entry.from)
+  live upcoming = @shown.find_where(entry => entry.until >= @now) else @shown.size
+  live tab_stop = min(@focused else @upcoming, @shown.size - 1)
+
+  fn move_focus(key: KeyEvent) {
+    move = list_keys.move_for(key.key, :row) else return
+    to = list_keys.item_after(move, Size.of(@tab_stop), @shown.size, :stop, _ => true) else return
+    key.prevent_default()
+    Window.focus("block-{row}-{to}")
+  }
+
+  <div class="track" on.keydown={move_focus(event)}>
     <span class="past" style.width="{percent(look_back)}%"></span>
-    children()
+    for i, entry in @shown key i {
+      <Block
+        entry={entry}
+        id="block-{row}-{i}"
+        tabindex={if i == @tab_stop { 0 } else { -1 }}
+        on.focus={@focused = i}
+        on.blur={@focused = none}
+      />
+    }
   </div>
 }
 
-view Defrosts(defrosts: [Defrost], coil: CoilId) {
-  for defrost in defrosts.filter(defrost => defrost.coil == coil) key defrost.started {
-    <Block kind={kind_of(defrost.starter)} from={defrost.started} until={defrost.ended else @now}/>
-  }
-}
-
-view Block(kind: Kind, from: Int, until: Int) {
-  if until <= @first or from >= @last { return }
-
-  left = max(from, @first)
-  description = "{kind.label}, {time_of_day(from)} to {time_of_day(until)}"
+view Block(entry: Entry, ...span) {
+  left = max(entry.from, @first)
+  description = "{entry.kind.label}, {time_of_day(entry.from)} to {time_of_day(entry.until)}"
 
   <span
-    class="block kind-{kind.name}"
+    ...
+    class="block kind-{entry.kind.name}"
     role="img"
     aria-label={description}
     data-tip={description}
     style.left="{percent(left - @first)}%"
-    style.width="{percent(min(until, @last) - left)}%"
+    style.width="{percent(min(entry.until, @last) - left)}%"
   ></span>
 }
