@@ -12,11 +12,11 @@ import ./one_minute {
   after_observing, doors_of, has_read_sensors, has_run_scheduler, is_a_minute_on, panel_of,
 }
 import ./plant { Plant, after_a_minute }
-import ./scheduler { Panel, Scheduler, Threshold, is_melt_over }
+import ./scheduler { Notes, Panel, Scheduler, Threshold, is_melt_over }
 import ./timers { Timers }
 import ./trucks { Truck, extra_truck, is_door_booked, minutes_per_day, trucks_on }
 import ./turn { Turn }
-import ./warehouse { OpenDoors, Weather }
+import ./warehouse { OpenDoors, Warehouse, Weather }
 
 pub type Simulation {
   pub readonly now: Int = 0,
@@ -222,17 +222,36 @@ fn Simulation.start_chosen_defrost(edit self, panel: Panel) {
 pub fn Simulation.start_defrost(edit self, coil: CoilId) {
   claim succeeds == may_start(old @plant.bank, coil, old @plant.warehouse.readings())
   claim if succeeds { @plant.bank.cycles[coil].stage == :pumping_out }
+  claim every other: CoilId {
+    (other == coil and succeeds) or @plant.bank.cycles[other] == old @plant.bank.cycles[other]
+  }
 
   @plant.start_defrost(coil, :operator, @now)
 }
 
-pub fn Simulation.end_melt(edit self, coil: CoilId) { @plant.end_melt(coil) }
+pub fn Simulation.end_melt(edit self, coil: CoilId) {
+  claim every other: CoilId {
+    was = old @plant.bank.cycles[other]
+    @plant.bank.cycles[other] == if other == coil { after_ending(was) } else { was }
+  }
+
+  @plant.end_melt(coil)
+}
 
 pub fn Simulation.set_held(edit self, coil: CoilId, is_held: Bool) {
+  // No rest is cut short, and no other hold is touched.
+  claim @scheduler.threshold == old @scheduler.threshold
+  claim every other: CoilId {
+    was = old @scheduler.notes[other]
+    @scheduler.notes[other] == if other == coil { Notes { ..was, is_held } } else { was }
+  }
+
   @scheduler.notes[coil].is_held = is_held
 }
 
 pub fn Simulation.set_threshold(edit self, threshold: Threshold) {
+  claim @scheduler == Scheduler { ..old @scheduler, threshold }
+
   @scheduler.threshold = threshold
 }
 
@@ -243,12 +262,24 @@ pub fn Simulation.set_jam(edit self, coil: CoilId, jam: Jam) {
   }
 
   claim @plant.bank == old @plant.bank and @twin.bank == old @twin.bank
+  claim is_only_jammed(old @plant.warehouse, @plant.warehouse)
+  claim is_only_jammed(old @twin.warehouse, @twin.warehouse)
 
   // A gas valve can be jammed without the console's seeing anything.
   claim if jam != :liquid_shut { panel_of(self) == panel_of(old self) }
 
   @plant.set_jam(coil, jam)
   @twin.set_jam(coil, jam)
+}
+
+// A jam may stop refrigerant at once. It starts no flow, and changes no frost or temperature.
+spec fn is_only_jammed(before: Warehouse, after: Warehouse) -> Bool {
+  identical(after.air, before.air) and identical(after.stock, before.stock) and every coil: CoilId {
+    (was, now) = (before.coils[coil], after.coils[coil])
+    identical(now.frost, was.frost)
+      and identical(now.metal, was.metal)
+      and (now.flow == was.flow or (was.flow == :refrigerant and now.flow == :still))
+  }
 }
 
 pub fn Simulation.call_truck(edit self, door: BayId) -> Truck {
