@@ -48,10 +48,27 @@ pub fn Cycle.tick(edit self, reading: Reading) {
   claim @stage == old @stage or @stage == stage_after(old @stage)
   claim if old @stage == :cooling { @stage == :cooling }
 
+  // Never restarting a fan would keep rule 2, so a coil that's ready has to move on.
+  claim if is_ready(old self, reading) { @stage == stage_after(old @stage) }
+  claim if @stage == old @stage and (@stage != :draining or reading.flow == :still) {
+    @minutes == min(old @minutes + 1, 45)
+  }
+
   // A valve that's stuck open keeps the coil wet, so its draining starts again.
   is_wetted = @stage == :draining and reading.flow != :still
   @minutes = if is_wetted { 0 } else { min(@minutes + 1, longest_melt_minutes) }
   if @is_stage_over(reading) { self = entering(stage_after(@stage)) }
+}
+
+spec fn is_ready(before: Cycle, reading: Reading) -> Bool {
+  minutes = before.minutes + 1
+  match before.stage {
+    :cooling => false
+    :pumping_out => minutes >= 3
+    :melting => minutes >= 45
+    :draining => minutes >= 6 and reading.flow == :still
+    :chilling => minutes >= 3 and reading.flow == :refrigerant and reading.metal <= -15_00
+  }
 }
 
 fn Cycle.is_stage_over(self, reading: Reading) -> Bool {
