@@ -9,7 +9,8 @@ pub table Alarm | label: Str | advice: Str {
 }
 
 // Takes the stage that a minute was spent in, and the alarm from before it. A valve that won't open
-// can be tested only by a defrost, so that alarm stands until the next one.
+// can be tested only by a defrost, so that alarm stands until the next one, or until another
+// alarm takes its place.
 pub table next_alarm(stage: Stage, flow: Flow, standing: Alarm?) -> Alarm? {
   :cooling or :chilling | :still   | _             => :starved
   :draining             | :hot_gas | _             => :leaking
