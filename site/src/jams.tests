@@ -1,0 +1,91 @@
+// What jammed valves do to defrosts, as the operator sees it. The page opens at 17:22, with A1
+// melting and A2 covering for it. In the twin, C2 is melting.
+import test_tabs { BrowserTab, css }
+
+import ./browsing { open_paused, run_for }
+
+with test_tabs
+
+const cut_short = "Its defrost was cut short because too few coils were cooling."
+
+fn starve(tab: BrowserTab, names: [Str]) {
+  for name in names {
+    tab.click("Coil {name}")
+    tab.type("Jam a valve", "Refrigerant valve shut")
+  }
+}
+
+fn defrost(tab: BrowserTab, name: Str) {
+  tab.click("Coil {name}")
+  tab.click("Defrost now")
+}
+
+fn run_until(tab: BrowserTab, time: Str) {
+  while not tab.texts(css(".clock"))[0].ends_with(time) { run_for(tab, 1) }
+}
+
+fn stage_of(tab: BrowserTab, name: Str) -> Text {
+  tab.click("Coil {name}")
+  tab.texts(css("[aria-current=step]"))[0]
+}
+
+fn said_of(tab: BrowserTab, name: Str) -> Text {
+  tab.click("Coil {name}")
+  tab.texts(css(".why"))[0]
+}
+
+fn twins_c2(tab: BrowserTab) -> Text {
+  tab.click("Twin on timers")
+  tag = tab.texts(css(".tag"))[5]
+  tab.click("Console's freezer")
+  tag
+}
+
+test "a defrost that loses every supplier is cut short in both freezers, and says why" {
+  tab = open_paused()
+  starve(tab, ["A2", "B1", "B2", "C1", "C2"])
+  run_until(tab, "17:23")
+  expect (stage_of(tab, "A1"), said_of(tab, "A1")) == ("Draining", cut_short)
+  expect twins_c2(tab) == "C2 Draining"
+  run_until(tab, "17:28")
+  expect stage_of(tab, "A1") == "Draining"
+  run_until(tab, "17:29")
+  expect stage_of(tab, "A1") == "Chilling"
+  run_until(tab, "17:31")
+  expect (stage_of(tab, "A1"), said_of(tab, "A1")) == ("Chilling", cut_short)
+  run_until(tab, "17:32")
+  expect stage_of(tab, "A1") == "Cooling"
+  expect said_of(tab, "A1") == "Its frost can't be judged until it has been cooling for a while."
+  run_until(tab, "17:42")
+  expect said_of(tab, "A1") == "It has had a turn, and rests until 18:32."
+}
+
+test "one supplier is too few, so both defrosts are cut short, but the twin has three" {
+  tab = open_paused()
+  defrost(tab, "B1")
+  starve(tab, ["B2", "C1", "C2"])
+  run_until(tab, "17:23")
+  for name in ["A1", "B1"] {
+    expect (stage_of(tab, name), said_of(tab, name)) == ("Draining", cut_short)
+  }
+
+  run_until(tab, "17:27")
+  expect twins_c2(tab) == "C2 Melting"
+  run_until(tab, "17:28")
+  expect twins_c2(tab) == "C2 Draining"
+  run_until(tab, "17:31")
+  expect (stage_of(tab, "A1"), stage_of(tab, "B1")) == ("Chilling", "Chilling")
+  run_until(tab, "17:32")
+  expect (stage_of(tab, "A1"), stage_of(tab, "B1")) == ("Cooling", "Cooling")
+}
+
+test "two suppliers keep two melts going, slowly" {
+  tab = open_paused()
+  defrost(tab, "B1")
+  starve(tab, ["C1", "C2"])
+  run_until(tab, "18:05")
+  expect (stage_of(tab, "A1"), stage_of(tab, "B1")) == ("Melting", "Melting")
+  run_until(tab, "18:06")
+  expect (stage_of(tab, "A1"), stage_of(tab, "B1")) == ("Draining", "Draining")
+  expect said_of(tab, "A1") == "It has to drip for 6 more min with the gas off."
+}
