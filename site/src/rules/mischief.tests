@@ -52,10 +52,15 @@ fn is_cooling(plant: Plant, coil: CoilId) -> Bool {
   is_fan_on(plant, coil) and unit.flow == :refrigerant and unit.jam != :liquid_shut
 }
 
-fn is_drawing(plant: Plant, coil: CoilId) -> Bool {
+fn is_asking(plant: Plant, coil: CoilId) -> Bool {
   plant.bank.cycles[coil].stage is :pumping_out | :melting
-    or plant.warehouse.coils[coil].flow == :hot_gas
 }
+
+fn is_drawing(plant: Plant, coil: CoilId) -> Bool {
+  is_asking(plant, coil) or plant.warehouse.coils[coil].flow == :hot_gas
+}
+
+fn suppliers(plant: Plant) -> Int { coils.count(coil => is_cooling(plant, coil)) }
 
 // Rule 1: two other coils are cooling for this one, and two for each other that draws gas.
 fn has_suppliers(plant: Plant, coil: CoilId) -> Bool {
@@ -77,6 +82,7 @@ fn Watch.see_minute(edit self, before: Plant, after: Plant) {
     seen.still_minutes = if unit.flow == :still { seen.still_minutes + 1 } else { 0 }
     seen.has_drained = seen.still_minutes >= 6 or (seen.has_drained and unit.flow != :hot_gas)
     expect 0.0 <= unit.frost <= 240.0 and -35.0 < unit.metal < 35.0
+    if is_asking(after, coil) { expect suppliers(after) >= 2 }
   }
 
   @see_change(before, after)
@@ -208,6 +214,29 @@ test "no mischief breaks the rules in either warehouse" (steps: List<Mischief>) 
   set_time_limit(120s)
   var audit = Audit {}
   for step in steps { audit.pass(audit.take_step(step)) }
+}
+
+type Minutes = Int where 0 <= it <= 50
+
+// Drawn steps seldom jam four coils within one defrost. The twin's B1 starts at minute 60.
+test "no rule is broken when many valves jam partway through a defrost" (
+  started: [CoilId; 2],
+  minutes: Minutes,
+  jams: [Jam; coil_count],
+  is_starved: [Bool; coil_count],
+) {
+  set_time_limit(120s)
+  var audit = Audit {}
+  audit.pass(60)
+  for coil in started { _ = audit.take_step(:start(coil)) }
+  audit.pass(minutes)
+  for coil in coils {
+    _ = audit.take_step(:jam(coil, if is_starved[coil] { :liquid_shut } else { jams[coil] }))
+  }
+
+  audit.pass(20)
+  for coil in coils { _ = audit.take_step(:jam(coil, :free)) }
+  audit.pass(40)
 }
 
 // Most jams, holds and props are undone again, so that the warehouses keep on defrosting.

@@ -59,6 +59,13 @@ spec fn others_on_gas(plant: Plant, coil: CoilId) -> Int {
   )
 }
 
+// No fan is kept off for gas that the other coils can't make.
+pub spec fn is_every_defrost_supplied(plant: Plant) -> Bool {
+  every coil: CoilId {
+    if plant.bank.cycles[coil].stage is :pumping_out | :melting { others_at_work(plant, coil) >= 2 }
+  }
+}
+
 pub fn Plant.start_defrost(edit self, coil: CoilId, starter: Starter, now: Int) {
   // The interlock goes by sensors, but this is about what the coils are really doing.
   claim if succeeds {

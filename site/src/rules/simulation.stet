@@ -11,7 +11,7 @@ import ./layout { BayId, CoilId, bay_count, coil_count, coils }
 import ./one_minute {
   after_observing, doors_of, has_read_sensors, has_run_scheduler, is_a_minute_on, panel_of,
 }
-import ./plant { Plant, after_a_minute }
+import ./plant { Plant, after_a_minute, is_every_defrost_supplied }
 import ./scheduler { Notes, Panel, Scheduler, Threshold, is_melt_over }
 import ./timers { Timers }
 import ./trucks { Truck, extra_truck, is_door_booked, minutes_per_day, trucks_on }
@@ -123,6 +123,7 @@ fn Simulation.run_minute(edit self) {
   claim is_a_minute_on(old @twin, @twin, old self)
   claim has_read_sensors(old self, self)
   claim has_run_scheduler(old self, self)
+  claim is_every_defrost_supplied(@plant) and is_every_defrost_supplied(@twin)
 
   // The operator's settings stay as they were.
   claim @propped == old @propped and @weather == old @weather
