@@ -3,6 +3,7 @@
 import test_tabs { BrowserTab, css }
 
 import ./browsing { open_paused, run_for }
+import ./rules/alarm { Alarm }
 
 with test_tabs
 
@@ -58,6 +59,17 @@ test "a defrost that loses every supplier is cut short in both freezers, and say
   expect said_of(tab, "A1") == "Its frost can't be judged until it has been cooling for a while."
   run_until(tab, "17:42")
   expect said_of(tab, "A1") == "It has had a turn, and rests until 18:32."
+}
+
+test "a coil that was cut short shows its alarm instead, for as long as it has one" {
+  tab = open_paused()
+  tab.type("Jam a valve", "Gas valve won't close")
+  starve(tab, ["A2", "B1", "B2", "C1"])
+  run_until(tab, "17:24")
+  expect said_of(tab, "A1") == Alarm.leaking.advice
+  tab.type("Jam a valve", "No jam")
+  run_until(tab, "17:25")
+  expect said_of(tab, "A1") == cut_short
 }
 
 test "one supplier is too few, so both defrosts are cut short, but the twin has three" {

@@ -6,7 +6,7 @@ import ./cycle { Stage }
 import ./fan_safety { after_ending, after_reading, after_starting, is_commanded }
 import ./gauge { Gauge }
 import ./layout { BayId, CoilId }
-import ./plant { Plant, after_a_minute }
+import ./plant { Plant, after_a_minute, has_too_few_suppliers }
 import ./readings { Reading }
 import ./scheduler { Panel, Scheduler, is_melt_over }
 import ./simulation { Simulation }
@@ -90,7 +90,7 @@ spec fn after_notes(before: Scheduler, panel: Panel) -> Scheduler {
 }
 
 // Says that the scheduler was shown the panel as the minute ended, and that it alone decided what
-// was started or ended.
+// was started or ended, unless too few coils were left to supply any defrost.
 pub spec fn has_run_scheduler(before: Simulation, after: Simulation) -> Bool {
   bank = after_ticking(before.plant.bank, after.plant.warehouse.readings())
   panel = Panel { ..panel_of(after), bank }
@@ -98,7 +98,7 @@ pub spec fn has_run_scheduler(before: Simulation, after: Simulation) -> Bool {
     after.plant.bank.cycles[coil]
       == if after.scheduler.choose(panel) == coil {
         after_starting(bank.cycles[coil])
-      } else if is_melt_over(panel, coil) {
+      } else if is_melt_over(panel, coil) or has_too_few_suppliers(bank, panel.readings) {
         after_ending(bank.cycles[coil])
       } else {
         bank.cycles[coil]

@@ -1,8 +1,8 @@
 // A warehouse with its interlock and its meters, which the console or the timers can run.
-import ./bank { Bank, may_start }
+import ./bank { Bank, Readings, may_start, suppliers_per_defrost }
 import ./coil { Jam }
 import ./fan_safety { after_ending, after_reading, after_starting }
-import ./layout { CoilId, coils }
+import ./layout { CoilId, coil_count, coils }
 import ./trucks { minutes_per_day }
 import ./warehouse { OpenDoors, Warehouse, Weather }
 
@@ -31,13 +31,21 @@ pub type Plant {
   pub readonly meters: Meters = Meters {},
   // Only the last day's are kept.
   pub readonly defrosts: List<Defrost> = [],
+  // The coils whose defrosts lost their suppliers, and whose fans haven't yet restarted.
+  pub readonly is_cut_short: [Bool; coil_count] = [false; coil_count],
 }
   // Whatever is jammed, no fan ever blows over hot gas, and none gets in once a coil has drained.
   claim every coil: CoilId {
     if @bank.cycles[coil].stage is :chilling | :cooling { @warehouse.coils[coil].flow != :hot_gas }
   }
+  claim every coil: CoilId {
+    if @is_cut_short[coil] { @bank.cycles[coil].stage is :draining | :chilling }
+  }
   // Only these move a coil to another stage, and only `run` lets time pass in the warehouse.
-  claim every method except [start_defrost, end_melt, run] { @bank == old @bank }
+  claim every method except [start_defrost, end_melt, cut_unsupplied_defrosts, run] {
+    @bank == old @bank
+  }
+  claim every method except [cut_unsupplied_defrosts, run] { @is_cut_short == old @is_cut_short }
   claim every method except [set_jam, run] { identical(@warehouse, old @warehouse) }
 
 pub fn Plant.new() -> Plant { Plant { warehouse: Warehouse(), bank: Bank() } }
@@ -73,6 +81,7 @@ pub fn Plant.start_defrost(edit self, coil: CoilId, starter: Starter, now: Int) 
   }
 
   claim succeeds == may_start(old @bank, coil, old @warehouse.readings())
+  claim if succeeds { not has_too_few_suppliers(@bank, @warehouse.readings()) }
   claim if fails { identical(self, old self) }
   claim if succeeds { @bank.cycles[coil] == after_starting(old @bank.cycles[coil]) }
   claim every other: CoilId {
@@ -91,6 +100,31 @@ pub fn Plant.end_melt(edit self, coil: CoilId) {
   }
 
   @bank.end_melt(coil)
+}
+
+pub spec fn has_too_few_suppliers(bank: Bank, readings: Readings) -> Bool {
+  coils.count(coil => bank.cycles[coil].stage == :cooling and readings[coil].flow == :refrigerant)
+    < 2
+}
+
+// This comes last in a minute, so a melt that has just finished or failed isn't said to be cut
+// short.
+pub fn Plant.cut_unsupplied_defrosts(edit self) {
+  claim is_every_defrost_supplied(self)
+  claim every coil: CoilId {
+    was = old @bank.cycles[coil]
+    is_cut = was.wants_gas() and has_too_few_suppliers(old @bank, @warehouse.readings())
+    @bank.cycles[coil] == (if is_cut { after_ending(was) } else { was })
+      and @is_cut_short[coil] == (is_cut or old @is_cut_short[coil])
+  }
+
+  if @bank.balance(@warehouse.readings()).supplying >= suppliers_per_defrost { return }
+  for coil in 0..coil_count {
+    if @bank.cycles[coil].wants_gas() {
+      @bank.end_melt(coil)
+      @is_cut_short[coil] = true
+    }
+  }
 }
 
 pub fn Plant.set_jam(edit self, coil: CoilId, jam: Jam) { @warehouse.set_jam(coil, jam) }
@@ -128,6 +162,11 @@ pub fn Plant.run(edit self, now: Int, doors: OpenDoors, weather: Weather) {
     }
   }
 
+  // A coil is said to be cut short until its fan restarts.
+  claim every coil: CoilId {
+    @is_cut_short[coil] == (old @is_cut_short[coil] and not @bank.cycles[coil].is_fan_on())
+  }
+
   for work in @warehouse.run(@bank, doors, weather) {
     @meters.compressor += work.compressor / 60.0
     @meters.fans += work.fan / 60.0
@@ -136,6 +175,10 @@ pub fn Plant.run(edit self, now: Int, doors: OpenDoors, weather: Weather) {
 
   if @warmest_air() > warm_limit { @meters.warm_minutes += 1 }
   @bank.tick(@warehouse.readings())
+  for coil in 0..coil_count {
+    if @bank.cycles[coil].is_fan_on() { @is_cut_short[coil] = false }
+  }
+
   for edit defrost in @defrosts {
     if defrost.ended is none and @bank.cycles[defrost.coil].is_fan_on() { defrost.ended = now }
   }

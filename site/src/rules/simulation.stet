@@ -11,7 +11,7 @@ import ./layout { BayId, CoilId, bay_count, coil_count, coils }
 import ./one_minute {
   after_observing, doors_of, has_read_sensors, has_run_scheduler, is_a_minute_on, panel_of,
 }
-import ./plant { Plant, after_a_minute, is_every_defrost_supplied }
+import ./plant { Plant, after_a_minute, has_too_few_suppliers, is_every_defrost_supplied }
 import ./scheduler { Notes, Panel, Scheduler, Threshold, is_melt_over }
 import ./timers { Timers }
 import ./trucks { Truck, extra_truck, is_door_booked, minutes_per_day, trucks_on }
@@ -138,6 +138,7 @@ fn Simulation.run_minute(edit self) {
   @run_console(doors)
   @twin.run(@now, doors, @weather)
   @timers.run(edit @twin, @now)
+  @twin.cut_unsupplied_defrosts()
   @history.record(@now, @plant, @twin, @gauges.map(gauge => gauge.frost()))
 }
 
@@ -163,6 +164,7 @@ fn Simulation.run_console(edit self, doors: OpenDoors) {
 
   claim has_read_sensors(old self, self)
   claim has_run_scheduler(old self, self)
+  claim is_every_defrost_supplied(@plant)
 
   bank_before = copy @plant.bank
   @plant.run(@now, doors, @weather)
@@ -171,6 +173,12 @@ fn Simulation.run_console(edit self, doors: OpenDoors) {
   @scheduler.take_notes(panel)
   @start_chosen_defrost(panel)
   @end_finished_melts(panel)
+
+  // A coil that has just been started has its suppliers, so it isn't cut short.
+  spec is_short = has_too_few_suppliers(panel.bank, panel.readings)
+  prove if is_short { @scheduler.choose(panel) is none }
+  prove has_too_few_suppliers(@plant.bank, panel.readings) == is_short
+  @plant.cut_unsupplied_defrosts()
 }
 
 // A reading belongs to the stage that its minute was spent in, which may have just ended.

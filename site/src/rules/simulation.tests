@@ -150,3 +150,62 @@ test "whatever its frost, a coil that can wait is cooling again before its truck
 
   expect gaps_taken > 0 or frost <= 15
 }
+
+// At 17:22 on day 2, A1 has just begun to melt, and the twin's C2 is melting.
+fn at_opening() -> Simulation {
+  var simulation = Simulation()
+  simulation.advance(2482)
+  simulation
+}
+
+fn jam_all_but(edit simulation: Simulation, spared: CoilId, jam: Jam) {
+  for coil in coils {
+    if coil != spared { simulation.set_jam(coil, jam) }
+  }
+}
+
+test "a cut is just like ending early, and leaves the frost where it was" {
+  var cut = at_opening()
+  jam_all_but(edit cut, 0, :liquid_shut)
+  cut.advance(1)
+  var ended = at_opening()
+  ended.advance(1)
+  ended.end_melt(0)
+  for _ in 0..9 {
+    expect cut.plant.bank.cycles[0] == ended.plant.bank.cycles[0] and cut.alarms[0] is none
+    cut.advance(1)
+    ended.advance(1)
+  }
+
+  expect cut.scheduler.notes[0] == Notes { rests_until: cut.now + 60 }
+  expect cut.plant.warehouse.coils[0].frost.to_fixed(0) == "44"
+}
+
+test "a timer's turn that's cut short isn't made up" {
+  var simulation = at_opening()
+  jam_all_but(edit simulation, 5, :liquid_shut)
+  simulation.advance(1)
+  expect simulation.twin.bank.cycles[5].stage == :draining
+  jam_all_but(edit simulation, 5, :free)
+
+  // C2's timer rang at 17:00, and rings again at 23:00.
+  simulation.advance(6 * 60)
+  turns = simulation.twin.defrosts.filter(defrost => defrost.coil == 5 and defrost.started >= 2460)
+  expect turns.map(defrost => defrost.started) == [2460, 2820]
+}
+
+test "a melt that finishes or fails just as its suppliers go isn't said to be cut short" {
+  // Started at 17:35, A2 is all but clear after 16 minutes. With no gas, it's given up in its
+  // sixth.
+  (jam, minutes, has_failed) = each((Jam.free, 16, false), (Jam.gas_shut, 5, true))
+  var simulation = at_opening()
+  simulation.advance(13)
+  simulation.set_jam(1, jam)
+  simulation.start_defrost(1)
+  simulation.advance(minutes)
+  expect simulation.plant.bank.cycles[1].stage == :melting
+  for coil in [0, 2, 3, 4] { simulation.set_jam(coil, :liquid_shut) }
+  simulation.advance(1)
+  expect simulation.plant.bank.cycles[1].stage == :draining and not simulation.plant.is_cut_short[1]
+  expect simulation.scheduler.notes[1].has_failed == has_failed
+}

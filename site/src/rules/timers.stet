@@ -1,7 +1,7 @@
 // The usual way to run a freezer: each coil gets gas by the clock, whether it needs it or not.
 import ./fan_safety { is_commanded }
 import ./layout { CoilId, coil_count, coils }
-import ./plant { Plant }
+import ./plant { Plant, has_too_few_suppliers }
 
 pub type Hours = Int where 3 <= it <= 24
 pub type GasMinutes = Int where 10 <= it <= 45
@@ -26,6 +26,13 @@ pub fn Timers.run(edit self, edit plant: Plant, now: Int) {
   claim identical(plant.warehouse, old plant.warehouse)
   claim every coil: CoilId {
     is_commanded(old plant.bank.cycles[coil], plant.bank.cycles[coil])
+  }
+
+  // A defrost that they start has its suppliers, so it isn't cut short in the same minute.
+  claim if has_too_few_suppliers(plant.bank, plant.warehouse.readings()) {
+    every coil: CoilId {
+      plant.bank.cycles[coil].is_fan_on() == old plant.bank.cycles[coil].is_fan_on()
+    }
   }
 
   for coil in coils {

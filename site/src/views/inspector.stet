@@ -27,6 +27,8 @@ pub view Inspector() {
     <Stages current={session.panel.bank.cycles[coil].stage}/>
     if session.simulation.alarms[coil] is some(alarm) {
       <p class="why alarm">{alarm.advice}</p>
+    } else if session.simulation.plant.is_cut_short[coil] {
+      <p class="why">"Its defrost was cut short because too few coils were cooling."</p>
     } else {
       <p class="why">{explain_standing(session.simulation.scheduler, session.panel, coil)}</p>
     }
