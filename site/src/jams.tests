@@ -101,3 +101,58 @@ test "two suppliers keep two melts going, slowly" {
   expect (stage_of(tab, "A1"), stage_of(tab, "B1")) == ("Draining", "Draining")
   expect said_of(tab, "A1") == "It has to drip for 6 more min with the gas off."
 }
+
+fn standings_in_bay_a(tab: BrowserTab) -> List<Text> { tab.texts(css(".standing"))[..2] }
+
+fn has_block_for_a2(tab: BrowserTab, label: Str) -> Bool {
+  tab.count(css("#coil-lane-1 .block[aria-label^=\"{label}\"]")) == 1
+}
+
+fn expect_a2_taken_now(tab: BrowserTab, time: Str) {
+  expect tab.texts(css(".turn"))[0].starts_with("At {time} the scheduler took A2")
+  expect stage_of(tab, "A2") == "Pumping out"
+}
+
+test "a coil stops covering for its partner once that shows a gas leak" {
+  tab = open_paused()
+  tab.type("Jam a valve", "Gas valve won't close")
+  run_until(tab, "17:35")
+  expect standings_in_bay_a(tab) == ["Melting", "Covering A1"]
+  run_until(tab, "17:36")
+  expect standings_in_bay_a(tab) == ["Draining", "Covering A1"]
+  run_until(tab, "17:37")
+  expect standings_in_bay_a(tab) == ["Gas leak", "Pumping out"]
+  expect_a2_taken_now(tab, "17:37")
+  run_until(tab, "18:22")
+  expect has_block_for_a2(tab, "Booked, 07:57")
+  for _ in 0..14 { tab.click("+1 hour") }
+  expect has_block_for_a2(tab, "Defrost, 07:57")
+}
+
+test "a coil stops covering for its partner once that shows as starved" {
+  tab = open_paused()
+  starve(tab, ["A1"])
+  run_until(tab, "17:42")
+  expect standings_in_bay_a(tab) == ["Chilling", "Covering A1"]
+  run_until(tab, "17:43")
+  expect standings_in_bay_a(tab) == ["Starved", "Pumping out"]
+  expect_a2_taken_now(tab, "17:43")
+}
+
+test "a coil doesn't wait for a starved partner whose fan is on" {
+  tab = open_paused()
+  tab.click("+1 hour")
+  starve(tab, ["A1"])
+  for _ in 0..14 { tab.click("+1 hour") }
+  expect tab.count(css("#coil-lane-1 .block.kind-done")) == 1
+  expect has_block_for_a2(tab, "Defrost, 07:57")
+}
+
+test "a coil still covers for a partner that got no gas" {
+  tab = open_paused()
+  tab.type("Jam a valve", "Gas valve won't open")
+  run_until(tab, "17:32")
+  expect standings_in_bay_a(tab) == ["No gas", "Covering A1"]
+  run_until(tab, "17:33")
+  expect_a2_taken_now(tab, "17:33")
+}
