@@ -154,14 +154,22 @@ fn Umpire.is_eligible(self, before: Plant, after: Simulation, coil: CoilId) -> B
   is_truck_near = after.trucks.any(
     truck => truck.door == door and truck.leaves > after.now and truck.arrives < clear_until
   )
-  is_bay_ready =
-    not after.propped[door] and not is_truck_near and running.count(other => other / 2 == door) == 2
+  is_partner_away = others.any(
+    other => other / 2 == door and not running.has(other) and not is_stuck(before, plant, other)
+  )
+  is_bay_ready = not after.propped[door] and not is_truck_near and not is_partner_away
   running.has(coil)
     and frost >= scheduler.threshold
     and cooling >= 2 + 2 * drawing
     and not scheduler.notes[coil].is_held
     and after.now >= @rests_until[coil]
     and (is_bay_ready or frost >= scheduler.threshold + 40)
+}
+
+// The minute has shown that the coil can't get refrigerant, or can't be rid of its gas.
+fn is_stuck(before: Plant, after: Plant, coil: CoilId) -> Bool {
+  (stage, flow) = (before.bank.cycles[coil].stage, after.warehouse.coils[coil].flow)
+  (stage is :cooling | :chilling and flow == :still) or (stage == :draining and flow == :hot_gas)
 }
 
 fn is_still_asking(before: Plant, coil: CoilId) -> Bool {

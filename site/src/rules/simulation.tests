@@ -209,3 +209,33 @@ test "a melt that finishes or fails just as its suppliers go isn't said to be cu
   expect simulation.plant.bank.cycles[1].stage == :draining and not simulation.plant.is_cut_short[1]
   expect simulation.scheduler.notes[1].has_failed == has_failed
 }
+
+type DefrostMinutes = Int where 0 <= it <= 30
+
+// The longest defrost pumps out for 3 minutes, melts for 45, drains for 6, and then has to chill.
+test "whatever goes wrong with a defrost, no coil covers for its partner for over an hour" (
+  coil: CoilId,
+  minutes: DefrostMinutes,
+  jams: [(CoilId, Jam); 2],
+  own_jam: Jam,
+) {
+  set_time_limit(120s)
+
+  // At 04:00 the dock is quiet, and most coils are due at the lowest threshold.
+  var simulation = Simulation(), covered = [0; coil_count]
+  simulation.advance(4 * 60)
+  simulation.start_defrost(coil) catch _ {}
+  simulation.set_threshold(15)
+  simulation.advance(minutes)
+  for (jammed, jam) in jams { simulation.set_jam(jammed, jam) }
+  simulation.set_jam(coil, own_jam)
+  for _ in 0..4 * 60 {
+    simulation.advance(1)
+    panel = simulation.panel()
+    for other in coils {
+      is_covering = simulation.scheduler.standing(panel, other) == :partner_defrosting
+      covered[other] = if is_covering { covered[other] + 1 } else { 0 }
+      expect covered[other] <= 60
+    }
+  }
+}
