@@ -139,6 +139,20 @@ test "a coil stops covering for its partner once that shows as starved" {
   expect_a2_taken_now(tab, "17:43")
 }
 
+test "once its partner's alarm clears, a coil waits for that fan again" {
+  tab = open_paused()
+  tab.type("Jam a valve", "Gas valve won't close")
+  tab.click("Coil A2")
+  tab.click("Hold")
+  run_until(tab, "17:40")
+  tab.click("Hold")
+  expect standings_in_bay_a(tab) == ["Gas leak", "Eligible"]
+  tab.click("Coil A1")
+  tab.type("Jam a valve", "No jam")
+  run_until(tab, "17:41")
+  expect standings_in_bay_a(tab) == ["Draining", "Covering A1"]
+}
+
 test "a coil doesn't wait for a starved partner whose fan is on" {
   tab = open_paused()
   tab.click("+1 hour")

@@ -1,7 +1,7 @@
 // Books defrosts ahead, by playing the real scheduler against an imagined future. That future is
 // built from what the console knows and a rule of thumb, and never from the warehouse, so bookings
 // can move.
-import ./alarm { Alarm }
+import ./alarm { next_alarm }
 import ./cycle { Stage, chilled_metal }
 import ./layout { CoilId, bay_count, bays, coils, exposure }
 import ./readings { Flow }
@@ -26,7 +26,6 @@ type Future { panel: Panel, frost: List<F64>, is_propped: [Bool; bay_count], is_
 pub fn bookings(
   scheduler: Scheduler,
   panel: Panel,
-  alarms: [Alarm?],
   is_propped: [Bool; bay_count],
   moisture: F64,
 ) -> List<Booking> {
@@ -34,7 +33,7 @@ pub fn bookings(
     if is_propped[booking.coil / 2] { booking.frost >= scheduler.threshold + 40 }
   }
 
-  var future = Future(panel, alarms, is_propped)
+  var future = Future(panel, is_propped)
   var stand_in = copy scheduler, booked = List<Booking>()
   for _ in 0..horizon {
     future.advance(moisture)
@@ -58,13 +57,13 @@ pub fn bookings(
   booked
 }
 
-fn Future.new(take panel: Panel, alarms: [Alarm?], is_propped: [Bool; bay_count]) -> Future {
+fn Future.new(take panel: Panel, is_propped: [Bool; bay_count]) -> Future {
   now = panel.now
   panel.trucks.retain(truck => truck.leaves > now)
   Future {
     frost: panel.presumed_frost.map(kg => F64(kg)),
     is_propped,
-    is_stuck: alarms.map(alarm => alarm is some(:starved) | some(:leaking)),
+    is_stuck: coils.map(coil => panel.is_stuck(coil)),
     panel,
   }
 }
@@ -72,6 +71,10 @@ fn Future.new(take panel: Panel, alarms: [Alarm?], is_propped: [Bool; bay_count]
 fn Future.advance(edit self, moisture: F64) {
   for coil in coils {
     if not @is_stuck[coil] { @imagine_coil(coil, moisture) }
+
+    // A starved coil loses its alarm for the length of a defrost, and its partner then waits.
+    (stage, flow) = (@panel.bank.cycles[coil].stage, @panel.readings[coil].flow)
+    @panel.alarms[coil] = next_alarm(stage, flow, @panel.alarms[coil])
   }
 
   @panel.bank.tick(@panel.readings)

@@ -1,3 +1,4 @@
+import ./coil { Jam }
 import ./layout { bay_of }
 import ./simulation { Simulation }
 import ./trucks { minutes_per_day }
@@ -64,6 +65,32 @@ test "held and faulty coils aren't booked, and nor is any coil when gas is short
   simulation.set_jam(0, :free)
   simulation.advance(1)
   expect booked_coils(simulation) == [0, 1, 4, 5]
+}
+
+test "a coil is booked without waiting for a stuck partner" {
+  var simulation = after(2482)
+  simulation.set_held(1, true)
+  simulation.set_jam(0, each(Jam.gas_open, Jam.liquid_shut))
+  simulation.advance(25)
+  simulation.set_held(1, false)
+  expect simulation.bookings().first_where(booking => booking.coil == 1)?.starts == 2508
+  simulation.advance(1)
+  expect simulation.plant.bank.cycles[1].stage == :pumping_out
+}
+
+test "bookings know that a starved coil loses its alarm while it's defrosted" {
+  var simulation = after(2482)
+  simulation.set_held(1, true)
+  simulation.advance(25)
+  simulation.set_jam(0, :liquid_shut)
+  simulation.advance(1)
+  simulation.start_defrost(0)
+  simulation.set_held(1, false)
+
+  // A1 is expected to pump out for 3 minutes, melt for 14, drain for 6 and then fail to chill.
+  expect simulation.bookings().first()?.starts == simulation.now + 24
+  simulation.advance(1)
+  expect simulation.scheduler.standing(simulation.panel(), 1) == :partner_defrosting
 }
 
 test "damper weather books more defrosts" {

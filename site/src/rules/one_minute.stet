@@ -29,6 +29,7 @@ pub spec fn panel_of(simulation: Simulation) -> Panel {
     now: simulation.now,
     bank: simulation.plant.bank,
     readings: simulation.plant.warehouse.readings(),
+    alarms: simulation.alarms,
     frost: [
       gauges[0].frost(),
       gauges[1].frost(),

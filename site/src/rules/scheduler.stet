@@ -1,5 +1,6 @@
 // Decides whose turn it is. The scheduler is given a Panel and nothing else, so it can't see the
 // real frost, or which valves are jammed.
+import ./alarm { Alarm }
 import ./bank { Bank, Readings, may_start }
 import ./layout { CoilId, bay_count, bay_of, coil_count, coils, partner_of }
 import ./trucks { Truck, is_door_booked }
@@ -20,10 +21,16 @@ pub data Panel {
   now: Int,
   bank: Bank,
   readings: Readings,
+  alarms: [Alarm?; coil_count],
   frost: [Int?; coil_count],
   presumed_frost: [Int; coil_count],
   open_doors: [Bool; bay_count],
   trucks: List<Truck>,
+}
+
+// A coil that's starved or leaking won't cool again until someone mends it.
+pub fn Panel.is_stuck(self, coil: CoilId) -> Bool {
+  @alarms[coil] is some(:starved) | some(:leaking)
 }
 
 // `has_failed` says that no gas came the last time that the coil asked for it.
@@ -52,6 +59,7 @@ pub type Standing =
 
 pub fn Scheduler.standing(self, panel: Panel, coil: CoilId) -> Standing {
   claim (result == :eligible) == is_eligible(self, panel, coil)
+  claim if result == :partner_defrosting { is_partner_coming_back(panel, coil) }
 
   if panel.bank.cycles[coil].stage != :cooling { return :defrosting }
   if @notes[coil].is_held { return :held }
@@ -65,7 +73,10 @@ pub fn Scheduler.standing(self, panel: Panel, coil: CoilId) -> Standing {
       return :truck_due
     }
 
-    if not panel.bank.cycles[partner_of(coil)].is_fan_on() { return :partner_defrosting }
+    partner = partner_of(coil)
+    if not panel.bank.cycles[partner].is_fan_on() and not panel.is_stuck(partner) {
+      return :partner_defrosting
+    }
   }
 
   if panel.bank.refusal(coil, panel.readings) is none { :eligible } else { :short_of_gas }
@@ -78,13 +89,20 @@ spec fn is_eligible(scheduler: Scheduler, panel: Panel, coil: CoilId) -> Bool {
     truck.door != coil / 2 or truck.leaves <= panel.now or is_far_off
   }
 
-  is_bay_cooled =
-    panel.bank.cycles[coil / 2 * 2].is_fan_on() and panel.bank.cycles[coil / 2 * 2 + 1].is_fan_on()
   frost >= scheduler.threshold
-    and ((is_door_quiet and is_bay_cooled) or frost >= scheduler.threshold + 40)
+    and ((is_door_quiet and not is_partner_coming_back(panel, coil))
+      or frost >= scheduler.threshold + 40)
     and not scheduler.notes[coil].is_held
     and panel.now >= scheduler.notes[coil].rests_until
     and may_start(panel.bank, coil, panel.readings)
+}
+
+// The other fan in the coil's bay is off, and no alarm says that it will stay off.
+spec fn is_partner_coming_back(panel: Panel, coil: CoilId) -> Bool {
+  partner = coil / 2 * 2 + 1 - coil % 2
+  not panel.bank.cycles[partner].is_fan_on()
+    and panel.alarms[partner] != Alarm.starved
+    and panel.alarms[partner] != Alarm.leaking
 }
 
 // Returns the most frosted eligible coil. A tie goes to the first.

@@ -6,6 +6,7 @@ pub fn panel_with(frost: [Int?; coil_count]) -> Panel {
     now: 600,
     bank: Bank(),
     readings: [reading; coil_count],
+    alarms: [none; coil_count],
     frost,
     presumed_frost: [0; coil_count],
     open_doors: [false; bay_count],
@@ -44,6 +45,23 @@ test "a bay keeps one coil running, unless the frost is urgent" {
   expect Scheduler {}.choose(panel) == 2
   panel.frost[0] = 75
   expect Scheduler {}.choose(panel) == 0
+}
+
+test "a coil doesn't wait for a stuck partner, but still waits for everything else" {
+  var panel = panel_with([60, none, 0, 0, 0, 0]), scheduler = Scheduler {}
+  if each(true, false) { panel.bank.start_defrost(1, panel.readings) }
+  panel.alarms[1] = each(Alarm.starved, Alarm.leaking)
+  expect scheduler.choose(panel) == 0
+  for starved in 2..coil_count { panel.readings[starved].flow = :still }
+  expect scheduler.standing(panel, 0) == :short_of_gas
+  panel.trucks = [Truck { door: 0, arrives: 620, leaves: 650 }]
+  expect scheduler.standing(panel, 0) == :truck_due
+  panel.open_doors[0] = true
+  expect scheduler.standing(panel, 0) == :door_open
+  scheduler.notes[0].rests_until = 601
+  expect scheduler.standing(panel, 0) == :resting
+  scheduler.notes[0].is_held = true
+  expect scheduler.standing(panel, 0) == :held
 }
 
 test "a held coil is passed over, however frosted it is" {

@@ -80,6 +80,7 @@ pub fn Simulation.panel(self) -> Panel {
     now: @now,
     bank: @plant.bank,
     readings: @plant.warehouse.readings(),
+    alarms: @alarms,
     frost,
     presumed_frost,
     open_doors: @open_doors(),
@@ -93,7 +94,7 @@ pub fn Simulation.bookings(self) -> List<Booking> {
     if @propped[booking.coil / 2] { booking.frost >= @scheduler.threshold + 40 }
   }
 
-  forecast.bookings(@scheduler, @panel(), @alarms, @propped, @weather.moisture)
+  forecast.bookings(@scheduler, @panel(), @propped, @weather.moisture)
 }
 
 pub fn Simulation.advance(edit self, minutes: Int) {
@@ -300,7 +301,7 @@ pub fn Simulation.call_truck(edit self, door: BayId) -> Truck {
 // Whatever the real frost and the jams, two consoles that see the same things make the same
 // bookings.
 pub proof fn bookings_go_by_what_is_seen(a: Simulation, b: Simulation) {
-  require panel_of(a) == panel_of(b), a.alarms == b.alarms, a.scheduler == b.scheduler
+  require panel_of(a) == panel_of(b), a.scheduler == b.scheduler
   require a.propped == b.propped, a.weather == b.weather
 
   claim a.bookings() == b.bookings()
