@@ -26,10 +26,19 @@ fn instant(plant: Plant) -> Span {
 fn frost_in(plant: Plant) -> List<F64> { plant.warehouse.coils.map(coil => coil.frost) }
 
 fn Span.extend(edit self, later: Span) {
+  claim identical(@opening, old @opening) and identical(@closing, later.closing)
+  claim is_higher_of(@warmest_air, old @warmest_air, later.warmest_air)
+  claim is_higher_of(@warmest_stock, old @warmest_stock, later.warmest_stock)
+  claim is_higher_of(@most_frost, old @most_frost, later.most_frost)
+
   @closing = later.closing
   @warmest_air = max(@warmest_air, later.warmest_air)
   @warmest_stock = max(@warmest_stock, later.warmest_stock)
   @most_frost = max(@most_frost, later.most_frost)
+}
+
+spec fn is_higher_of(peak: F64, a: F64, b: F64) -> Bool {
+  not peak < a and not peak < b and (peak == a or peak == b or a.is_nan() or b.is_nan())
 }
 
 pub fn Span.energy(self) -> F64 { @closing.energy() - @opening.energy() }

@@ -19,3 +19,39 @@ test "the totals cover just the last day, and miss no peak" {
   expect totals.twin.opening == before and totals.twin.closing == simulation.twin.meters
   expect (totals.twin.warmest_air, totals.twin.defrosts()) == (warmest, 24)
 }
+
+// The warmest air, the warmest stock and the thickest frost that each warehouse has now.
+fn worst_now(simulation: Simulation) -> List<F64> {
+  [simulation.plant, simulation.twin].flat_map(plant => [
+    plant.warehouse.air.max() else panic("no bays"),
+    plant.warehouse.stock.max() else panic("no bays"),
+    plant.warehouse.coils.map(coil => coil.frost).max() else panic("no coils"),
+  ])
+}
+
+type Periods = Int where 1 <= it <= 400
+
+// The doors are propped and then let go, so that a peak can come well before the day's end.
+test "each peak is the highest of the last day, however long ago the trouble ended" (
+  propped: [Bool; 3],
+  trouble: Periods,
+  calm: Periods,
+) {
+  set_time_limit(120s)
+  var simulation = Simulation()
+  var minutes: List<List<F64>> = [worst_now(simulation)]
+  for minute in 0..(trouble + calm) * 5 {
+    simulation.propped = if minute < trouble * 5 { propped } else { [false; 3] }
+    simulation.advance(1)
+    minutes.push(worst_now(simulation))
+  }
+
+  day = minutes[max(minutes.size - 1441, 0)..]
+  totals = simulation.history.totals() else panic("no totals")
+  peaks = [totals.plant, totals.twin].flat_map(span => [
+    span.warmest_air,
+    span.warmest_stock,
+    span.most_frost,
+  ])
+  for i, peak in peaks { expect peak == day.map(worst => worst[i]).max() }
+}

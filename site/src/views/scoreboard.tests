@@ -39,6 +39,17 @@ test "every figure agrees with a minute by minute count" {
   expect tab.texts(css(".verdict"))[0].starts_with("{saved.to_fixed(1)}% less electricity")
 }
 
+test "the warmest stock is still shown after the stock has cooled again" {
+  tab = open_paused()
+  for _ in 0..2 {
+    for door in ["A", "B", "C"] { tab.click("Prop door {door}") }
+    tab.click("+1 day")
+  }
+
+  expect tab.texts(css("#scoreboard td:nth-child(2)"))[2] == "−20.0 °C"
+  expect tab.texts(css("#scoreboard td:nth-child(3)"))[2] == "−19.9 °C"
+}
+
 fn hold_every_coil(tab: BrowserTab) {
   for name in ["A1", "A2", "B1", "B2", "C1", "C2"] {
     tab.click("Coil {name}")
