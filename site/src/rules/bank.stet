@@ -81,6 +81,13 @@ pub spec fn may_start(bank: Bank, coil: CoilId, readings: Readings) -> Bool {
   bank.cycles[coil].stage == :cooling and cooling >= 2 + 2 * under_way
 }
 
+// There aren't two coils cooling, so not even one defrost can be supplied.
+pub spec fn has_too_few_suppliers(bank: Bank, readings: Readings) -> Bool {
+  cooling =
+    coils.count(coil => bank.cycles[coil].stage == :cooling and readings[coil].flow == :refrigerant)
+  cooling < 2
+}
+
 pub fn Bank.start_defrost(edit self, coil: CoilId, readings: Readings) {
   claim succeeds == may_start(old self, coil, readings)
   claim if fails { identical(self, old self) } else { @cycles[coil].stage == :pumping_out }

@@ -1,12 +1,12 @@
 // What a minute of the simulation has to do, for its claims. The rules are proved of the parts, and
 // this says that each part is run once and is given the truth.
 import ./alarm { next_alarm }
-import ./bank { Bank, Readings }
+import ./bank { Bank, Readings, has_too_few_suppliers }
 import ./cycle { Stage }
 import ./fan_safety { after_ending, after_reading, after_starting, is_commanded }
 import ./gauge { Gauge }
 import ./layout { BayId, CoilId }
-import ./plant { Plant, after_a_minute, has_too_few_suppliers }
+import ./plant { Plant, after_a_minute }
 import ./readings { Reading }
 import ./scheduler { Panel, Scheduler, is_melt_over }
 import ./simulation { Simulation }

@@ -1,5 +1,5 @@
 // A warehouse with its interlock and its meters, which the console or the timers can run.
-import ./bank { Bank, Readings, may_start, suppliers_per_defrost }
+import ./bank { Bank, has_too_few_suppliers, may_start, suppliers_per_defrost }
 import ./coil { Jam }
 import ./fan_safety { after_ending, after_reading, after_starting }
 import ./layout { CoilId, coil_count, coils }
@@ -102,13 +102,7 @@ pub fn Plant.end_melt(edit self, coil: CoilId) {
   @bank.end_melt(coil)
 }
 
-pub spec fn has_too_few_suppliers(bank: Bank, readings: Readings) -> Bool {
-  coils.count(coil => bank.cycles[coil].stage == :cooling and readings[coil].flow == :refrigerant)
-    < 2
-}
-
-// This comes last in a minute, so a melt that has just finished or failed isn't said to be cut
-// short.
+// This has to come last in a minute, or it would take a melt that has just finished for a cut one.
 pub fn Plant.cut_unsupplied_defrosts(edit self) {
   claim is_every_defrost_supplied(self)
   claim every coil: CoilId {

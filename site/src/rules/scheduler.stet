@@ -1,7 +1,7 @@
 // Decides whose turn it is. The scheduler is given a Panel and nothing else, so it can't see the
 // real frost, or which valves are jammed.
 import ./alarm { Alarm }
-import ./bank { Bank, Readings, may_start }
+import ./bank { Bank, Readings, has_too_few_suppliers, may_start }
 import ./layout { CoilId, bay_count, bay_of, coil_count, coils, partner_of }
 import ./trucks { Truck, is_door_booked }
 
@@ -118,6 +118,8 @@ pub fn Scheduler.choose(self, panel: Panel) -> CoilId? {
   claim if result is some(chosen) {
     not @notes[chosen].is_held and may_start(panel.bank, chosen, panel.readings)
   }
+
+  claim if has_too_few_suppliers(panel.bank, panel.readings) { result is none }
 
   eligible = coils.filter(coil => @standing(panel, coil) == :eligible)
   eligible.max_by(coil => panel.frost[coil] else 0)

@@ -1,7 +1,7 @@
 // Two identical warehouses get the same trucks, weather, doors and jams. The console runs one, and
 // fixed timers run its twin.
 import ./alarm { Alarm, next_alarm }
-import ./bank { Bank, may_start }
+import ./bank { Bank, has_too_few_suppliers, may_start }
 import ./coil { Jam }
 import ./fan_safety { after_ending, after_reading, after_starting, is_commanded }
 import ./forecast { Booking }
@@ -11,7 +11,7 @@ import ./layout { BayId, CoilId, bay_count, coil_count, coils }
 import ./one_minute {
   after_observing, doors_of, has_read_sensors, has_run_scheduler, is_a_minute_on, panel_of,
 }
-import ./plant { Plant, after_a_minute, has_too_few_suppliers, is_every_defrost_supplied }
+import ./plant { Plant, after_a_minute, is_every_defrost_supplied }
 import ./scheduler { Notes, Panel, Scheduler, Threshold, is_melt_over }
 import ./timers { Timers }
 import ./trucks { Truck, extra_truck, is_door_booked, minutes_per_day, trucks_on }
@@ -176,9 +176,8 @@ fn Simulation.run_console(edit self, doors: OpenDoors) {
   @end_finished_melts(panel)
 
   // A coil that has just been started has its suppliers, so it isn't cut short.
-  spec is_short = has_too_few_suppliers(panel.bank, panel.readings)
-  prove if is_short { @scheduler.choose(panel) is none }
-  prove has_too_few_suppliers(@plant.bank, panel.readings) == is_short
+  prove has_too_few_suppliers(@plant.bank, panel.readings)
+    == has_too_few_suppliers(panel.bank, panel.readings)
   @plant.cut_unsupplied_defrosts()
 }
 

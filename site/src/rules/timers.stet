@@ -1,7 +1,8 @@
 // The usual way to run a freezer: each coil gets gas by the clock, whether it needs it or not.
+import ./bank { has_too_few_suppliers }
 import ./fan_safety { is_commanded }
 import ./layout { CoilId, coil_count, coils }
-import ./plant { Plant, has_too_few_suppliers }
+import ./plant { Plant }
 
 pub type Hours = Int where 3 <= it <= 24
 pub type GasMinutes = Int where 10 <= it <= 45
