@@ -210,6 +210,32 @@ test "a melt that finishes or fails just as its suppliers go isn't said to be cu
   expect simulation.scheduler.notes[1].has_failed == has_failed
 }
 
+test "a cut doesn't shorten the rest of a coil that has still had no gas" {
+  var simulation = at_opening()
+  simulation.set_jam(0, :gas_shut)
+  simulation.advance(11)
+  simulation.start_defrost(0)
+  jam_all_but(edit simulation, 0, :liquid_shut)
+  simulation.advance(10)
+  expect simulation.plant.bank.cycles[0].is_fan_on() and simulation.alarms[0] == Alarm.no_gas
+  expect simulation.scheduler.notes[0].rests_until == simulation.now + 180
+}
+
+test "until a valve is jammed, nothing is cut short and no alarm lifts a wait" (
+  steps: List<Mischief>,
+) {
+  set_time_limit(120s)
+  var simulation = Simulation()
+  for step in steps.filter(step => step is not :jam(_, _)) {
+    for _ in 0..make_mischief(edit simulation, step) {
+      simulation.advance(1)
+      expect simulation.alarms.all(alarm => alarm is none)
+      expect not simulation.plant.is_cut_short.has(true)
+        and not simulation.twin.is_cut_short.has(true)
+    }
+  }
+}
+
 type DefrostMinutes = Int where 0 <= it <= 30
 
 // The longest defrost pumps out for 3 minutes, melts for 45, drains for 6, and then has to chill.
