@@ -10,7 +10,7 @@ pub fn explain_standing(scheduler: Scheduler, panel: Panel, coil: CoilId) -> Tex
   door = bay_name(bay_of(coil))
   unless_urgent = "unless it reaches {scheduler.threshold + urgent_margin} kg"
   match scheduler.standing(panel, coil) {
-    :defrosting => explain_stage(panel, coil)
+    :isolated | :defrosting => explain_stage(panel, coil)
     :eligible => "It's eligible. The most frosted eligible coil goes next."
     :held => "You're holding it, so the scheduler passes it over."
     :unmeasured => "Its frost can't be judged until it has been cooling for a while."
@@ -33,12 +33,14 @@ fn explain_stage(panel: Panel, coil: CoilId) -> Text {
     :melting => "It's calling for hot gas. The metal can't pass 0 °C until the frost has gone."
     :draining => "It has to drip for {drain_minutes - cycle.minutes} more min with the gas off."
     :chilling => "Its fan waits until it's refrigerated to {degrees(F64(chilled_metal) / 100.0)}, so that it sprays no water."
+    :isolated => "Its hand valves are shut and its fan is off, until you return it."
   }
 }
 
 pub fn explain_refusal(refusal: Refusal, panel: Panel, coil: CoilId) -> Text {
   supply = panel.bank.supply_for(coil, panel.readings)
   match refusal {
+    :isolated => "{coil_name(coil)} is isolated, so nothing can defrost it."
     :already_defrosting => "{coil_name(coil)} is already defrosting."
     :short_of_gas => "Too little hot gas: {coil_name(coil)} needs {supply.needed} other coils cooling, and has {supply.cooling}."
   }
@@ -53,7 +55,7 @@ pub fn explain_balance(balance: Balance) -> Text {
 
 pub fn short_standing(scheduler: Scheduler, panel: Panel, coil: CoilId) -> Text {
   match scheduler.standing(panel, coil) {
-    :defrosting => panel.bank.cycles[coil].stage.label
+    :isolated | :defrosting => panel.bank.cycles[coil].stage.label
     :eligible => "Eligible"
     :held => "Held by you"
     :unmeasured => "No estimate"

@@ -1,6 +1,8 @@
 // The six coils share one hot gas line. This is the interlock that every defrost goes through.
 import ./cycle { Cycle }
-import ./fan_safety { after_ending, after_reading, after_starting }
+import ./fan_safety {
+  after_ending, after_isolating, after_reading, after_returning, after_starting,
+}
 import ./layout { CoilId, coil_count, coils }
 import ./readings { Reading }
 
@@ -9,7 +11,7 @@ pub const suppliers_per_defrost = 2
 
 pub type Readings = [Reading; coil_count]
 
-pub type Refusal = already_defrosting | short_of_gas
+pub type Refusal = isolated | already_defrosting | short_of_gas
 
 pub type Bank { pub readonly cycles: [Cycle; coil_count] }
   // Whatever the sensors say, the room never loses more than two coils to hot gas at once.
@@ -61,6 +63,7 @@ pub fn Bank.supply_for(self, coil: CoilId, readings: Readings) -> Supply {
 pub fn Bank.refusal(self, coil: CoilId, readings: Readings) -> Refusal? {
   claim (result is none) == may_start(self, coil, readings)
 
+  if @cycles[coil].is_isolated() { return :isolated }
   if @cycles[coil].stage != :cooling { return :already_defrosting }
   supply = @supply_for(coil, readings)
   if supply.cooling < supply.needed { :short_of_gas } else { none }
@@ -107,6 +110,20 @@ pub fn Bank.end_melt(edit self, coil: CoilId) {
   claim every other: CoilId { other == coil or @cycles[other] == old @cycles[other] }
 
   @cycles[coil].end_melt()
+}
+
+pub fn Bank.isolate(edit self, coil: CoilId) {
+  claim @cycles[coil] == after_isolating(old @cycles[coil])
+  claim every other: CoilId { other == coil or @cycles[other] == old @cycles[other] }
+
+  @cycles[coil].isolate()
+}
+
+pub fn Bank.return_to_service(edit self, coil: CoilId) {
+  claim @cycles[coil] == after_returning(old @cycles[coil])
+  claim every other: CoilId { other == coil or @cycles[other] == old @cycles[other] }
+
+  @cycles[coil].return_to_service()
 }
 
 pub fn Bank.tick(edit self, readings: Readings) {

@@ -37,21 +37,36 @@ pub type Coil {
   pub readonly flow: Flow = :refrigerant,
   pub readonly jam: Jam = :free,
   pub readonly cooling: F64 = 0.0,
+  // Its gas valve is stuck open, and only the hand valves keep the gas out.
+  pub readonly is_leak_held_back: Bool = false,
   halving_frost: F64,
 }
   claim if @jam == :liquid_shut { @flow != :refrigerant }
+  claim if @is_leak_held_back { @jam == :gas_open }
 
 pub fn Coil.new(frost: F64, halving_frost: F64) -> Coil { Coil { frost, halving_frost } }
 
 pub fn Coil.set_jam(edit self, jam: Jam) {
   if jam == :liquid_shut and @flow == :refrigerant { (@flow, @cooling) = (Flow.still, 0.0) }
+  if jam != :gas_open { @is_leak_held_back = false }
   @jam = jam
+}
+
+pub fn Coil.shut_hand_valves(edit self) {
+  if @flow == :hot_gas and @jam == :gas_open { @is_leak_held_back = true }
+  (@flow, @cooling) = (Flow.still, 0.0)
+}
+
+pub fn Coil.open_hand_valves(edit self) {
+  if @is_leak_held_back { @flow = :hot_gas }
+  @is_leak_held_back = false
 }
 
 // The share of a clean coil's cooling that gets through the frost.
 fn Coil.performance(self) -> F64 { (-@frost / @halving_frost).exp2() }
 
 table next_flow(stage: Stage, jam: Jam, flow: Flow) -> Flow {
+  :isolated             | _            | _        => :still
   _                     | :gas_open    | :hot_gas => :hot_gas
   :melting              | :gas_shut    | _        => :still
   :melting              | _            | _        => :hot_gas
@@ -69,6 +84,8 @@ pub fn Coil.run(edit self, stage: Stage, air: F64, moisture: F64, gas_supply: F6
   claim if @flow == :hot_gas {
     stage == :melting or (old @flow == :hot_gas and @jam == :gas_open)
   }
+
+  claim if stage == :isolated { @flow == :still }
 
   // A stopped fan draws no power and cools no air.
   claim if stage != :cooling { result.fan == 0.0 and result.cooling == 0.0 }

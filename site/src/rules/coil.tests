@@ -43,3 +43,31 @@ test "a starved coil runs its fan, but neither cools nor gathers frost" {
   expect (work.cooling, work.compressor, coil.frost) == (0.0, 0.0, 0.0)
   expect work.fan.is_near(1.4, 0.001)
 }
+
+test "the hand valves hold back a leak, which comes back unless its valve has been freed" {
+  var coil = Coil(60.0, 100.0)
+  coil.set_jam(:gas_open)
+  coil.run_for(1, :melting)
+  for _ in 0..2 { coil.shut_hand_valves() }
+  expect coil.flow == :still
+  coil.run_for(60, :isolated)
+  expect coil.flow == :still
+
+  is_freed = each(false, true)
+  if is_freed { coil.set_jam(:free) }
+  coil.set_jam(:gas_open)
+  coil.open_hand_valves()
+  expect (coil.flow == :hot_gas) == not is_freed
+  coil.run_for(1, :draining)
+  expect (coil.flow == :hot_gas) == not is_freed
+}
+
+test "a gas valve that was shut when it jammed doesn't leak on return" {
+  var coil = Coil(60.0, 100.0)
+  if each(false, true) { coil.run_for(1, :melting) } else { coil.set_jam(:gas_open) }
+  coil.shut_hand_valves()
+  coil.set_jam(:gas_open)
+  coil.open_hand_valves()
+  coil.run_for(1, :draining)
+  expect coil.flow == :still
+}

@@ -16,6 +16,7 @@ pub table Stage | label: Str {
   melting       | "Melting"
   draining      | "Draining"
   chilling      | "Chilling"
+  isolated      | "Isolated"
 }
 
 // How long a coil has been in its stage. The count stops at the longest time that matters.
@@ -32,6 +33,8 @@ pub fn Cycle.is_fan_on(self) -> Bool { @stage == :cooling }
 // A coil that's pumping out has no gas yet, but has been promised some.
 pub fn Cycle.wants_gas(self) -> Bool { @stage is :pumping_out | :melting }
 
+pub fn Cycle.is_isolated(self) -> Bool { @stage == :isolated }
+
 pub fn Cycle.start_defrost(edit self) {
   if @stage == :cooling { self = entering(:pumping_out) }
 }
@@ -43,10 +46,24 @@ pub fn Cycle.end_melt(edit self) {
   if @wants_gas() { self = entering(:draining) }
 }
 
+pub fn Cycle.isolate(edit self) {
+  claim @stage == :isolated
+
+  if not @is_isolated() { self = entering(:isolated) }
+}
+
+// However long the coil has stood, it drains afresh.
+pub fn Cycle.return_to_service(edit self) {
+  claim if old @is_isolated() { @stage == :draining and @minutes == 0 } else { self == old self }
+
+  if @is_isolated() { self = entering(:draining) }
+}
+
 // Counts a minute that ended with this reading.
 pub fn Cycle.tick(edit self, reading: Reading) {
   claim @stage == old @stage or @stage == stage_after(old @stage)
   claim if old @stage == :cooling { @stage == :cooling }
+  claim @is_isolated() == old @is_isolated()
 
   // Never restarting a fan would keep rule 2, so a coil that's ready has to move on.
   claim if is_ready(old self, reading) { @stage == stage_after(old @stage) }
@@ -63,7 +80,7 @@ pub fn Cycle.tick(edit self, reading: Reading) {
 spec fn is_ready(before: Cycle, reading: Reading) -> Bool {
   minutes = before.minutes + 1
   match before.stage {
-    :cooling => false
+    :cooling | :isolated => false
     :pumping_out => minutes >= 3
     :melting => minutes >= 45
     :draining => minutes >= 6 and reading.flow == :still
@@ -73,7 +90,7 @@ spec fn is_ready(before: Cycle, reading: Reading) -> Bool {
 
 fn Cycle.is_stage_over(self, reading: Reading) -> Bool {
   match @stage {
-    :cooling => false
+    :cooling | :isolated => false
     :pumping_out => @minutes >= pump_out_minutes
     :melting => @minutes >= longest_melt_minutes
     :draining => @minutes >= drain_minutes
@@ -91,4 +108,5 @@ table stage_after(stage: Stage) -> Stage {
   :melting     => :draining
   :draining    => :chilling
   :chilling    => :cooling
+  :isolated    => :draining
 }

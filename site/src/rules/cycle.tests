@@ -13,7 +13,7 @@ test "a defrost goes through every stage, and the fan waits for the last" {
     coil.spend(1, if coil.stage == :chilling { :refrigerant } else { :still }, -25_00)
   }
 
-  expect Stage.all.map(stage => stages.count(seen => seen == stage)) == [0, 3, 45, 6, 3]
+  expect Stage.all.map(stage => stages.count(seen => seen == stage)) == [0, 3, 45, 6, 3, 0]
   expect stages == stages.sorted_by(stage => Int(stage))
 }
 
@@ -43,4 +43,16 @@ test "the fan stays off until the coil is both fed and cold" {
   expect not coil.is_fan_on()
   coil.spend(1, :refrigerant, -15_00)
   expect coil.is_fan_on()
+}
+
+test "only a return moves an isolated coil on, and then it drains from the start" {
+  var coil = entering(each(Stage.all))
+  coil.spend(2, :still, 0)
+  coil.isolate()
+  coil.start_defrost()
+  coil.end_melt()
+  coil.spend(100, :still, -21_00)
+  expect coil.stage == :isolated
+  coil.return_to_service()
+  expect (coil.stage, coil.minutes) == (:draining, 0)
 }

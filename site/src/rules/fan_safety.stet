@@ -4,7 +4,7 @@ import ./cycle { Cycle }
 import ./readings { Reading }
 
 // Everything that can be done to a Cycle.
-pub type Event = start_defrost | end_melt | minute(Reading)
+pub type Event = start_defrost | end_melt | isolate | return_to_service | minute(Reading)
 
 // What each event makes of a Cycle. The bank, the plant and the simulation claim to move their
 // coils by these alone, which is how the proof below comes to cover them.
@@ -17,6 +17,18 @@ pub spec fn after_starting(before: Cycle) -> Cycle {
 pub spec fn after_ending(before: Cycle) -> Cycle {
   var cycle = before
   cycle.end_melt()
+  cycle
+}
+
+pub spec fn after_isolating(before: Cycle) -> Cycle {
+  var cycle = before
+  cycle.isolate()
+  cycle
+}
+
+pub spec fn after_returning(before: Cycle) -> Cycle {
+  var cycle = before
+  cycle.return_to_service()
   cycle
 }
 
@@ -58,13 +70,17 @@ spec fn after_event(before: Watched, event: Event) -> Watched {
   match event {
     :start_defrost => coil = after_starting(coil)
     :end_melt => coil = after_ending(coil)
+    :isolate => coil = after_isolating(coil)
+    :return_to_service => coil = after_returning(coil)
     :minute(reading) => {
       if not coil.is_fan_on() { witness = after_seeing(witness, reading) }
       coil = after_reading(coil, reading)
     }
   }
 
-  Watched { coil, witness: if coil.wants_gas() { wet_coil() } else { witness } }
+  // The time that a coil stands isolated doesn't count toward its draining.
+  is_wet = coil.wants_gas() or coil.is_isolated()
+  Watched { coil, witness: if is_wet { wet_coil() } else { witness } }
 }
 
 spec fn after_events(events: [Event]) -> Watched {
@@ -77,7 +93,7 @@ spec fn is_borne_out(watched: Watched) -> Bool {
   (coil, witness) = (watched.coil, watched.witness)
   match coil.stage {
     :cooling => witness.has_drained and witness.has_chilled
-    :pumping_out | :melting => witness == wet_coil()
+    :pumping_out | :melting | :isolated => witness == wet_coil()
     :draining => witness.still_minutes >= coil.minutes
     :chilling => witness.has_drained
   }
@@ -90,7 +106,8 @@ proof fn is_always_borne_out(events: [Event]) {
 }
 
 // Whatever happens and in whatever order, a fan that has stopped runs again only after its coil has
-// stood for six minutes since it last asked for gas, and has then been refrigerated to -15 °C.
+// stood for six minutes since it last asked for gas or was isolated, and has then been refrigerated
+// to -15 °C.
 pub proof fn fan_waits_for_a_dry_cold_coil(events: [Event]) {
   spec end = after_events(events)
   claim if end.coil.is_fan_on() { end.witness.has_drained and end.witness.has_chilled }

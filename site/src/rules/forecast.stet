@@ -105,7 +105,7 @@ fn Future.imagine_coil(edit self, coil: CoilId, moisture: F64) {
 }
 
 table usual_flow(stage: Stage) -> Flow {
-  :cooling or :chilling     => :refrigerant
-  :melting                  => :hot_gas
-  :pumping_out or :draining => :still
+  :cooling or :chilling                  => :refrigerant
+  :melting                               => :hot_gas
+  :pumping_out or :draining or :isolated => :still
 }

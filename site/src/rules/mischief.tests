@@ -18,6 +18,8 @@ pub type Mischief =
   | end(CoilId)
   | hold(CoilId, Bool)
   | jam(CoilId, Jam)
+  | isolate(CoilId)
+  | return_to_service(CoilId)
   | prop(BayId, Bool)
   | truck(BayId)
   | weather(Weather)
@@ -32,6 +34,8 @@ pub fn make_mischief(edit simulation: Simulation, step: Mischief) -> Int {
     :end(coil) => simulation.end_melt(coil)
     :hold(coil, is_held) => simulation.set_held(coil, is_held)
     :jam(coil, jam) => simulation.set_jam(coil, jam)
+    :isolate(coil) => simulation.isolate(coil)
+    :return_to_service(coil) => simulation.return_to_service(coil)
     :prop(door, is_open) => simulation.propped[door] = is_open
     :truck(door) => _ = simulation.call_truck(door)
     :weather(weather) => simulation.weather = weather
@@ -46,6 +50,8 @@ pub fn make_mischief(edit simulation: Simulation, step: Mischief) -> Int {
 }
 
 fn is_fan_on(plant: Plant, coil: CoilId) -> Bool { plant.bank.cycles[coil].stage == :cooling }
+
+fn is_isolated(plant: Plant, coil: CoilId) -> Bool { plant.bank.cycles[coil].stage == :isolated }
 
 fn is_cooling(plant: Plant, coil: CoilId) -> Bool {
   unit = plant.warehouse.coils[coil]
@@ -69,7 +75,8 @@ fn has_suppliers(plant: Plant, coil: CoilId) -> Bool {
   others.count(other => is_cooling(plant, other)) >= 2 + 2 * drawing
 }
 
-// What has been seen of one coil since its fan stopped, or gas last went through it.
+// What has been seen of one coil since its fan stopped, gas last went through it, or it was
+// returned.
 data Drying { still_minutes: Int = 0, has_drained: Bool = false }
 
 // Watches one warehouse.
@@ -91,17 +98,26 @@ fn Watch.see_minute(edit self, before: Plant, after: Plant) {
 fn Watch.see_change(edit self, before: Plant, after: Plant) {
   for coil in coils {
     (was_on, is_on) = (is_fan_on(before, coil), is_fan_on(after, coil))
-    if was_on and not is_on {
+    unit = after.warehouse.coils[coil]
+    if is_isolated(before, coil) { expect not is_asking(after, coil) }
+    if is_isolated(before, coil) or is_isolated(after, coil) { @drying[coil] = Drying {} }
+    if is_isolated(after, coil) {
+      expect unit.flow == :still and unit.cooling == 0.0
+      expect not after.defrosts.any(defrost => defrost.coil == coil and defrost.ended is none)
+    } else if was_on and not is_on {
       expect has_suppliers(after, coil)
       @starts += 1
     }
 
     // Rule 2. The sensor rounds to a hundredth of a degree.
-    unit = after.warehouse.coils[coil]
     if is_on and not was_on {
       expect @drying[coil].has_drained and unit.flow == :refrigerant and unit.metal < -14.99
     }
   }
+
+  // A return isn't a defrost. A timer can start one in the very minute that its coil has chilled.
+  begun = coils.count(coil => is_asking(after, coil) and not is_asking(before, coil))
+  expect after.meters.defrosts == before.meters.defrosts + begun
 }
 
 // Works out rule 3 for itself. It has its own gauges, which are fed the sensors' readings alone.
@@ -155,7 +171,10 @@ fn Umpire.is_eligible(self, before: Plant, after: Simulation, coil: CoilId) -> B
     truck => truck.door == door and truck.leaves > after.now and truck.arrives < clear_until
   )
   is_partner_away = others.any(
-    other => other / 2 == door and not running.has(other) and not is_stuck(before, plant, other)
+    other => other / 2 == door
+      and not running.has(other)
+      and not is_isolated(plant, other)
+      and not is_stuck(before, plant, other)
   )
   is_bay_ready = not after.propped[door] and not is_truck_near and not is_partner_away
   running.has(coil)
@@ -182,6 +201,7 @@ data Audit {
   plant: Watch = Watch {},
   twin: Watch = Watch {},
   umpire: Umpire = Umpire {},
+  is_isolated: [Bool; coil_count] = [false; coil_count],
   refusals: Int = 0,
 }
 
@@ -190,7 +210,14 @@ fn Audit.take_step(edit self, step: Mischief) -> Int {
   (plant, twin) = (copy @simulation.plant, copy @simulation.twin)
   minutes = make_mischief(edit @simulation, step)
   @plant.see_change(plant, @simulation.plant)
-  expect @simulation.twin.bank == twin.bank
+  @twin.see_change(twin, @simulation.twin)
+  match step {
+    :isolate(coil) => @is_isolated[coil] = true
+    :return_to_service(coil) => @is_isolated[coil] = false
+    else => expect @simulation.twin.bank == twin.bank
+  }
+
+  @check_isolations()
 
   // The operator is refused only when rule 1 says so.
   if step is :start(coil) and is_fan_on(plant, coil) {
@@ -206,6 +233,14 @@ fn Audit.take_step(edit self, step: Mischief) -> Int {
   minutes
 }
 
+fn Audit.check_isolations(self) {
+  for coil in coils {
+    expect is_isolated(@simulation.plant, coil) == @is_isolated[coil]
+    expect is_isolated(@simulation.twin, coil) == @is_isolated[coil]
+    expect not (@is_isolated[coil] and @simulation.timers.waiting.has(coil))
+  }
+}
+
 fn jam_in(plant: Plant, coil: CoilId) -> Jam { plant.warehouse.coils[coil].jam }
 
 fn Audit.pass(edit self, minutes: Int) {
@@ -215,6 +250,7 @@ fn Audit.pass(edit self, minutes: Int) {
     @plant.see_minute(plant, @simulation.plant)
     @twin.see_minute(twin, @simulation.twin)
     @umpire.see_minute(plant, @simulation)
+    @check_isolations()
   }
 }
 
@@ -277,4 +313,25 @@ test "a busy week breaks no rule" {
 
   expect audit.plant.starts > 100 and audit.twin.starts > 100 and audit.refusals > 30
   expect audit.umpire.turns > 30
+}
+
+// Coils are returned more often than they're isolated, so that there's gas for some defrosts.
+fn mending_step(edit rng: random.Rng) -> Mischief {
+  coil = coils[rng.below(coil_count)]
+  match rng.below(12) {
+    0 => :isolate(coil)
+    1..=3 => :return_to_service(coil)
+    else => busy_step(edit rng)
+  }
+}
+
+test "a busy week of isolating coils breaks no rule" {
+  set_time_limit(120s)
+  var audit = Audit {}, rng = random.new(each(1..=3))
+  while audit.simulation.now < 7 * 24 * 60 {
+    minutes = audit.take_step(mending_step(edit rng))
+    if rng.below(2) == 0 { audit.pass(minutes) }
+  }
+
+  expect audit.plant.starts > 50 and audit.twin.starts > 50 and audit.umpire.turns > 15
 }

@@ -1,7 +1,9 @@
 // A warehouse with its interlock and its meters, which the console or the timers can run.
 import ./bank { Bank, has_too_few_suppliers, may_start, suppliers_per_defrost }
 import ./coil { Jam }
-import ./fan_safety { after_ending, after_reading, after_starting }
+import ./fan_safety {
+  after_ending, after_isolating, after_reading, after_returning, after_starting,
+}
 import ./layout { CoilId, coil_count, coils }
 import ./trucks { minutes_per_day }
 import ./warehouse { OpenDoors, Warehouse, Weather }
@@ -11,7 +13,7 @@ pub const warm_limit = -18.0
 
 pub type Starter = scheduler | timer | operator
 
-// A defrost has ended when its fan restarts.
+// A defrost has ended when its fan restarts, or its coil is isolated.
 pub data Defrost { coil: CoilId, starter: Starter, started: Int, ended: Int? = none }
 
 // Running totals, with energy in kWh. A minute is warm if any bay's air ends it over the limit.
@@ -41,12 +43,25 @@ pub type Plant {
   claim every coil: CoilId {
     if @is_cut_short[coil] { @bank.cycles[coil].stage is :draining | :chilling }
   }
-  // Only these move a coil to another stage, and only `run` lets time pass in the warehouse.
-  claim every method except [start_defrost, end_melt, cut_unsupplied_defrosts, run] {
-    @bank == old @bank
+  // Whatever is jammed, nothing flows through an isolated coil.
+  claim every coil: CoilId {
+    if @bank.cycles[coil].is_isolated() { @warehouse.coils[coil].flow == :still }
   }
-  claim every method except [cut_unsupplied_defrosts, run] { @is_cut_short == old @is_cut_short }
-  claim every method except [set_jam, run] { identical(@warehouse, old @warehouse) }
+  // Only these move a coil to another stage, and only `run` lets time pass in the warehouse.
+  claim every method except [
+    start_defrost,
+    end_melt,
+    cut_unsupplied_defrosts,
+    isolate,
+    return_to_service,
+    run,
+  ] { @bank == old @bank }
+  claim every method except [cut_unsupplied_defrosts, isolate, run] {
+    @is_cut_short == old @is_cut_short
+  }
+  claim every method except [set_jam, isolate, return_to_service, run] {
+    identical(@warehouse, old @warehouse)
+  }
 
 pub fn Plant.new() -> Plant { Plant { warehouse: Warehouse(), bank: Bank() } }
 
@@ -119,6 +134,31 @@ pub fn Plant.cut_unsupplied_defrosts(edit self) {
       @is_cut_short[coil] = true
     }
   }
+}
+
+pub fn Plant.isolate(edit self, coil: CoilId, now: Int) {
+  claim @bank.cycles[coil] == after_isolating(old @bank.cycles[coil])
+  claim every other: CoilId {
+    other == coil or @bank.cycles[other] == old @bank.cycles[other]
+  }
+
+  @bank.isolate(coil)
+  @warehouse.shut_hand_valves(coil)
+  @is_cut_short[coil] = false
+  for edit defrost in @defrosts {
+    if defrost.coil == coil and defrost.ended is none { defrost.ended = now }
+  }
+}
+
+pub fn Plant.return_to_service(edit self, coil: CoilId) {
+  claim @bank.cycles[coil] == after_returning(old @bank.cycles[coil])
+  claim every other: CoilId {
+    other == coil or @bank.cycles[other] == old @bank.cycles[other]
+  }
+
+  if not @bank.cycles[coil].is_isolated() { return }
+  @bank.return_to_service(coil)
+  @warehouse.open_hand_valves(coil)
 }
 
 pub fn Plant.set_jam(edit self, coil: CoilId, jam: Jam) { @warehouse.set_jam(coil, jam) }

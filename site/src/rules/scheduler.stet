@@ -47,6 +47,7 @@ fn clear_minutes(frost: Int) -> Int { max(35, 20 + frost / 4) }
 // Whether a coil may be picked, or else the first reason why not.
 pub type Standing =
   | eligible
+  | isolated
   | defrosting
   | held
   | unmeasured
@@ -61,6 +62,7 @@ pub fn Scheduler.standing(self, panel: Panel, coil: CoilId) -> Standing {
   claim (result == :eligible) == is_eligible(self, panel, coil)
   claim if result == :partner_defrosting { is_partner_coming_back(panel, coil) }
 
+  if panel.bank.cycles[coil].is_isolated() { return :isolated }
   if panel.bank.cycles[coil].stage != :cooling { return :defrosting }
   if @notes[coil].is_held { return :held }
   frost = panel.frost[coil] else return :unmeasured
@@ -74,9 +76,8 @@ pub fn Scheduler.standing(self, panel: Panel, coil: CoilId) -> Standing {
     }
 
     partner = partner_of(coil)
-    if not panel.bank.cycles[partner].is_fan_on() and not panel.is_stuck(partner) {
-      return :partner_defrosting
-    }
+    is_defrosting = panel.bank.cycles[partner].stage is not :cooling | :isolated
+    if is_defrosting and not panel.is_stuck(partner) { return :partner_defrosting }
   }
 
   if panel.bank.refusal(coil, panel.readings) is none { :eligible } else { :short_of_gas }
@@ -97,10 +98,12 @@ spec fn is_eligible(scheduler: Scheduler, panel: Panel, coil: CoilId) -> Bool {
     and may_start(panel.bank, coil, panel.readings)
 }
 
-// The other fan in the coil's bay is off, and no alarm says that it will stay off.
+// The other fan in the coil's bay is off, and neither isolation nor an alarm says that it will stay
+// off.
 spec fn is_partner_coming_back(panel: Panel, coil: CoilId) -> Bool {
   partner = coil / 2 * 2 + 1 - coil % 2
   not panel.bank.cycles[partner].is_fan_on()
+    and panel.bank.cycles[partner].stage != :isolated
     and panel.alarms[partner] != Alarm.starved
     and panel.alarms[partner] != Alarm.leaking
 }

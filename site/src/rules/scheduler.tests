@@ -83,3 +83,11 @@ test "a melt that gets no gas is given up, and its coil rests for three hours" {
   // It's minute 600, and the fan can't restart before 601.
   expect scheduler.notes[0] == Notes { has_failed: true, rests_until: 781 }
 }
+
+test "an isolated coil is never taken, and its partner waits for it only once it's returned" {
+  var panel = panel_with([200, 40, 0, 0, 0, 0])
+  panel.bank.isolate(0)
+  expect Scheduler {}.standing(panel, 0) == :isolated and Scheduler {}.choose(panel) == 1
+  panel.bank.return_to_service(0)
+  expect Scheduler {}.standing(panel, 1) == :partner_defrosting
+}

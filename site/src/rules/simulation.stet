@@ -1,9 +1,11 @@
-// Two identical warehouses get the same trucks, weather, doors and jams. The console runs one, and
-// fixed timers run its twin.
+// Two identical warehouses get the same trucks, weather, doors, jams and isolations. The console
+// runs one, and fixed timers run its twin.
 import ./alarm { Alarm, next_alarm }
 import ./bank { Bank, has_too_few_suppliers, may_start }
 import ./coil { Jam }
-import ./fan_safety { after_ending, after_reading, after_starting, is_commanded }
+import ./fan_safety {
+  after_ending, after_isolating, after_reading, after_returning, after_starting, is_commanded,
+}
 import ./forecast { Booking }
 import ./gauge { Gauge }
 import ./history { History }
@@ -35,23 +37,28 @@ pub type Simulation {
   claim every coil: CoilId {
     @twin.warehouse.coils[coil].jam == @plant.warehouse.coils[coil].jam
   }
+  claim every coil: CoilId {
+    @twin.bank.cycles[coil].is_isolated() == @plant.bank.cycles[coil].is_isolated()
+  }
   // The console learns nothing, and its clock doesn't move, except as a minute passes.
   claim every method except [advance, run_minute, run_console, read_sensors] {
     identical(@gauges, old @gauges) and @alarms == old @alarms and @now == old @now
   }
   claim every pub method except [advance, set_held, set_threshold] { @scheduler == old @scheduler }
-  // The operator can start a defrost or end its melt, but can't hurry a coil or its warehouse
-  // along.
-  claim every pub method except [advance] {
+  // The operator can start a defrost or end its melt, and isolate a coil or return it, but can't
+  // hurry a coil or its warehouse along.
+  claim every pub method except [advance, isolate, return_to_service] {
     every coil: CoilId {
       is_commanded(old @plant.bank.cycles[coil], @plant.bank.cycles[coil])
     }
   }
-  claim every pub method except [advance, set_jam] {
+  claim every pub method except [advance, set_jam, isolate, return_to_service] {
     identical(@plant.warehouse, old @plant.warehouse)
   }
-  // Nothing reaches the twin but time and jams.
-  claim every method except [advance, run_minute, set_jam] { identical(@twin, old @twin) }
+  // Nothing reaches the twin but time, jams, isolations and returns.
+  claim every method except [advance, run_minute, set_jam, isolate, return_to_service] {
+    identical(@twin, old @twin)
+  }
 
 pub fn Simulation.new() -> Simulation { Simulation { trucks: trucks_on(1) + trucks_on(2) } }
 
@@ -289,6 +296,52 @@ spec fn is_only_jammed(before: Warehouse, after: Warehouse) -> Bool {
       and identical(now.metal, was.metal)
       and (now.flow == was.flow or (was.flow == :refrigerant and now.flow == :still))
   }
+}
+
+pub fn Simulation.is_isolated(self, coil: CoilId) -> Bool { @plant.bank.cycles[coil].is_isolated() }
+
+pub fn Simulation.isolate(edit self, coil: CoilId) {
+  claim is_isolating(old @plant, @plant, coil) and is_isolating(old @twin, @twin, coil)
+  claim not @timers.waiting.has(coil)
+
+  @plant.isolate(coil, @now)
+  @twin.isolate(coil, @now)
+  @timers.drop_turn(coil)
+}
+
+pub fn Simulation.return_to_service(edit self, coil: CoilId) {
+  claim is_returning(old @plant, @plant, coil) and is_returning(old @twin, @twin, coil)
+
+  @plant.return_to_service(coil)
+  @twin.return_to_service(coil)
+}
+
+spec fn is_isolating(before: Plant, after: Plant, coil: CoilId) -> Bool {
+  after.bank.cycles[coil] == after_isolating(before.bank.cycles[coil])
+    and after.warehouse.coils[coil].flow == :still
+    and is_only_valved(before, after, coil)
+}
+
+spec fn is_returning(before: Plant, after: Plant, coil: CoilId) -> Bool {
+  after.bank.cycles[coil] == after_returning(before.bank.cycles[coil])
+    and is_only_valved(before, after, coil)
+}
+
+// A coil's hand valves mend nothing, change no frost, temperature or meter, and touch no other
+// coil.
+spec fn is_only_valved(before: Plant, after: Plant, coil: CoilId) -> Bool {
+  (was, now) = (before.warehouse.coils[coil], after.warehouse.coils[coil])
+  now.jam == was.jam
+    and identical(now.frost, was.frost)
+    and identical(now.metal, was.metal)
+    and identical(after.warehouse.air, before.warehouse.air)
+    and identical(after.warehouse.stock, before.warehouse.stock)
+    and identical(after.meters, before.meters)
+    and every other: CoilId {
+      other == coil
+        or (after.bank.cycles[other] == before.bank.cycles[other]
+          and identical(after.warehouse.coils[other], before.warehouse.coils[other]))
+    }
 }
 
 pub fn Simulation.call_truck(edit self, door: BayId) -> Truck {

@@ -221,15 +221,17 @@ test "a cut doesn't shorten the rest of a coil that has still had no gas" {
   expect simulation.scheduler.notes[0].rests_until == simulation.now + 180
 }
 
-test "until a valve is jammed, nothing is cut short and no alarm lifts a wait" (
+test "until a valve is jammed no alarm is raised, and nothing is cut short unless a coil is isolated" (
   steps: List<Mischief>,
 ) {
   set_time_limit(120s)
-  var simulation = Simulation()
+  var simulation = Simulation(), has_isolated = false
   for step in steps.filter(step => step is not :jam(_, _)) {
+    if step is :isolate(_) { has_isolated = true }
     for _ in 0..make_mischief(edit simulation, step) {
       simulation.advance(1)
       expect simulation.alarms.all(alarm => alarm is none)
+      if has_isolated { continue }
       expect not simulation.plant.is_cut_short.has(true)
         and not simulation.twin.is_cut_short.has(true)
     }
@@ -264,4 +266,53 @@ test "whatever goes wrong with a defrost, no coil covers for its partner for ove
       expect covered[other] <= 60
     }
   }
+}
+
+test "an isolated coil loses \"Starved\" or \"Gas leak\" a minute later, but keeps \"No gas\" and its hold" {
+  (jam, before, after) = each<(Jam, Alarm, Alarm?)>(
+    (Jam.liquid_shut, Alarm.starved, none),
+    (Jam.gas_open, Alarm.leaking, none),
+    (Jam.gas_shut, Alarm.no_gas, some(Alarm.no_gas)),
+  )
+  var simulation = at_opening()
+  simulation.set_jam(0, jam)
+  simulation.set_held(0, true)
+  simulation.advance(60)
+  simulation.isolate(0)
+  expect simulation.alarms[0] == before
+  for _ in 0..120 {
+    simulation.advance(1)
+    expect simulation.alarms[0] == after
+  }
+
+  simulation.return_to_service(0)
+  simulation.advance(9)
+  expect simulation.alarms[0] == before and simulation.scheduler.notes[0].is_held
+  if jam == :gas_shut {
+    expect simulation.scheduler.notes[0].rests_until == simulation.now + 180
+  }
+}
+
+test "a timer's turn that was waiting is dropped, even if its coil is returned at once" {
+  // B1's timer rings at 01:00, when there's no gas for it, and again at 07:00.
+  var simulation = Simulation()
+  jam_all_but(edit simulation, 2, :liquid_shut)
+  simulation.advance(61)
+  expect simulation.timers.waiting == [2]
+  simulation.isolate(2)
+  simulation.return_to_service(2)
+  jam_all_but(edit simulation, 2, :free)
+  simulation.advance(6 * 60)
+  turns = simulation.twin.defrosts.filter(defrost => defrost.coil == 2)
+  expect turns.map(defrost => defrost.started) == [420]
+}
+
+test "a coil that's isolated after a cut is no longer said to be cut short" {
+  var simulation = at_opening()
+  jam_all_but(edit simulation, 0, :liquid_shut)
+  simulation.advance(1)
+  expect simulation.plant.is_cut_short[0]
+  simulation.isolate(0)
+  simulation.return_to_service(0)
+  expect not simulation.plant.is_cut_short[0]
 }

@@ -22,6 +22,8 @@ fn Timers.rings(self, coil: CoilId, now: Int) -> Bool {
   now % period == places_in_turn[coil] * period / coil_count
 }
 
+pub fn Timers.drop_turn(edit self, coil: CoilId) { @waiting.retain(other => other != coil) }
+
 // The timers go through the same interlock as the console, so a turn may have to wait for gas.
 pub fn Timers.run(edit self, edit plant: Plant, now: Int) {
   claim identical(plant.warehouse, old plant.warehouse)
@@ -46,6 +48,6 @@ pub fn Timers.run(edit self, edit plant: Plant, now: Int) {
 
   for coil in copy @waiting {
     plant.start_defrost(coil, :timer, now) catch _ { continue }
-    @waiting.retain(other => other != coil)
+    @drop_turn(coil)
   }
 }

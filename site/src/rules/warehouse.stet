@@ -45,6 +45,10 @@ pub fn Warehouse.new() -> Warehouse {
 
 pub fn Warehouse.set_jam(edit self, coil: CoilId, jam: Jam) { @coils[coil].set_jam(jam) }
 
+pub fn Warehouse.shut_hand_valves(edit self, coil: CoilId) { @coils[coil].shut_hand_valves() }
+
+pub fn Warehouse.open_hand_valves(edit self, coil: CoilId) { @coils[coil].open_hand_valves() }
+
 pub fn Warehouse.readings(self) -> Readings {
   claim every coil: CoilId { result[coil] == @reading(coil) }
   claim every coil: CoilId { result[coil].flow == @coils[coil].flow }
@@ -97,6 +101,10 @@ pub fn Warehouse.run(edit self, bank: Bank, doors: OpenDoors, weather: Weather) 
     if @coils[coil].flow == :hot_gas {
       bank.cycles[coil].stage == :melting or old @coils[coil].flow == :hot_gas
     }
+  }
+
+  claim every coil: CoilId {
+    if bank.cycles[coil].is_isolated() { @coils[coil].flow == :still }
   }
 
   // A fan that the interlock has stopped really is stopped.

@@ -41,7 +41,7 @@ pub view Inspector() {
 
 view Stages(current: Stage) {
   <ol class="stages">
-    for stage in Stage.all {
+    for stage in Stage.all.filter(stage => stage != :isolated) {
       <li class="stage-{stage.name}" aria-current={if stage == current { "step" } else { "false" }}>
         {stage.label}
       </li>
