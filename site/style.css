@@ -14,6 +14,7 @@
   --truck: #e8cd7a;
   --alarm: #ff8585;
   --good: #6ee7b0;
+  --isolated: #f5a3d0;
 }
 
 /* The console is always dark, whatever the device prefers. */
@@ -35,6 +36,7 @@ html, body { background: var(--night); font-variant-numeric: tabular-nums }
 .stage-melting { --stage: var(--gas) }
 .stage-draining { --stage: var(--good) }
 .stage-chilling { --stage: #93aaff }
+.stage-isolated { --stage: var(--isolated) }
 
 .panel {
   display: flex;

@@ -4,7 +4,7 @@ import widgets/shortcuts { Command }
 import ./rules/layout { coil_count }
 import ./session
 
-pub type Action = toggle_running | skip_hour | next_coil | defrost | end_early | explain
+pub type Action = toggle_running | skip_hour | next_coil | defrost | end_early | toggle_isolated | explain
 
 pub live commands: List<Command<Action>> = [
   Command { id: Action.toggle_running, label: "Pause or run", keys: "p" },
@@ -12,6 +12,7 @@ pub live commands: List<Command<Action>> = [
   Command { id: Action.next_coil, label: "Pick the next coil", keys: "n" },
   Command { id: Action.defrost, label: "Defrost it now", keys: "d" },
   Command { id: Action.end_early, label: "End its defrost early", keys: "e" },
+  Command { id: Action.toggle_isolated, label: "Isolate it, or return it", keys: "i" },
   Command { id: Action.explain, label: "Show this guide", keys: "?" },
 ]
 
@@ -22,6 +23,8 @@ pub fn run(chosen: Action) {
     :next_coil => session.select((session.selected + 1) % coil_count)
     :defrost => session.start_defrost(session.selected)
     :end_early => session.end_melt(session.selected)
+    :toggle_isolated =>
+      session.set_isolated(session.selected, not session.simulation.is_isolated(session.selected))
     :explain => session.show_guide(true)
   }
 }

@@ -1,10 +1,16 @@
 // What the console says about each coil.
+import ./rules/alarm { Alarm }
 import ./rules/bank { Balance, Refusal }
 import ./rules/cycle { chilled_metal, drain_minutes }
 import ./rules/layout { CoilId, bay_name, bay_of, coil_name, partner_of }
 import ./rules/scheduler { Panel, Scheduler, Standing, urgent_margin }
 import ./rules/turn { Candidate, Turn }
 import ./words { degrees, time_of_day }
+
+// An isolated coil says so in place of any alarm that it still has.
+pub fn shown_alarm(panel: Panel, coil: CoilId) -> Alarm? {
+  if panel.bank.cycles[coil].is_isolated() { none } else { panel.alarms[coil] }
+}
 
 pub fn explain_standing(scheduler: Scheduler, panel: Panel, coil: CoilId) -> Text {
   door = bay_name(bay_of(coil))

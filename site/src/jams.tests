@@ -2,7 +2,7 @@
 // melting and A2 covering for it. In the twin, C2 is melting.
 import test_tabs { BrowserTab, css }
 
-import ./browsing { open_paused, run_for }
+import ./browsing { open_paused, run_until, said_of, stage_of }
 import ./rules/alarm { Alarm }
 
 with test_tabs
@@ -19,20 +19,6 @@ fn starve(tab: BrowserTab, names: [Str]) {
 fn defrost(tab: BrowserTab, name: Str) {
   tab.click("Coil {name}")
   tab.click("Defrost now")
-}
-
-fn run_until(tab: BrowserTab, time: Str) {
-  while not tab.texts(css(".clock"))[0].ends_with(time) { run_for(tab, 1) }
-}
-
-fn stage_of(tab: BrowserTab, name: Str) -> Text {
-  tab.click("Coil {name}")
-  tab.texts(css("[aria-current=step]"))[0]
-}
-
-fn said_of(tab: BrowserTab, name: Str) -> Text {
-  tab.click("Coil {name}")
-  tab.texts(css(".why"))[0]
 }
 
 fn twins_c2(tab: BrowserTab) -> Text {

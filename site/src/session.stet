@@ -70,6 +70,10 @@ pub fn set_held(coil: CoilId, is_held: Bool) { @simulation.set_held(coil, is_hel
 
 pub fn set_jam(coil: CoilId, jam: Jam) { @simulation.set_jam(coil, jam) }
 
+pub fn set_isolated(coil: CoilId, is_isolated: Bool) {
+  if is_isolated { @simulation.isolate(coil) } else { @simulation.return_to_service(coil) }
+}
+
 pub fn toggle_propped(door: BayId) { @simulation.propped[door] = not @simulation.propped[door] }
 
 pub fn call_truck(door: BayId) {

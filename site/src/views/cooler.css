@@ -16,6 +16,11 @@
 .lending .gas { opacity: 0.8; stroke-width: 2.5; animation: flow 1.4s linear infinite reverse }
 .flowing .glow { opacity: 1 }
 
+.hand-valve { fill: var(--stage); stroke: var(--night); stroke-width: 1.5 }
+.cover { fill: #08111c99 }
+.tape { stroke: var(--stage); stroke-width: 10 }
+.stripes { stroke: var(--night); stroke-dasharray: 0 9 9 0 }
+
 .breeze path {
   fill: none;
   stroke: var(--ice);

@@ -28,6 +28,17 @@ pub view Cooler(coil: Coil, cycle: Cycle, is_lending: Bool, x: Int) {
     <Frost amount={min(coil.frost / buried, 1.0)}/>
     <Fan x={40}/>
     <Fan x={108}/>
+    if cycle.is_isolated() { <ShutOff/> }
+  </g>
+}
+
+// A closed hand valve on the pipe, and a taped cover over the casing.
+view ShutOff() {
+  <g class="shut-off">
+    <path class="hand-valve" d="M64 -28 h20 l-20 20 h20 z"/>
+    <rect class="cover" width={width} height={height} rx="8"/>
+    <path class="tape" d="M0 33 H{width}"/>
+    <path class="tape stripes" d="M0 33 H{width}"/>
   </g>
 }
 

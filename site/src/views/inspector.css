@@ -20,7 +20,7 @@
 .jam { display: flex; flex-flow: row nowrap; align-items: center; gap: 12px; white-space: nowrap }
 .jam select { flex: 1 }
 .overrides { display: flex; flex-wrap: wrap; align-items: center; gap: 8px }
-.overrides > label { margin-left: auto }
+.overrides > button + label { margin-left: auto }
 
 .figures { display: grid; grid-template-columns: repeat(3, 1fr); gap: 6px 10px; margin: 0 }
 dt { color: var(--muted-foreground); font-size: 0.75rem; font-weight: 400 }

@@ -1,7 +1,7 @@
 // The selected coil: what the console reads and makes of it, and the operator's overrides.
 import icons { Icon }
 
-import ../explanations { explain_standing }
+import ../explanations { explain_standing, shown_alarm }
 import ../rules/coil { Jam }
 import ../rules/cycle { Stage }
 import ../rules/layout { CoilId, coil_name }
@@ -24,8 +24,8 @@ pub view Inspector() {
         }
       </p>
     </header>
-    <Stages current={session.panel.bank.cycles[coil].stage}/>
-    if session.simulation.alarms[coil] is some(alarm) {
+    <Stages coil={coil}/>
+    if shown_alarm(session.panel, coil) is some(alarm) {
       <p class="why alarm">{alarm.advice}</p>
     } else if session.simulation.plant.is_cut_short[coil] {
       <p class="why">"Its defrost was cut short because too few coils were cooling."</p>
@@ -33,18 +33,28 @@ pub view Inspector() {
       <p class="why">{explain_standing(session.simulation.scheduler, session.panel, coil)}</p>
     }
     <Overrides coil={coil} key={coil}/>
+    <Isolation coil={coil} key={coil}/>
     <JamPicker coil={coil} key={coil}/>
     <Figures coil={coil}/>
     <FrostTrend coil={coil}/>
   </section>
 }
 
-view Stages(current: Stage) {
+view Stages(coil: CoilId) {
+  current = session.panel.bank.cycles[coil].stage
+
   <ol class="stages">
-    for stage in Stage.all.filter(stage => stage != :isolated) {
-      <li class="stage-{stage.name}" aria-current={if stage == current { "step" } else { "false" }}>
-        {stage.label}
-      </li>
+    if current == :isolated {
+      <li class="stage-isolated" aria-current="step">{current.label}</li>
+    } else {
+      for stage in Stage.all.filter(stage => stage != :isolated) {
+        <li
+          class="stage-{stage.name}"
+          aria-current={if stage == current { "step" } else { "false" }}
+        >
+          {stage.label}
+        </li>
+      }
     }
   </ol>
 }
@@ -65,6 +75,20 @@ view Overrides(coil: CoilId) {
         on.change={session.set_held(coil, checked)}
       />
       "Hold"
+    </label>
+  </div>
+}
+
+view Isolation(coil: CoilId) {
+  <div class="overrides">
+    <label>
+      <input
+        type="checkbox"
+        role="switch"
+        checked={session.simulation.is_isolated(coil)}
+        on.change={session.set_isolated(coil, checked)}
+      />
+      "Isolate"
     </label>
   </div>
 }

@@ -2,7 +2,7 @@
 import icons { Icon }
 import widgets/tabs
 
-import ../explanations { explain_balance }
+import ../explanations { explain_balance, shown_alarm }
 import ../rules/layout { BayId, CoilId, bay_name, bays, coil_name, coils_in }
 import ../rules/plant { warm_limit }
 import ../rules/trucks { is_door_booked, next_truck }
@@ -13,7 +13,7 @@ import ./dock { Door, FogGradient, Rack, Room }
 
 table Freezer | label: Str          | caption: Str {
   ours        | "Console's freezer" | "You can see the frost. The console can't, so the kilograms are its estimates."
-  twin        | "Twin on timers"    | "Same trucks, doors and jams. Your overrides don't reach it."
+  twin        | "Twin on timers"    | "Same trucks, doors, jams and isolations. Your other overrides don't reach it."
 }
 
 var shown = Freezer.ours
@@ -93,7 +93,7 @@ view CoilLabel(coil: CoilId) {
   stage = @plant.bank.cycles[coil].stage
   frost = session.simulation.gauges[coil].frost()
 
-  alarm = session.simulation.alarms[coil]
+  alarm = shown_alarm(session.panel, coil)
 
   <button
     class="plain coil stage-{stage.name}"

@@ -1,7 +1,7 @@
 // The trucks and the defrosts on one time axis, with a row for each door and each coil.
 import widgets/list_keys
 
-import ../explanations { explain_turn, short_standing }
+import ../explanations { explain_turn, short_standing, shown_alarm }
 import ../rules/forecast { horizon }
 import ../rules/layout { BayId, CoilId, bay_name, bays, coil_name, coils_in }
 import ../rules/plant { Starter }
@@ -130,7 +130,7 @@ view CoilHeading(coil: CoilId) {
       <span class="notch" style.left="{session.simulation.scheduler.threshold}%"></span>
     </span>
     <span class="estimate">{kilograms(frost)}</span>
-    if session.simulation.alarms[coil] is some(alarm) {
+    if shown_alarm(session.panel, coil) is some(alarm) {
       <span class="standing danger">{alarm.label}</span>
     } else {
       <span class="standing">
