@@ -52,6 +52,12 @@ pub view Scoreboard() {
 }
 
 view Verdict(totals: Comparison) {
+  // That takes a whole day with every coil isolated or stuck.
+  if totals.twin.energy() == 0.0 {
+    <p class="verdict">"The twin used no electricity, so there's no saving to work out."</p>
+    return
+  }
+
   percent = totals.saving() * 100.0
   caveat = caveat_for(totals)
   is_losing = percent < 0.0 and caveat is not some(:twin(_))

@@ -1,6 +1,7 @@
 import test_tabs { BrowserTab, css }
 
 import ../browsing { open_paused, untouched }
+import ../isolating { flip_isolate }
 import ../rules/plant { Plant }
 
 with test_tabs
@@ -97,4 +98,16 @@ test "timers that save by letting their freezer warm up aren't shown as winning"
   expect tab.texts(css(".verdict.warmer"))
     == ["87.3% more electricity than the twin, which had the air too warm for 386 min longer"]
   expect tab.count(css(".verdict.losing")) == 0
+}
+
+test "a day with every coil isolated has no percentage" {
+  tab = open_paused()
+  flip_isolate(tab, ["A1", "A2", "B1", "B2", "C1", "C2"])
+  for skip in ["+1 day", "+1 hour"] { tab.click(skip) }
+  expect tab.texts(css("#scoreboard td"))[..3] == ["Electricity", "0 kWh", "0 kWh"]
+  expect tab.texts(css(".verdict"))
+    == ["The twin used no electricity, so there's no saving to work out."]
+  flip_isolate(tab, ["A1"])
+  tab.click("+1 hour")
+  expect tab.texts(css(".verdict"))[0].contains("% ")
 }
