@@ -4,7 +4,14 @@ import widgets/shortcuts { Command }
 import ./rules/layout { coil_count }
 import ./session
 
-pub type Action = toggle_running | skip_hour | next_coil | defrost | end_early | toggle_isolated | explain
+pub type Action =
+  | toggle_running
+  | skip_hour
+  | next_coil
+  | defrost
+  | end_early
+  | toggle_isolated
+  | explain
 
 pub live commands: List<Command<Action>> = [
   Command { id: Action.toggle_running, label: "Pause or run", keys: "p" },

@@ -3,7 +3,7 @@ import widgets/toasts
 
 import ./explanations { explain_refusal }
 import ./rules/coil { Jam }
-import ./rules/layout { BayId, CoilId, bay_name }
+import ./rules/layout { BayId, CoilId, bay_name, coil_name }
 import ./rules/scheduler { Threshold }
 import ./rules/simulation { Simulation }
 import ./rules/timers { GasMinutes, Hours }
@@ -71,7 +71,10 @@ pub fn set_held(coil: CoilId, is_held: Bool) { @simulation.set_held(coil, is_hel
 pub fn set_jam(coil: CoilId, jam: Jam) { @simulation.set_jam(coil, jam) }
 
 pub fn set_isolated(coil: CoilId, is_isolated: Bool) {
-  if is_isolated { @simulation.isolate(coil) } else { @simulation.return_to_service(coil) }
+  if is_isolated { return @simulation.isolate(coil) }
+  @simulation.return_to_service(coil) catch _ {
+    toasts.show("{coil_name(coil)} can't be returned until its repair ends.", kind: :warning)
+  }
 }
 
 pub fn toggle_propped(door: BayId) { @simulation.propped[door] = not @simulation.propped[door] }

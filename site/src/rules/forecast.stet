@@ -19,7 +19,7 @@ const catch_rate = 0.86
 // `frost` is the kg that the coil is forecast to have when its defrost starts.
 pub data Booking { coil: CoilId, starts: Int, ends: Int, frost: Int }
 
-// A propped door is expected to stay open, and a faulty coil to stay faulty.
+// A propped door is expected to stay open, and a faulty coil to stay faulty until it's repaired.
 type Future { panel: Panel, frost: List<F64>, is_propped: [Bool; bay_count], is_stuck: List<Bool> }
 
 // `moisture` is the weather report's figure for an open door, in kg a minute.
@@ -37,6 +37,7 @@ pub fn bookings(
   var stand_in = copy scheduler, booked = List<Booking>()
   for _ in 0..horizon {
     future.advance(moisture)
+    if future.finish_due_repair() is some(repaired) { stand_in.note_repair(repaired) }
     now = future.panel.now
     for edit booking in booked {
       if booking.ends == now and not future.panel.bank.cycles[booking.coil].is_fan_on() {
@@ -87,6 +88,14 @@ fn Future.advance(edit self, moisture: F64) {
     has_truck = is_door_booked(@panel.trucks, door, @panel.now, @panel.now + 1)
     @panel.open_doors[door] = @is_propped[door] or has_truck
   }
+}
+
+fn Future.finish_due_repair(edit self) -> CoilId? {
+  coil = try @panel.workshop.finish_due(@panel.now)
+  @panel.bank.return_to_service(coil)
+  @panel.alarms[coil] = none
+  @is_stuck[coil] = false
+  coil
 }
 
 fn Future.imagine_coil(edit self, coil: CoilId, moisture: F64) {

@@ -169,3 +169,37 @@ test "however a coil was stopped, its booking foretells the frost that it would 
   simulation.advance(booking.starts - simulation.now)
   expect F64(booking.frost).is_near(simulation.plant.warehouse.coils[coil].frost, 12.0)
 }
+
+test "an isolated coil is booked only once its repair is ordered, and then as a sound one" {
+  var simulation = after(2482)
+  simulation.set_threshold(15)
+  simulation.set_jam(0, each(Jam.all))
+  simulation.advance(60)
+  simulation.isolate(0)
+
+  // Until a minute has passed, it still has its alarm.
+  simulation.advance(each(0, 1))
+  expect not booked_coils(simulation).has(0)
+  simulation.order_repair(0)
+  booking = simulation.bookings().first_where(booking => booking.coil == 0) else panic("not booked")
+  expect booking.starts >= simulation.now + 120 + 9 + 60 and booking.ends == booking.starts + 26
+}
+
+test "bookings expect a waiting repair to end after those ahead of it" {
+  // A2 is due, and has nothing to wait for in the small hours but its repair and its rest.
+  var simulation = after(2482)
+  simulation.set_held(1, true)
+  simulation.advance(4 * 60)
+  simulation.set_held(1, false)
+  for coil in [3, 4, 1] {
+    simulation.isolate(coil)
+    simulation.order_repair(coil)
+  }
+
+  simulation.set_held(0, true)
+  expect simulation.bookings().first_where(booking => booking.coil == 1)?.starts
+    == simulation.now + 360 + 69
+  simulation.return_to_service(4)
+  expect simulation.bookings().first_where(booking => booking.coil == 1)?.starts
+    == simulation.now + 240 + 69
+}

@@ -20,6 +20,7 @@ pub type Mischief =
   | jam(CoilId, Jam)
   | isolate(CoilId)
   | return_to_service(CoilId)
+  | repair(CoilId)
   | prop(BayId, Bool)
   | truck(BayId)
   | weather(Weather)
@@ -35,7 +36,8 @@ pub fn make_mischief(edit simulation: Simulation, step: Mischief) -> Int {
     :hold(coil, is_held) => simulation.set_held(coil, is_held)
     :jam(coil, jam) => simulation.set_jam(coil, jam)
     :isolate(coil) => simulation.isolate(coil)
-    :return_to_service(coil) => simulation.return_to_service(coil)
+    :return_to_service(coil) => simulation.return_to_service(coil) catch _ {}
+    :repair(coil) => simulation.order_repair(coil) catch _ {}
     :prop(door, is_open) => simulation.propped[door] = is_open
     :truck(door) => _ = simulation.call_truck(door)
     :weather(weather) => simulation.weather = weather
@@ -128,13 +130,13 @@ data Umpire {
   turns: Int = 0,
 }
 
-fn Umpire.see_minute(edit self, before: Plant, after: Simulation) {
+fn Umpire.see_minute(edit self, before: Plant, after: Simulation, repaired: CoilId?) {
   for coil, reading in after.plant.warehouse.readings() {
     cycle = before.bank.cycles[coil]
     @gauges[coil].observe(cycle.stage, reading)
     expect after.panel().frost[coil] == @gauges[coil].frost()
 
-    if reading.flow == :hot_gas {
+    if reading.flow == :hot_gas or coil == repaired {
       @was_denied_gas[coil] = false
     } else if cycle.stage == :melting and 2 <= cycle.minutes < 44 {
       // A melt is given up if it has no gas in its third minute or later. The 45th ends it anyway.
@@ -196,12 +198,53 @@ fn is_still_asking(before: Plant, coil: CoilId) -> Bool {
   cycle.stage == :pumping_out or (cycle.stage == :melting and cycle.minutes < 44)
 }
 
+// Works out the isolations and repairs for itself, by counting off the minutes of work.
+data Fitter {
+  is_isolated: [Bool; coil_count] = [false; coil_count],
+  jobs: List<CoilId> = [],
+  minutes_worked: Int = 0,
+  repairs: Int = 0,
+}
+
+fn Fitter.see_step(edit self, step: Mischief) {
+  match step {
+    :isolate(coil) => @is_isolated[coil] = true
+    :return_to_service(coil) if @jobs.first() != coil => {
+      @is_isolated[coil] = false
+      @jobs.retain(job => job != coil)
+    }
+    :repair(coil) if @is_isolated[coil] and not @jobs.has(coil) => @jobs.push(coil)
+    else => {}
+  }
+}
+
+// Returns the coil that the minute's work has finished.
+fn Fitter.work_a_minute(edit self) -> CoilId? {
+  coil = copy try @jobs.first()
+  @minutes_worked += 1
+  if @minutes_worked < 120 { return none }
+  @minutes_worked = 0
+  @repairs += 1
+  @is_isolated[coil] = false
+  @jobs.remove(0)
+}
+
+fn Fitter.check(self, simulation: Simulation) {
+  for coil in coils {
+    expect is_isolated(simulation.plant, coil) == @is_isolated[coil]
+    expect is_isolated(simulation.twin, coil) == @is_isolated[coil]
+    expect not (@is_isolated[coil] and simulation.timers.waiting.has(coil))
+    ends = @jobs.find(coil).map(ahead => simulation.now + 120 - @minutes_worked + 120 * ahead)
+    expect simulation.workshop.repair_ends(coil) == ends
+  }
+}
+
 data Audit {
   simulation: Simulation = Simulation(),
   plant: Watch = Watch {},
   twin: Watch = Watch {},
   umpire: Umpire = Umpire {},
-  is_isolated: [Bool; coil_count] = [false; coil_count],
+  fitter: Fitter = Fitter {},
   refusals: Int = 0,
 }
 
@@ -211,13 +254,9 @@ fn Audit.take_step(edit self, step: Mischief) -> Int {
   minutes = make_mischief(edit @simulation, step)
   @plant.see_change(plant, @simulation.plant)
   @twin.see_change(twin, @simulation.twin)
-  match step {
-    :isolate(coil) => @is_isolated[coil] = true
-    :return_to_service(coil) => @is_isolated[coil] = false
-    else => expect @simulation.twin.bank == twin.bank
-  }
-
-  @check_isolations()
+  if step is not :isolate(_) | :return_to_service(_) { expect @simulation.twin.bank == twin.bank }
+  @fitter.see_step(step)
+  @fitter.check(@simulation)
 
   // The operator is refused only when rule 1 says so.
   if step is :start(coil) and is_fan_on(plant, coil) {
@@ -233,14 +272,6 @@ fn Audit.take_step(edit self, step: Mischief) -> Int {
   minutes
 }
 
-fn Audit.check_isolations(self) {
-  for coil in coils {
-    expect is_isolated(@simulation.plant, coil) == @is_isolated[coil]
-    expect is_isolated(@simulation.twin, coil) == @is_isolated[coil]
-    expect not (@is_isolated[coil] and @simulation.timers.waiting.has(coil))
-  }
-}
-
 fn jam_in(plant: Plant, coil: CoilId) -> Jam { plant.warehouse.coils[coil].jam }
 
 fn Audit.pass(edit self, minutes: Int) {
@@ -249,8 +280,15 @@ fn Audit.pass(edit self, minutes: Int) {
     @simulation.advance(1)
     @plant.see_minute(plant, @simulation.plant)
     @twin.see_minute(twin, @simulation.twin)
-    @umpire.see_minute(plant, @simulation)
-    @check_isolations()
+    repaired = @fitter.work_a_minute()
+    @fitter.check(@simulation)
+    @umpire.see_minute(plant, @simulation, repaired)
+    for coil in coils {
+      jam = if coil == repaired { Jam.free } else { jam_in(plant, coil) }
+      expect jam_in(@simulation.plant, coil) == jam and jam_in(@simulation.twin, coil) == jam
+    }
+
+    if repaired is some(coil) { expect @simulation.alarms[coil] is none }
   }
 }
 
@@ -318,14 +356,15 @@ test "a busy week breaks no rule" {
 // Coils are returned more often than they're isolated, so that there's gas for some defrosts.
 fn mending_step(edit rng: random.Rng) -> Mischief {
   coil = coils[rng.below(coil_count)]
-  match rng.below(12) {
+  match rng.below(15) {
     0 => :isolate(coil)
     1..=3 => :return_to_service(coil)
+    4..=6 => :repair(coil)
     else => busy_step(edit rng)
   }
 }
 
-test "a busy week of isolating coils breaks no rule" {
+test "a busy week of isolating and repairing coils breaks no rule" {
   set_time_limit(120s)
   var audit = Audit {}, rng = random.new(each(1..=3))
   while audit.simulation.now < 7 * 24 * 60 {
@@ -334,4 +373,5 @@ test "a busy week of isolating coils breaks no rule" {
   }
 
   expect audit.plant.starts > 50 and audit.twin.starts > 50 and audit.umpire.turns > 15
+  expect audit.fitter.repairs > 10
 }

@@ -3,14 +3,14 @@
 import ./alarm { next_alarm }
 import ./bank { Bank, Readings, has_too_few_suppliers }
 import ./cycle { Stage }
-import ./fan_safety { after_ending, after_reading, after_starting, is_commanded }
+import ./fan_safety { after_ending, after_reading, after_returning, after_starting, is_commanded }
 import ./gauge { Gauge }
 import ./layout { BayId, CoilId }
 import ./plant { Plant, after_a_minute }
 import ./readings { Reading }
 import ./scheduler { Panel, Scheduler, is_melt_over }
 import ./simulation { Simulation }
-import ./warehouse { OpenDoors }
+import ./warehouse { OpenDoors, Warehouse, Weather }
 
 spec fn is_open(simulation: Simulation, door: BayId) -> Bool {
   simulation.propped[door] or any truck in simulation.trucks {
@@ -48,18 +48,45 @@ pub spec fn panel_of(simulation: Simulation) -> Panel {
     ],
     open_doors: doors_of(simulation),
     trucks: simulation.trucks,
+    workshop: simulation.workshop,
   }
 }
 
-// Says that one minute has passed in a plant, under the doors and the weather of `conditions`. Each
-// coil counted it once by its own readings, and may then have been started or ended.
-pub spec fn is_a_minute_on(before: Plant, after: Plant, conditions: Simulation) -> Bool {
-  (doors, weather) = (doors_of(conditions), conditions.weather)
+// Says that a minute has passed in the warehouse, and that each coil has counted it by its
+// readings.
+pub spec fn has_worked(before: Plant, after: Plant, doors: OpenDoors, weather: Weather) -> Bool {
   identical(after.warehouse, after_a_minute(before.warehouse, before.bank, doors, weather))
     and every coil: CoilId {
-      counted = after_reading(before.bank.cycles[coil], after.warehouse.readings()[coil])
-      is_commanded(counted, after.bank.cycles[coil])
+      after.bank.cycles[coil]
+        == after_reading(before.bank.cycles[coil], after.warehouse.readings()[coil])
     }
+}
+
+// The coil that will have had its two hours of repair when the coming minute ends.
+pub spec fn next_repaired(before: Simulation) -> CoilId? {
+  if before.now + 1 == before.workshop.began + 120 { before.workshop.queue.first() } else { none }
+}
+
+pub spec fn after_mending(before: Warehouse, repaired: CoilId?) -> Warehouse {
+  var warehouse = before
+  if repaired is some(coil) { warehouse.set_jam(coil, :free) }
+  warehouse
+}
+
+// Says that one minute has passed in a plant, under the doors and the weather of `conditions`. Each
+// coil counted it once by its own readings, was mended and returned if its repair was over, and may
+// then have been started or ended.
+pub spec fn is_a_minute_on(before: Plant, after: Plant, conditions: Simulation) -> Bool {
+  (doors, weather) = (doors_of(conditions), conditions.weather)
+  repaired = next_repaired(conditions)
+  worked = after_a_minute(before.warehouse, before.bank, doors, weather)
+  identical(after.warehouse, after_mending(worked, repaired)) and every coil: CoilId {
+    counted = after_reading(before.bank.cycles[coil], after.warehouse.readings()[coil])
+    is_commanded(
+      if repaired == coil { after_returning(counted) } else { counted },
+      after.bank.cycles[coil],
+    )
+  }
 }
 
 pub spec fn after_observing(before: Gauge, stage: Stage, reading: Reading) -> Gauge {
@@ -68,19 +95,26 @@ pub spec fn after_observing(before: Gauge, stage: Stage, reading: Reading) -> Ga
   gauge
 }
 
-// Says that each gauge and alarm has been given its own coil's stage and reading, and nothing else.
+// Says that each gauge and alarm has been given its own coil's stage and reading, and nothing else,
+// except that a repair clears its coil's alarm.
 pub spec fn has_read_sensors(before: Simulation, after: Simulation) -> Bool {
   every coil: CoilId {
     stage = before.plant.bank.cycles[coil].stage
     reading = after.plant.warehouse.readings()[coil]
     identical(after.gauges[coil], after_observing(before.gauges[coil], stage, reading))
-      and after.alarms[coil] == next_alarm(stage, reading.flow, before.alarms[coil])
+      and after.alarms[coil]
+        == if next_repaired(before) == coil {
+          none
+        } else {
+          next_alarm(stage, reading.flow, before.alarms[coil])
+        }
   }
 }
 
-spec fn after_ticking(before: Bank, readings: Readings) -> Bank {
+spec fn after_ticking(before: Bank, readings: Readings, repaired: CoilId?) -> Bank {
   var bank = before
   bank.tick(readings)
+  if repaired is some(coil) { bank.return_to_service(coil) }
   bank
 }
 
@@ -90,12 +124,24 @@ spec fn after_notes(before: Scheduler, panel: Panel) -> Scheduler {
   scheduler
 }
 
-// Says that the scheduler was shown the panel as the minute ended, and that it alone decided what
-// was started or ended, unless too few coils were left to supply any defrost.
+pub spec fn after_forgiving(before: Scheduler, repaired: CoilId?) -> Scheduler {
+  var scheduler = before
+  if repaired is some(coil) { scheduler.notes[coil].has_failed = false }
+  scheduler
+}
+
+// Says that the scheduler was shown the panel as the minute ended, after any repair that ended too.
 pub spec fn has_run_scheduler(before: Simulation, after: Simulation) -> Bool {
-  bank = after_ticking(before.plant.bank, after.plant.warehouse.readings())
+  repaired = next_repaired(before)
+  bank = after_ticking(before.plant.bank, after.plant.warehouse.readings(), repaired)
+  has_obeyed(after_forgiving(before.scheduler, repaired), bank, after)
+}
+
+// Says that the scheduler alone decided what was started or ended in `bank`, unless too few coils
+// were left to supply any defrost.
+pub spec fn has_obeyed(scheduler: Scheduler, bank: Bank, after: Simulation) -> Bool {
   panel = Panel { ..panel_of(after), bank }
-  after.scheduler == after_notes(before.scheduler, panel) and every coil: CoilId {
+  after.scheduler == after_notes(scheduler, panel) and every coil: CoilId {
     after.plant.bank.cycles[coil]
       == if after.scheduler.choose(panel) == coil {
         after_starting(bank.cycles[coil])

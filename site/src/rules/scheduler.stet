@@ -4,6 +4,7 @@ import ./alarm { Alarm }
 import ./bank { Bank, Readings, has_too_few_suppliers, may_start }
 import ./layout { CoilId, bay_count, bay_of, coil_count, coils, partner_of }
 import ./trucks { Truck, is_door_booked }
+import ./workshop { Workshop }
 
 // With this many kg over the threshold, a coil can no longer wait for its door or its partner.
 pub const urgent_margin = 40
@@ -26,6 +27,7 @@ pub data Panel {
   presumed_frost: [Int; coil_count],
   open_doors: [Bool; bay_count],
   trucks: List<Truck>,
+  workshop: Workshop,
 }
 
 // A coil that's starved or leaking won't cool again until someone mends it.
@@ -127,6 +129,9 @@ pub fn Scheduler.choose(self, panel: Panel) -> CoilId? {
   eligible = coils.filter(coil => @standing(panel, coil) == :eligible)
   eligible.max_by(coil => panel.frost[coil] else 0)
 }
+
+// A repaired coil is expected to get gas, so its rests are short again.
+pub fn Scheduler.note_repair(edit self, coil: CoilId) { @notes[coil].has_failed = false }
 
 // A melt is over when the metal warms up, as it can't under frost, or when no gas has come.
 pub fn is_melt_over(panel: Panel, coil: CoilId) -> Bool {

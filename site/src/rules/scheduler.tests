@@ -11,6 +11,7 @@ pub fn panel_with(frost: [Int?; coil_count]) -> Panel {
     presumed_frost: [0; coil_count],
     open_doors: [false; bay_count],
     trucks: [],
+    workshop: Workshop(),
   }
 }
 

@@ -1,5 +1,5 @@
-// Two identical warehouses get the same trucks, weather, doors, jams and isolations. The console
-// runs one, and fixed timers run its twin.
+// Two identical warehouses get the same trucks, weather, doors, jams, isolations and repairs. The
+// console runs one, and fixed timers run its twin.
 import ./alarm { Alarm, next_alarm }
 import ./bank { Bank, has_too_few_suppliers, may_start }
 import ./coil { Jam }
@@ -11,7 +11,8 @@ import ./gauge { Gauge }
 import ./history { History }
 import ./layout { BayId, CoilId, bay_count, coil_count, coils }
 import ./one_minute {
-  after_observing, doors_of, has_read_sensors, has_run_scheduler, is_a_minute_on, panel_of,
+  after_observing, doors_of, has_obeyed, has_read_sensors, has_run_scheduler, has_worked,
+  is_a_minute_on, panel_of,
 }
 import ./plant { Plant, after_a_minute, is_every_defrost_supplied }
 import ./scheduler { Notes, Panel, Scheduler, Threshold, is_melt_over }
@@ -19,6 +20,7 @@ import ./timers { Timers }
 import ./trucks { Truck, extra_truck, is_door_booked, minutes_per_day, trucks_on }
 import ./turn { Turn }
 import ./warehouse { OpenDoors, Warehouse, Weather }
+import ./workshop { Workshop }
 
 pub type Simulation {
   pub readonly now: Int = 0,
@@ -30,6 +32,7 @@ pub type Simulation {
   pub readonly history: History = History(Plant(), Plant()),
   pub readonly latest_turn: Turn? = none,
   pub readonly scheduler: Scheduler = Scheduler {},
+  pub readonly workshop: Workshop = Workshop(),
   pub timers: Timers = Timers {},
   pub weather: Weather = :damp,
   pub propped: OpenDoors = [false; bay_count],
@@ -40,8 +43,10 @@ pub type Simulation {
   claim every coil: CoilId {
     @twin.bank.cycles[coil].is_isolated() == @plant.bank.cycles[coil].is_isolated()
   }
+  // A coil is isolated from when its repair is ordered until that ends or is withdrawn.
+  claim every coil in @workshop.queue { @plant.bank.cycles[coil].is_isolated() }
   // The console learns nothing, and its clock doesn't move, except as a minute passes.
-  claim every method except [advance, run_minute, run_console, read_sensors] {
+  claim every method except [advance, run_minute, run_warehouses, read_sensors, finish_due_repair] {
     identical(@gauges, old @gauges) and @alarms == old @alarms and @now == old @now
   }
   claim every pub method except [advance, set_held, set_threshold] { @scheduler == old @scheduler }
@@ -55,10 +60,17 @@ pub type Simulation {
   claim every pub method except [advance, set_jam, isolate, return_to_service] {
     identical(@plant.warehouse, old @plant.warehouse)
   }
-  // Nothing reaches the twin but time, jams, isolations and returns.
-  claim every method except [advance, run_minute, set_jam, isolate, return_to_service] {
-    identical(@twin, old @twin)
-  }
+  // Nothing reaches the twin but time, jams, isolations, returns and repairs.
+  claim every method except [
+    advance,
+    run_minute,
+    run_warehouses,
+    finish_due_repair,
+    set_jam,
+    isolate,
+    return_to_service,
+    end_isolation,
+  ] { identical(@twin, old @twin) }
 
 pub fn Simulation.new() -> Simulation { Simulation { trucks: trucks_on(1) + trucks_on(2) } }
 
@@ -92,6 +104,7 @@ pub fn Simulation.panel(self) -> Panel {
     presumed_frost,
     open_doors: @open_doors(),
     trucks: @trucks,
+    workshop: @workshop,
   }
 }
 
@@ -143,8 +156,9 @@ fn Simulation.run_minute(edit self) {
   doors = @open_doors()
   @now += 1
   if @now % minutes_per_day == 0 { @extend_timetable() }
-  @run_console(doors)
-  @twin.run(@now, doors, @weather)
+  @run_warehouses(doors)
+  @finish_due_repair()
+  @run_console()
   @timers.run(edit @twin, @now)
   @twin.cut_unsupplied_defrosts()
   @history.record(@now, @plant, @twin, @gauges.map(gauge => gauge.frost()))
@@ -160,23 +174,34 @@ fn Simulation.extend_timetable(edit self) {
   }
 }
 
-fn Simulation.run_console(edit self, doors: OpenDoors) {
-  claim identical(
-    @plant.warehouse,
-    after_a_minute(old @plant.warehouse, old @plant.bank, doors, @weather),
-  )
-  claim every coil: CoilId {
-    counted = after_reading(old @plant.bank.cycles[coil], @plant.warehouse.readings()[coil])
-    is_commanded(counted, @plant.bank.cycles[coil])
-  }
-
-  claim has_read_sensors(old self, self)
-  claim has_run_scheduler(old self, self)
-  claim is_every_defrost_supplied(@plant)
+fn Simulation.run_warehouses(edit self, doors: OpenDoors) {
+  claim has_worked(old @plant, @plant, doors, @weather)
+  claim has_worked(old @twin, @twin, doors, @weather)
 
   bank_before = copy @plant.bank
   @plant.run(@now, doors, @weather)
+  @twin.run(@now, doors, @weather)
   @read_sensors(bank_before)
+}
+
+// This comes before the scheduler's choice, so that the coil's partner waits from this minute on.
+fn Simulation.finish_due_repair(edit self) {
+  coil = @workshop.finish_due(@now) else return
+  @set_jam(coil, :free)
+  @alarms[coil] = none
+  @scheduler.note_repair(coil)
+  @end_isolation(coil)
+}
+
+fn Simulation.run_console(edit self) {
+  claim identical(@plant.warehouse, old @plant.warehouse)
+  claim every coil: CoilId {
+    is_commanded(old @plant.bank.cycles[coil], @plant.bank.cycles[coil])
+  }
+
+  claim has_obeyed(old @scheduler, old @plant.bank, self)
+  claim is_every_defrost_supplied(@plant)
+
   panel = @panel()
   @scheduler.take_notes(panel)
   @start_chosen_defrost(panel)
@@ -310,10 +335,31 @@ pub fn Simulation.isolate(edit self, coil: CoilId) {
 }
 
 pub fn Simulation.return_to_service(edit self, coil: CoilId) {
-  claim is_returning(old @plant, @plant, coil) and is_returning(old @twin, @twin, coil)
+  claim fails == (old @workshop.queue.first() == coil)
+  claim if fails { identical(self, old self) }
+  claim if succeeds {
+    is_returning(old @plant, @plant, coil) and is_returning(old @twin, @twin, coil)
+  }
+
+  @workshop.withdraw(coil)
+  @end_isolation(coil)
+}
+
+fn Simulation.end_isolation(edit self, coil: CoilId) {
+  proved require not @workshop.queue.has(coil)
 
   @plant.return_to_service(coil)
   @twin.return_to_service(coil)
+}
+
+pub type NotIsolated {}
+
+pub fn Simulation.order_repair(edit self, coil: CoilId) {
+  claim succeeds == old @plant.bank.cycles[coil].is_isolated()
+  claim if fails { identical(self, old self) } else { @workshop.queue.has(coil) }
+
+  if not @is_isolated(coil) { fail NotIsolated {} }
+  @workshop.order(coil, @now)
 }
 
 spec fn is_isolating(before: Plant, after: Plant, coil: CoilId) -> Bool {

@@ -316,3 +316,38 @@ test "a coil that's isolated after a cut is no longer said to be cut short" {
   simulation.return_to_service(0)
   expect not simulation.plant.is_cut_short[0]
 }
+
+test "a partner that falls due as a repair ends waits for the repaired coil" {
+  // By 03:00 the dock is quiet, and A2 is due at the lowest threshold.
+  var simulation = Simulation()
+  for coil in coils { simulation.set_held(coil, true) }
+  simulation.set_threshold(15)
+  simulation.advance(60)
+  simulation.isolate(0)
+  simulation.order_repair(0)
+  simulation.advance(119)
+  simulation.set_held(1, false)
+  expect simulation.scheduler.standing(simulation.panel(), 1) == :eligible
+  expect simulation.bookings().first()?.starts == 189
+  simulation.advance(9)
+  expect simulation.scheduler.standing(simulation.panel(), 1) == :partner_defrosting
+  simulation.advance(1)
+  expect simulation.plant.bank.cycles[1].stage == :pumping_out
+}
+
+test "a repair leaves the frost and a hold, and clears a jam that was set while it went on" {
+  var simulation = at_opening()
+  simulation.set_held(0, true)
+  expect simulation.order_repair(0) fails NotIsolated {}
+  simulation.isolate(0)
+  simulation.order_repair(0)
+  simulation.advance(119)
+  simulation.set_jam(0, each(Jam.all))
+  simulation.advance(10)
+  for plant in [simulation.plant, simulation.twin] {
+    expect plant.bank.cycles[0].is_fan_on() and plant.warehouse.coils[0].jam == :free
+  }
+
+  expect simulation.plant.warehouse.coils[0].frost.to_fixed(0) == "44"
+  expect simulation.scheduler.notes[0].is_held
+}
