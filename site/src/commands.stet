@@ -11,6 +11,7 @@ pub type Action =
   | defrost
   | end_early
   | toggle_isolated
+  | repair
   | explain
 
 pub live commands: List<Command<Action>> = [
@@ -20,6 +21,7 @@ pub live commands: List<Command<Action>> = [
   Command { id: Action.defrost, label: "Defrost it now", keys: "d" },
   Command { id: Action.end_early, label: "End its defrost early", keys: "e" },
   Command { id: Action.toggle_isolated, label: "Isolate it, or return it", keys: "i" },
+  Command { id: Action.repair, label: "Order its repair", keys: "r" },
   Command { id: Action.explain, label: "Show this guide", keys: "?" },
 ]
 
@@ -32,6 +34,7 @@ pub fn run(chosen: Action) {
     :end_early => session.end_melt(session.selected)
     :toggle_isolated =>
       session.set_isolated(session.selected, not session.simulation.is_isolated(session.selected))
+    :repair => session.order_repair(session.selected)
     :explain => session.show_guide(true)
   }
 }

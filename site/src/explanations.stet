@@ -1,15 +1,21 @@
 // What the console says about each coil.
 import ./rules/alarm { Alarm }
 import ./rules/bank { Balance, Refusal }
-import ./rules/cycle { chilled_metal, drain_minutes }
+import ./rules/cycle { Stage, chilled_metal, drain_minutes }
 import ./rules/layout { CoilId, bay_name, bay_of, coil_name, partner_of }
 import ./rules/scheduler { Panel, Scheduler, Standing, urgent_margin }
 import ./rules/turn { Candidate, Turn }
+import ./rules/workshop { Workshop }
 import ./words { degrees, time_of_day }
 
 // An isolated coil says so in place of any alarm that it still has.
 pub fn shown_alarm(panel: Panel, coil: CoilId) -> Alarm? {
   if panel.bank.cycles[coil].is_isolated() { none } else { panel.alarms[coil] }
+}
+
+pub fn stage_label(stage: Stage, workshop: Workshop, coil: CoilId) -> Str {
+  if workshop.is_repairing(coil) { return "Under repair" }
+  if workshop.queue.has(coil) { "Awaiting repair" } else { stage.label }
 }
 
 pub fn explain_standing(scheduler: Scheduler, panel: Panel, coil: CoilId) -> Text {
@@ -39,7 +45,18 @@ fn explain_stage(panel: Panel, coil: CoilId) -> Text {
     :melting => "It's calling for hot gas. The metal can't pass 0 °C until the frost has gone."
     :draining => "It has to drip for {drain_minutes - cycle.minutes} more min with the gas off."
     :chilling => "Its fan waits until it's refrigerated to {degrees(F64(chilled_metal) / 100.0)}, so that it sprays no water."
-    :isolated => "Its hand valves are shut and its fan is off, until you return it."
+    :isolated => explain_isolation(panel.workshop, coil)
+  }
+}
+
+fn explain_isolation(workshop: Workshop, coil: CoilId) -> Text {
+  ends = workshop.repair_ends(coil)
+    else return "Its hand valves are shut and its fan is off, until you return it or have it repaired."
+
+  if workshop.is_repairing(coil) {
+    "Its repair will end at {time_of_day(ends)}. It can't be returned while it's being worked on."
+  } else {
+    "Its repair is waiting its turn, and will end at {time_of_day(ends)}. Returning it withdraws the repair."
   }
 }
 
@@ -61,7 +78,7 @@ pub fn explain_balance(balance: Balance) -> Text {
 
 pub fn short_standing(scheduler: Scheduler, panel: Panel, coil: CoilId) -> Text {
   match scheduler.standing(panel, coil) {
-    :isolated | :defrosting => panel.bank.cycles[coil].stage.label
+    :isolated | :defrosting => stage_label(panel.bank.cycles[coil].stage, panel.workshop, coil)
     :eligible => "Eligible"
     :held => "Held by you"
     :unmeasured => "No estimate"

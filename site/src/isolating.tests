@@ -58,7 +58,8 @@ test "an isolated coil looks shut off in both pictures, and says so in place of 
   tab.click("Isolate")
   expect tab.is_checked("Isolate") and tab.count(css(".alarmed")) == 0
   expect tab.texts(css("#coil-lane-0 .standing, .stages li")) == ["Isolated", "Isolated"]
-  expect said_of(tab, "A1") == "Its hand valves are shut and its fan is off, until you return it."
+  expect said_of(tab, "A1")
+    == "Its hand valves are shut and its fan is off, until you return it or have it repaired."
   for freezer in ["Console's freezer", "Twin on timers"] {
     tab.click(freezer)
     expect tab.texts(css(".tag"))[0] == "A1 Isolated"

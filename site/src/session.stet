@@ -77,6 +77,12 @@ pub fn set_isolated(coil: CoilId, is_isolated: Bool) {
   }
 }
 
+pub fn order_repair(coil: CoilId) {
+  @simulation.order_repair(coil) catch _ {
+    toasts.show("{coil_name(coil)} has to be isolated before it can be repaired.", kind: :warning)
+  }
+}
+
 pub fn toggle_propped(door: BayId) { @simulation.propped[door] = not @simulation.propped[door] }
 
 pub fn call_truck(door: BayId) {

@@ -1,6 +1,7 @@
 import ./layout { bay_of, bays }
 import ./mischief { Mischief, make_mischief }
 import ./plant { Defrost }
+import ./workshop { UnderRepair }
 
 test "with nothing jammed, no alarm is raised and the estimates stay near the real frost" {
   var simulation = Simulation()
@@ -350,4 +351,44 @@ test "a repair leaves the frost and a hold, and clears a jam that was set while 
 
   expect simulation.plant.warehouse.coils[0].frost.to_fixed(0) == "44"
   expect simulation.scheduler.notes[0].is_held
+}
+
+// The minutes at which a coil's fan restarts in each warehouse, over the next hours.
+fn fan_restarts(take simulation: Simulation, coil: CoilId, hours: Int) -> List<Int> {
+  var minutes = List<Int>()
+  for _ in 0..hours * 60 {
+    were_on = [simulation.plant, simulation.twin].map(plant => plant.bank.cycles[coil].is_fan_on())
+    simulation.advance(1)
+    for i, plant in [simulation.plant, simulation.twin] {
+      if plant.bank.cycles[coil].is_fan_on() and not were_on[i] { minutes.push(simulation.now) }
+    }
+  }
+
+  minutes
+}
+
+test "each fan restarts nine minutes after its return or its repair, in both warehouses" {
+  var simulation = at_opening()
+  for coil in [2, 4, 5] { simulation.isolate(coil) }
+  for coil in [4, 2, 5] { simulation.order_repair(coil) }
+  simulation.advance(60)
+  expect simulation.return_to_service(4) fails UnderRepair {}
+  simulation.return_to_service(2)
+
+  // Those are 18:31, 19:31 and 21:31.
+  for (coil, minute) in [(2, 2551), (4, 2611), (5, 2731)] {
+    expect fan_restarts(simulation, coil, 4)[..2] == [minute, minute]
+  }
+}
+
+test "a coil that's repaired for a leak rests for the usual hour" {
+  var simulation = at_opening()
+  simulation.set_jam(0, :gas_open)
+  simulation.advance(60)
+  simulation.isolate(0)
+  simulation.order_repair(0)
+  simulation.advance(140)
+
+  // That's 21:31.
+  expect simulation.scheduler.notes[0].rests_until == 2731
 }

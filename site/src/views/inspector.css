@@ -21,6 +21,7 @@
 .jam select { flex: 1 }
 .overrides { display: flex; flex-wrap: wrap; align-items: center; gap: 8px }
 .overrides > button + label { margin-left: auto }
+.repair { margin-left: 8px }
 
 .figures { display: grid; grid-template-columns: repeat(3, 1fr); gap: 6px 10px; margin: 0 }
 dt { color: var(--muted-foreground); font-size: 0.75rem; font-weight: 400 }

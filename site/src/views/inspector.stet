@@ -1,7 +1,7 @@
 // The selected coil: what the console reads and makes of it, and the operator's overrides.
 import icons { Icon }
 
-import ../explanations { explain_standing, shown_alarm }
+import ../explanations { explain_standing, shown_alarm, stage_label }
 import ../rules/coil { Jam }
 import ../rules/cycle { Stage }
 import ../rules/layout { CoilId, coil_name }
@@ -45,7 +45,9 @@ view Stages(coil: CoilId) {
 
   <ol class="stages">
     if current == :isolated {
-      <li class="stage-isolated" aria-current="step">{current.label}</li>
+      <li class="stage-isolated" aria-current="step">
+        {stage_label(current, session.panel.workshop, coil)}
+      </li>
     } else {
       for stage in Stage.all.filter(stage => stage != :isolated) {
         <li
@@ -80,16 +82,27 @@ view Overrides(coil: CoilId) {
 }
 
 view Isolation(coil: CoilId) {
+  is_isolated = session.simulation.is_isolated(coil)
+  workshop = session.panel.workshop
+
   <div class="overrides">
     <label>
       <input
         type="checkbox"
         role="switch"
-        checked={session.simulation.is_isolated(coil)}
+        checked={is_isolated}
+        disabled={workshop.is_repairing(coil)}
         on.change={session.set_isolated(coil, checked)}
       />
       "Isolate"
     </label>
+    <button
+      class="repair"
+      disabled={not is_isolated or workshop.queue.has(coil)}
+      on.click={session.order_repair(coil)}
+    >
+      <Icon name={icons.hammer}/>"Repair"
+    </button>
   </div>
 }
 

@@ -2,7 +2,7 @@
 import icons { Icon }
 import widgets/tabs
 
-import ../explanations { explain_balance, shown_alarm }
+import ../explanations { explain_balance, shown_alarm, stage_label }
 import ../rules/layout { BayId, CoilId, bay_name, bays, coil_name, coils_in }
 import ../rules/plant { warm_limit }
 import ../rules/trucks { is_door_booked, next_truck }
@@ -13,7 +13,7 @@ import ./dock { Door, FogGradient, Rack, Room }
 
 table Freezer | label: Str          | caption: Str {
   ours        | "Console's freezer" | "You can see the frost. The console can't, so the kilograms are its estimates."
-  twin        | "Twin on timers"    | "Same trucks, doors, jams and isolations. Your other overrides don't reach it."
+  twin        | "Twin on timers"    | "Same trucks, doors, jams, isolations and repairs. Your other overrides don't reach it."
 }
 
 var shown = Freezer.ours
@@ -109,7 +109,7 @@ view CoilLabel(coil: CoilId) {
       } else if stage == :cooling and frost is not none {
         {kilograms(frost)}
       } else {
-        {stage.label}
+        {stage_label(stage, session.panel.workshop, coil)}
       }
       <JamMark coil={coil}/>
     </span>
@@ -121,7 +121,11 @@ view TwinLabel(coil: CoilId) {
   stage = @plant.bank.cycles[coil].stage
 
   <div class="coil stage-{stage.name}">
-    <span class="tag"><b>"{coil_name(coil)} "</b>{stage.label}<JamMark coil={coil}/></span>
+    <span class="tag">
+      <b>"{coil_name(coil)} "</b>
+      {stage_label(stage, session.panel.workshop, coil)}
+      <JamMark coil={coil}/>
+    </span>
   </div>
 }
 
