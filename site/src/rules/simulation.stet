@@ -22,6 +22,8 @@ import ./turn { Turn }
 import ./warehouse { OpenDoors, Warehouse, Weather }
 import ./workshop { Workshop }
 
+pub data Isolation { coil: CoilId, started: Int, ended: Int? = none }
+
 pub type Simulation {
   pub readonly now: Int = 0,
   pub readonly trucks: List<Truck>,
@@ -33,6 +35,8 @@ pub type Simulation {
   pub readonly latest_turn: Turn? = none,
   pub readonly scheduler: Scheduler = Scheduler {},
   pub readonly workshop: Workshop = Workshop(),
+  // Those that ended over a day ago may have been dropped.
+  pub readonly isolations: List<Isolation> = [],
   pub timers: Timers = Timers {},
   pub weather: Weather = :damp,
   pub propped: OpenDoors = [false; bay_count],
@@ -329,6 +333,12 @@ pub fn Simulation.isolate(edit self, coil: CoilId) {
   claim is_isolating(old @plant, @plant, coil) and is_isolating(old @twin, @twin, coil)
   claim not @timers.waiting.has(coil)
 
+  if not @is_isolated(coil) {
+    now = @now
+    @isolations.retain(isolation => (isolation.ended else now) > now - minutes_per_day)
+    @isolations.push(Isolation { coil, started: now })
+  }
+
   @plant.isolate(coil, @now)
   @twin.isolate(coil, @now)
   @timers.drop_turn(coil)
@@ -350,6 +360,9 @@ fn Simulation.end_isolation(edit self, coil: CoilId) {
 
   @plant.return_to_service(coil)
   @twin.return_to_service(coil)
+  for edit isolation in @isolations {
+    if isolation.coil == coil and isolation.ended is none { isolation.ended = @now }
+  }
 }
 
 pub type NotIsolated {}

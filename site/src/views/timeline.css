@@ -1,5 +1,5 @@
 .lanes { display: grid; flex: 1 }
-.lane { display: grid; grid-template-columns: 250px 1fr; align-items: center; min-height: 24px }
+.lane { display: grid; grid-template-columns: 262px 1fr; align-items: center; min-height: 24px }
 .lane > .note { padding-left: 6px }
 .door-lane { border-top: 1px solid var(--line) }
 
@@ -37,6 +37,10 @@
 .kind-done { background: var(--gas) }
 .kind-booked { border: 1.5px dashed var(--gas); background: #ff944722 }
 .kind-manual { background: var(--good) }
+.kind-isolated { background: repeating-linear-gradient(135deg, var(--isolated) 0 2px, #f5a3d022 2px 6px) }
+.kind-repair { border-radius: 99px; background: var(--isolated) }
+.block.kind-repair { inset-block: 8px 10px }
+.swatch.kind-repair { height: 6px }
 .kind-timer { inset-block: auto 1px; background: var(--twin) }
 .block.kind-timer, .swatch.kind-timer { height: 3px }
 

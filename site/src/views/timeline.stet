@@ -1,12 +1,14 @@
-// The trucks and the defrosts on one time axis, with a row for each door and each coil.
+// The trucks, defrosts and repairs on one time axis, with a row for each door and each coil.
 import widgets/list_keys
 
 import ../explanations { explain_turn, short_standing, shown_alarm }
 import ../rules/forecast { horizon }
 import ../rules/layout { BayId, CoilId, bay_name, bays, coil_name, coils_in }
 import ../rules/plant { Starter }
+import ../rules/trucks { minutes_per_day }
+import ../rules/workshop { repair_minutes }
 import ../session
-import ../words { kilograms, time_of_day }
+import ../words { day_of, kilograms, time_of_day }
 
 const look_back = 6 * 60
 const tick_minutes = 2 * 60
@@ -17,6 +19,8 @@ table Kind | label: Str {
   booked   | "Booked"
   manual   | "Yours"
   timer    | "Timers' defrost"
+  isolated | "Isolated"
+  repair   | "Repair"
 }
 
 table kind_of(starter: Starter) -> Kind {
@@ -97,7 +101,10 @@ fn trucks_at(door: BayId) -> List<Entry> {
 view CoilLane(coil: CoilId) {
   <div class="lane" id="coil-lane-{coil}">
     <CoilHeading coil={coil}/>
-    <Track row="coil-{coil}" entries={defrosts_of(coil) + bookings_of(coil)}/>
+    <Track
+      row="coil-{coil}"
+      entries={defrosts_of(coil) + bookings_of(coil) + isolations_of(coil) + repairs_of(coil)}
+    />
   </div>
 }
 
@@ -113,6 +120,20 @@ fn defrosts_of(coil: CoilId) -> List<Entry> {
 fn bookings_of(coil: CoilId) -> List<Entry> {
   bookings = session.bookings.filter(booking => booking.coil == coil)
   bookings.map(booking => Entry { kind: :booked, from: booking.starts, until: booking.ends })
+}
+
+fn isolations_of(coil: CoilId) -> List<Entry> {
+  isolations = session.simulation.isolations.filter(isolation => isolation.coil == coil)
+  isolations.map(isolation => Entry {
+    kind: :isolated,
+    from: isolation.started,
+    until: isolation.ended else @now,
+  })
+}
+
+fn repairs_of(coil: CoilId) -> List<Entry> {
+  ends = session.panel.workshop.repair_ends(coil) else return []
+  [Entry { kind: :repair, from: ends - repair_minutes, until: ends }]
 }
 
 // The bar is full at 100 kg, and has a notch at the threshold.
@@ -170,9 +191,16 @@ view Track(row: Str, entries: [Entry]) {
   </div>
 }
 
+// An isolation can last for days.
+fn times_of(entry: Entry) -> Text {
+  (from, until) = (time_of_day(entry.from), time_of_day(entry.until))
+  if entry.until - entry.from < minutes_per_day { return "{from} to {until}" }
+  "{day_of(entry.from)} {from} to {day_of(entry.until)} {until}"
+}
+
 view Block(entry: Entry, ...span) {
   left = max(entry.from, @first)
-  description = "{entry.kind.label}, {time_of_day(entry.from)} to {time_of_day(entry.until)}"
+  description = "{entry.kind.label}, {times_of(entry)}"
 
   <span
     ...

@@ -207,3 +207,34 @@ test "the keyboard can read a booking's times, as the pointer can" {
   tab.press("tab")
   expect tab.is_focused(css("#coil-lane-3 .heading"))
 }
+
+test "a coil's row shows each time that it stood isolated, and a repair until that ends" {
+  tab = open_paused()
+  tab.click("Isolate")
+  tab.click("+1 hour")
+  for _ in 0..2 { tab.click("Isolate") }
+  tab.click("Repair")
+  tab.click("Coil B1")
+  tab.click("Isolate")
+  tab.click("Repair")
+  tab.click("+1 hour")
+  expect has_block(tab, "coil-lane-0", "Isolated, 17:22 to 18:22")
+  expect has_block(tab, "coil-lane-0", "Isolated, 18:22 to 19:22")
+  expect has_block(tab, "coil-lane-0", "Repair, 18:22 to 20:22")
+  expect has_block(tab, "coil-lane-2", "Repair, 20:22 to 22:22")
+  tab.click("Isolate")
+  expect start_times(tab, 2, :repair) == [] and start_times(tab, 2, :isolated) == ["18:22"]
+  for _ in 0..2 { tab.click("+1 hour") }
+  expect has_block(tab, "coil-lane-0", "Isolated, 18:22 to 20:22")
+  expect tab.count(css(".block.kind-repair")) == 0 and tab.count(css(".block.kind-isolated")) == 3
+}
+
+test "an isolation that has lasted a day says which days" {
+  tab = open_paused()
+  tab.click("Isolate")
+  tab.click("+1 day")
+  tab.click("Coil B1")
+  tab.click("Isolate")
+  expect has_block(tab, "coil-lane-0", "Isolated, Day 2 17:22 to Day 3 17:22")
+  expect style_of(tab, "#coil-lane-0 .kind-isolated").contains("width: 30")
+}
