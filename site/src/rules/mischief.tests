@@ -3,9 +3,11 @@
 // interlock's sums nor its constants.
 import random
 
+import ./alarm { Alarm }
 import ./coil { Jam }
 import ./gauge { Gauge }
 import ./layout { BayId, CoilId, bays, coil_count, coils }
+import ./logbook { Event }
 import ./plant { Plant }
 import ./scheduler { Threshold }
 import ./simulation { Simulation }
@@ -239,12 +241,42 @@ fn Fitter.check(self, simulation: Simulation) {
   }
 }
 
+// Keeps its own log, oldest first, by watching for changes in the alarms and the isolations.
+data Clerk {
+  alarms: [Alarm?; coil_count] = [none; coil_count],
+  is_isolated: [Bool; coil_count] = [false; coil_count],
+  written: List<(Int, CoilId, Event)> = [],
+}
+
+fn Clerk.see(edit self, simulation: Simulation, repaired: CoilId?) {
+  for coil in coils.filter(coil => coil != repaired) { @see_coil(simulation, coil) }
+  if repaired is some(coil) {
+    @written.push((simulation.now, coil, :repaired))
+    @see_coil(simulation, coil)
+  }
+
+  entries = simulation.logbook.entries.map(entry => (entry.minute, entry.coil, entry.event))
+  expect entries.reversed() == @written[max(@written.size - 100, 0)..]
+}
+
+fn Clerk.see_coil(edit self, simulation: Simulation, coil: CoilId) {
+  (now, alarm) = (simulation.now, simulation.alarms[coil])
+  if @alarms[coil] is some(was) and alarm != was { @written.push((now, coil, :cleared(was))) }
+  if alarm is some(new) and @alarms[coil] != new { @written.push((now, coil, :raised(new))) }
+  @alarms[coil] = alarm
+  if @is_isolated[coil] != is_isolated(simulation.plant, coil) {
+    @is_isolated[coil] = not @is_isolated[coil]
+    @written.push((now, coil, if @is_isolated[coil] { :isolated } else { :returned }))
+  }
+}
+
 data Audit {
   simulation: Simulation = Simulation(),
   plant: Watch = Watch {},
   twin: Watch = Watch {},
   umpire: Umpire = Umpire {},
   fitter: Fitter = Fitter {},
+  clerk: Clerk = Clerk {},
   refusals: Int = 0,
 }
 
@@ -255,6 +287,7 @@ fn Audit.take_step(edit self, step: Mischief) -> Int {
   @plant.see_change(plant, @simulation.plant)
   @twin.see_change(twin, @simulation.twin)
   if step is not :isolate(_) | :return_to_service(_) { expect @simulation.twin.bank == twin.bank }
+  @clerk.see(@simulation, none)
   @fitter.see_step(step)
   @fitter.check(@simulation)
 
@@ -282,6 +315,7 @@ fn Audit.pass(edit self, minutes: Int) {
     @twin.see_minute(twin, @simulation.twin)
     repaired = @fitter.work_a_minute()
     @fitter.check(@simulation)
+    @clerk.see(@simulation, repaired)
     @umpire.see_minute(plant, @simulation, repaired)
     for coil in coils {
       jam = if coil == repaired { Jam.free } else { jam_in(plant, coil) }
@@ -373,5 +407,5 @@ test "a busy week of isolating and repairing coils breaks no rule" {
   }
 
   expect audit.plant.starts > 50 and audit.twin.starts > 50 and audit.umpire.turns > 15
-  expect audit.fitter.repairs > 10
+  expect audit.fitter.repairs > 10 and audit.clerk.written.size > 100
 }

@@ -10,6 +10,7 @@ import ./forecast { Booking }
 import ./gauge { Gauge }
 import ./history { History }
 import ./layout { BayId, CoilId, bay_count, coil_count, coils }
+import ./logbook { Logbook }
 import ./one_minute {
   after_observing, doors_of, has_obeyed, has_read_sensors, has_run_scheduler, has_worked,
   is_a_minute_on, panel_of,
@@ -37,6 +38,7 @@ pub type Simulation {
   pub readonly workshop: Workshop = Workshop(),
   // Those that ended over a day ago may have been dropped.
   pub readonly isolations: List<Isolation> = [],
+  pub readonly logbook: Logbook = Logbook(),
   pub timers: Timers = Timers {},
   pub weather: Weather = :damp,
   pub propped: OpenDoors = [false; bay_count],
@@ -63,6 +65,10 @@ pub type Simulation {
   }
   claim every pub method except [advance, set_jam, isolate, return_to_service] {
     identical(@plant.warehouse, old @plant.warehouse)
+  }
+  // Setting a jam writes nothing in the log.
+  claim every pub method except [advance, isolate, return_to_service] {
+    identical(@logbook, old @logbook)
   }
   // Nothing reaches the twin but time, jams, isolations, returns and repairs.
   claim every method except [
@@ -192,6 +198,8 @@ fn Simulation.run_warehouses(edit self, doors: OpenDoors) {
 fn Simulation.finish_due_repair(edit self) {
   coil = @workshop.finish_due(@now) else return
   @set_jam(coil, :free)
+  @logbook.add(@now, coil, :repaired)
+  @logbook.note_alarm(@now, coil, @alarms[coil], none)
   @alarms[coil] = none
   @scheduler.note_repair(coil)
   @end_isolation(coil)
@@ -229,7 +237,9 @@ fn Simulation.read_sensors(edit self, bank_before: Bank) {
   for coil in 0..coil_count {
     stage = bank_before.cycles[coil].stage
     @gauges[coil].observe(stage, readings[coil])
-    @alarms[coil] = next_alarm(stage, readings[coil].flow, @alarms[coil])
+    alarm = next_alarm(stage, readings[coil].flow, @alarms[coil])
+    @logbook.note_alarm(@now, coil, @alarms[coil], alarm)
+    @alarms[coil] = alarm
   }
 }
 
@@ -337,6 +347,7 @@ pub fn Simulation.isolate(edit self, coil: CoilId) {
     now = @now
     @isolations.retain(isolation => (isolation.ended else now) > now - minutes_per_day)
     @isolations.push(Isolation { coil, started: now })
+    @logbook.add(now, coil, :isolated)
   }
 
   @plant.isolate(coil, @now)
@@ -358,6 +369,7 @@ pub fn Simulation.return_to_service(edit self, coil: CoilId) {
 fn Simulation.end_isolation(edit self, coil: CoilId) {
   proved require not @workshop.queue.has(coil)
 
+  if @is_isolated(coil) { @logbook.add(@now, coil, :returned) }
   @plant.return_to_service(coil)
   @twin.return_to_service(coil)
   for edit isolation in @isolations {
