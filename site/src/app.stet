@@ -5,6 +5,7 @@ import widgets/tooltips
 
 import ./commands
 import ./session
+import ./views/event_log { EventLog }
 import ./views/guide { Guide }
 import ./views/inspector { Inspector }
 import ./views/scene { Scene }
@@ -32,6 +33,7 @@ view Page() {
       <Scoreboard/>
       <Trends/>
       <Tuning/>
+      <EventLog/>
     </main>
     if session.is_guide_open { <Guide on.close={session.show_guide(false)}/> }
     <dialog.ConfirmDialog/>

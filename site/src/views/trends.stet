@@ -30,7 +30,7 @@ pub view Trends() {
   <section class="panel" aria-label="Trends">
     <header>
       <h2>"The last 24 hours"</h2>
-      <p class="note">"Both warehouses get the same trucks, weather, propped doors and jams"</p>
+      <p class="note">"Both warehouses get the same trucks, weather, propped doors, jams, isolations and repairs"</p>
     </header>
     <div class="charts">
       <Chart

@@ -19,7 +19,8 @@ pub view Tuning() {
 }
 
 fn ask_to_start_over() {
-  detail = "This resets the clock, the settings, and every jam, isolation, repair, hold and door."
+  detail =
+    "This resets the clock, the settings, the log, and every jam, isolation, repair, hold and door."
   if await dialog.confirm("Start over?", detail: detail, accept: "Reset") { session.start_over() }
 }
 
