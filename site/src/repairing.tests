@@ -108,3 +108,26 @@ test "the keys order a repair only for an isolated coil, and can't return one th
   expect stage_of(tab, "A1") == "Under repair" and tab.is_checked("Isolate")
   expect_repair_to_end(tab, "A1", "19:22")
 }
+
+test "each alarm advises a repair, which works from the keyboard" {
+  tab = open_paused()
+  tab.type(
+    "Jam a valve",
+    each("Gas valve won't open", "Gas valve won't close", "Refrigerant valve shut"),
+  )
+  tab.click("+1 hour")
+  expect tab.texts(css(".why.alarm"))[0].lower_ascii().contains("isolate it")
+  expect tab.texts(css(".why.alarm"))[0].ends_with("order its repair.")
+  tab.focus("Hold")
+  for key in ["tab", "space", "tab", "enter"] { tab.press(key) }
+  expect stage_of(tab, "A1") == "Under repair"
+  for _ in 0..3 { tab.press("h") }
+  expect stage_of(tab, "A1") == "Cooling" and tab.count(css(".alarmed, .jammed")) == 0
+}
+
+test "the guide has a repair to try, and its keys" {
+  tab = open_paused()
+  tab.click("How it works")
+  expect tab.has_text(css(".guide ul"), "isolate that coil, order its repair")
+  expect tab.is_visible("Isolate it, or return it") and tab.is_visible("Order its repair")
+}

@@ -3,9 +3,9 @@ import ./cycle { Stage }
 import ./readings { Flow }
 
 pub table Alarm | label: Str | advice: Str {
-  starved       | "Starved"  | "No refrigerant is reaching it, so it can't cool, chill or supply hot gas."
-  leaking       | "Gas leak" | "Hot gas is still getting in, so it can't drain, and its fan stays off."
-  no_gas        | "No gas"   | "No hot gas came the last time that it asked, so its frost wasn't cleared."
+  starved       | "Starved"  | "No refrigerant is reaching it, so it can't cool, chill or supply hot gas. Isolate it, and order its repair."
+  leaking       | "Gas leak" | "Hot gas is still getting in, so it can't drain, and its fan stays off. Isolate it to stop the gas, and order its repair."
+  no_gas        | "No gas"   | "No hot gas came the last time that it asked, so its frost wasn't cleared. Try another defrost, or isolate it and order its repair."
 }
 
 // Takes the stage that a minute was spent in, and the alarm from before it. A valve that won't open

@@ -38,6 +38,9 @@ view ThingsToTry() {
     <li>"Call a truck just before a booked defrost, and watch the booking move."</li>
     <li>"Try to defrost three coils at once."</li>
     <li>"Jam a melting coil's gas valve so that it won't close, and see what its fan does."</li>
+    <li>
+      "Then isolate that coil, order its repair, skip a day, and read what happened in the log."
+    </li>
     <li>"Prop door A in muggy weather, skip a day, and look inside the twin."</li>
   </ul>
 }

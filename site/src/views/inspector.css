@@ -14,7 +14,7 @@
 .stages [aria-current=step] { border-color: var(--stage); color: var(--stage) }
 
 /* The sentence changes as the clock runs, and mustn't move the buttons below it. */
-.why { min-height: 2lh; font-size: 0.82rem }
+.why { min-height: 3lh; font-size: 0.82rem }
 .why.alarm { color: var(--alarm) }
 
 .jam { display: flex; flex-flow: row nowrap; align-items: center; gap: 12px; white-space: nowrap }

@@ -37,6 +37,9 @@ button.coil:hover { background: #ffffff0d }
   white-space: nowrap;
 }
 
+/* A repair's label can be wider than its coil. */
+.stage-isolated .tag { border-radius: 11px; text-align: center; white-space: normal }
+
 .tag b { color: var(--stage) }
 .alarmed .tag { background: #8f1f26 }
 .alarmed .tag b { color: inherit }

@@ -30,7 +30,9 @@ pub view Trends() {
   <section class="panel" aria-label="Trends">
     <header>
       <h2>"The last 24 hours"</h2>
-      <p class="note">"Both warehouses get the same trucks, weather, propped doors, jams, isolations and repairs"</p>
+      <p class="note">
+        "Both warehouses get the same trucks, weather, propped doors, jams, isolations and repairs"
+      </p>
     </header>
     <div class="charts">
       <Chart
