@@ -33,9 +33,20 @@ pub fn bookings(
     if is_propped[booking.coil / 2] { booking.frost >= scheduler.threshold + 40 }
   }
 
+  claim every booking in result {
+    if panel.bank.cycles[booking.coil].is_isolated() { panel.workshop.queue.has(booking.coil) }
+  }
+
   var future = Future(panel, is_propped)
   var stand_in = copy scheduler, booked = List<Booking>()
   for _ in 0..horizon {
+    invariant every coil in future.panel.workshop.queue { panel.workshop.queue.has(coil) }
+    invariant every coil: CoilId {
+      if panel.bank.cycles[coil].is_isolated() and not panel.workshop.queue.has(coil) {
+        future.panel.bank.cycles[coil].is_isolated()
+      }
+    }
+
     future.advance(moisture)
     if future.finish_due_repair() is some(repaired) { stand_in.note_repair(repaired) }
     now = future.panel.now
@@ -70,6 +81,10 @@ fn Future.new(take panel: Panel, is_propped: [Bool; bay_count]) -> Future {
 }
 
 fn Future.advance(edit self, moisture: F64) {
+  claim every coil: CoilId {
+    @panel.bank.cycles[coil].is_isolated() == old @panel.bank.cycles[coil].is_isolated()
+  }
+
   for coil in coils {
     if not @is_stuck[coil] { @imagine_coil(coil, moisture) }
 

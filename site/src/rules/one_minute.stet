@@ -11,6 +11,7 @@ import ./readings { Reading }
 import ./scheduler { Panel, Scheduler, is_melt_over }
 import ./simulation { Simulation }
 import ./warehouse { OpenDoors, Warehouse, Weather }
+import ./workshop { due_at }
 
 spec fn is_open(simulation: Simulation, door: BayId) -> Bool {
   simulation.propped[door] or any truck in simulation.trucks {
@@ -63,11 +64,22 @@ pub spec fn has_worked(before: Plant, after: Plant, doors: OpenDoors, weather: W
 }
 
 // The coil that will have had its two hours of repair when the coming minute ends.
-pub spec fn next_repaired(before: Simulation) -> CoilId? {
-  if before.now + 1 == before.workshop.began + 120 { before.workshop.queue.first() } else { none }
+pub spec fn next_repaired(before: Simulation) -> CoilId? { due_at(before.workshop, before.now + 1) }
+
+// Says that `repaired` has been mended and returned in a plant, and that nothing else has happened.
+pub spec fn has_mended(before: Plant, after: Plant, repaired: CoilId?) -> Bool {
+  identical(after.warehouse, after_mending(before.warehouse, repaired))
+    and after.warehouse.readings() == before.warehouse.readings()
+    and after.bank == after_handing_back(before.bank, repaired)
 }
 
-pub spec fn after_mending(before: Warehouse, repaired: CoilId?) -> Warehouse {
+spec fn after_handing_back(before: Bank, repaired: CoilId?) -> Bank {
+  var bank = before
+  if repaired is some(coil) { bank.return_to_service(coil) }
+  bank
+}
+
+spec fn after_mending(before: Warehouse, repaired: CoilId?) -> Warehouse {
   var warehouse = before
   if repaired is some(coil) { warehouse.set_jam(coil, :free) }
   warehouse
@@ -89,14 +101,22 @@ pub spec fn is_a_minute_on(before: Plant, after: Plant, conditions: Simulation) 
   }
 }
 
-pub spec fn after_observing(before: Gauge, stage: Stage, reading: Reading) -> Gauge {
+spec fn after_observing(before: Gauge, stage: Stage, reading: Reading) -> Gauge {
   var gauge = before
   gauge.observe(stage, reading)
   gauge
 }
 
-// Says that each gauge and alarm has been given its own coil's stage and reading, and nothing else,
-// except that a repair clears its coil's alarm.
+// Says that each gauge and alarm has been given its own coil's stage and reading, and nothing else.
+pub spec fn has_observed(before: Simulation, after: Simulation, bank_before: Bank) -> Bool {
+  every coil: CoilId {
+    (stage, reading) = (bank_before.cycles[coil].stage, after.plant.warehouse.readings()[coil])
+    identical(after.gauges[coil], after_observing(before.gauges[coil], stage, reading))
+      and after.alarms[coil] == next_alarm(stage, reading.flow, before.alarms[coil])
+  }
+}
+
+// Says the same of a whole minute, in which a repair may then have cleared its coil's alarm.
 pub spec fn has_read_sensors(before: Simulation, after: Simulation) -> Bool {
   every coil: CoilId {
     stage = before.plant.bank.cycles[coil].stage
@@ -111,10 +131,9 @@ pub spec fn has_read_sensors(before: Simulation, after: Simulation) -> Bool {
   }
 }
 
-spec fn after_ticking(before: Bank, readings: Readings, repaired: CoilId?) -> Bank {
+spec fn after_ticking(before: Bank, readings: Readings) -> Bank {
   var bank = before
   bank.tick(readings)
-  if repaired is some(coil) { bank.return_to_service(coil) }
   bank
 }
 
@@ -133,8 +152,8 @@ pub spec fn after_forgiving(before: Scheduler, repaired: CoilId?) -> Scheduler {
 // Says that the scheduler was shown the panel as the minute ended, after any repair that ended too.
 pub spec fn has_run_scheduler(before: Simulation, after: Simulation) -> Bool {
   repaired = next_repaired(before)
-  bank = after_ticking(before.plant.bank, after.plant.warehouse.readings(), repaired)
-  has_obeyed(after_forgiving(before.scheduler, repaired), bank, after)
+  bank = after_ticking(before.plant.bank, after.plant.warehouse.readings())
+  has_obeyed(after_forgiving(before.scheduler, repaired), after_handing_back(bank, repaired), after)
 }
 
 // Says that the scheduler alone decided what was started or ended in `bank`, unless too few coils

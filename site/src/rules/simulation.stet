@@ -12,16 +12,17 @@ import ./history { History }
 import ./layout { BayId, CoilId, bay_count, coil_count, coils }
 import ./logbook { Logbook }
 import ./one_minute {
-  after_observing, doors_of, has_obeyed, has_read_sensors, has_run_scheduler, has_worked,
-  is_a_minute_on, panel_of,
+  after_forgiving, doors_of, has_mended, has_obeyed, has_observed, has_read_sensors,
+  has_run_scheduler, has_worked, is_a_minute_on, panel_of,
 }
 import ./plant { Plant, after_a_minute, is_every_defrost_supplied }
+import ./readings { Flow }
 import ./scheduler { Notes, Panel, Scheduler, Threshold, is_melt_over }
 import ./timers { Timers }
 import ./trucks { Truck, extra_truck, is_door_booked, minutes_per_day, trucks_on }
 import ./turn { Turn }
 import ./warehouse { OpenDoors, Warehouse, Weather }
-import ./workshop { Workshop }
+import ./workshop { Workshop, due_at, has_moved_on, has_ordered, is_on_time }
 
 pub data Isolation { coil: CoilId, started: Int, ended: Int? = none }
 
@@ -65,6 +66,13 @@ pub type Simulation {
   }
   claim every pub method except [advance, set_jam, isolate, return_to_service] {
     identical(@plant.warehouse, old @plant.warehouse)
+  }
+  claim every pub method except [advance, return_to_service, order_repair] {
+    identical(@workshop, old @workshop)
+  }
+  // No repair overruns its two hours, and so holds up the rest for ever.
+  claim every pub method {
+    if is_on_time(old @workshop, old @now) { is_on_time(@workshop, @now) }
   }
   // Setting a jam writes nothing in the log.
   claim every pub method except [advance, isolate, return_to_service] {
@@ -124,6 +132,11 @@ pub fn Simulation.bookings(self) -> List<Booking> {
     if @propped[booking.coil / 2] { booking.frost >= @scheduler.threshold + 40 }
   }
 
+  // No defrost is promised to an isolated coil, unless its repair has been ordered.
+  claim every booking in result {
+    if @plant.bank.cycles[booking.coil].is_isolated() { @workshop.queue.has(booking.coil) }
+  }
+
   forecast.bookings(@scheduler, @panel(), @propped, @weather.moisture)
 }
 
@@ -132,6 +145,7 @@ pub fn Simulation.advance(edit self, minutes: Int) {
 
   for done in 0..minutes {
     invariant identical(some(self), after_minutes(old self, done))
+    invariant if is_on_time(old @workshop, old @now) { is_on_time(@workshop, @now) }
 
     @run_minute()
   }
@@ -155,6 +169,14 @@ fn Simulation.run_minute(edit self) {
   claim has_read_sensors(old self, self)
   claim has_run_scheduler(old self, self)
   claim is_every_defrost_supplied(@plant) and is_every_defrost_supplied(@twin)
+  claim has_moved_on(old @workshop, @workshop, @now)
+
+  // An isolated coil raises no alarm, and keeps none but "No gas".
+  claim every coil: CoilId {
+    if old @plant.bank.cycles[coil].is_isolated() and @alarms[coil] is some(alarm) {
+      alarm == :no_gas and old @alarms[coil] == alarm
+    }
+  }
 
   // The operator's settings stay as they were.
   claim @propped == old @propped and @weather == old @weather
@@ -187,6 +209,7 @@ fn Simulation.extend_timetable(edit self) {
 fn Simulation.run_warehouses(edit self, doors: OpenDoors) {
   claim has_worked(old @plant, @plant, doors, @weather)
   claim has_worked(old @twin, @twin, doors, @weather)
+  claim has_observed(old self, self, old @plant.bank)
 
   bank_before = copy @plant.bank
   @plant.run(@now, doors, @weather)
@@ -196,6 +219,14 @@ fn Simulation.run_warehouses(edit self, doors: OpenDoors) {
 
 // This comes before the scheduler's choice, so that the coil's partner waits from this minute on.
 fn Simulation.finish_due_repair(edit self) {
+  spec repaired = due_at(old @workshop, old @now)
+  claim has_moved_on(old @workshop, @workshop, @now)
+  claim has_mended(old @plant, @plant, repaired) and has_mended(old @twin, @twin, repaired)
+  claim @scheduler == after_forgiving(old @scheduler, repaired)
+  claim every coil: CoilId {
+    @alarms[coil] == if repaired == coil { none } else { old @alarms[coil] }
+  }
+
   coil = @workshop.finish_due(@now) else return
   @set_jam(coil, :free)
   @logbook.add(@now, coil, :repaired)
@@ -227,11 +258,7 @@ fn Simulation.run_console(edit self) {
 
 // A reading belongs to the stage that its minute was spent in, which may have just ended.
 fn Simulation.read_sensors(edit self, bank_before: Bank) {
-  claim every coil: CoilId {
-    (stage, reading) = (bank_before.cycles[coil].stage, @plant.warehouse.readings()[coil])
-    identical(@gauges[coil], after_observing(old @gauges[coil], stage, reading))
-      and @alarms[coil] == next_alarm(stage, reading.flow, old @alarms[coil])
-  }
+  claim has_observed(old self, self, bank_before)
 
   readings = @plant.warehouse.readings()
   for coil in 0..coil_count {
@@ -362,6 +389,12 @@ pub fn Simulation.return_to_service(edit self, coil: CoilId) {
     is_returning(old @plant, @plant, coil) and is_returning(old @twin, @twin, coil)
   }
 
+  claim if succeeds {
+    @workshop.queue == old @workshop.queue.filter(other => other != coil)
+  }
+
+  claim @workshop.began == old @workshop.began
+
   @workshop.withdraw(coil)
   @end_isolation(coil)
 }
@@ -381,20 +414,27 @@ pub type NotIsolated {}
 
 pub fn Simulation.order_repair(edit self, coil: CoilId) {
   claim succeeds == old @plant.bank.cycles[coil].is_isolated()
-  claim if fails { identical(self, old self) } else { @workshop.queue.has(coil) }
+  claim if fails { identical(self, old self) }
+  claim if succeeds { has_ordered(old @workshop, @workshop, coil, @now) }
 
   if not @is_isolated(coil) { fail NotIsolated {} }
   @workshop.order(coil, @now)
 }
 
 spec fn is_isolating(before: Plant, after: Plant, coil: CoilId) -> Bool {
+  (was, now) = (before.warehouse.coils[coil], after.warehouse.coils[coil])
   after.bank.cycles[coil] == after_isolating(before.bank.cycles[coil])
-    and after.warehouse.coils[coil].flow == :still
+    and now.flow == :still
+    and now.is_leak_held_back
+      == (was.is_leak_held_back or (was.flow == :hot_gas and was.jam == :gas_open))
     and is_only_valved(before, after, coil)
 }
 
 spec fn is_returning(before: Plant, after: Plant, coil: CoilId) -> Bool {
+  (was, now) = (before.warehouse.coils[coil], after.warehouse.coils[coil])
+  is_leak_let_out = before.bank.cycles[coil].is_isolated() and was.is_leak_held_back
   after.bank.cycles[coil] == after_returning(before.bank.cycles[coil])
+    and now.flow == (if is_leak_let_out { Flow.hot_gas } else { was.flow })
     and is_only_valved(before, after, coil)
 }
 

@@ -21,11 +21,17 @@ pub fn Workshop.repair_ends(self, coil: CoilId) -> Int? {
 }
 
 pub fn Workshop.order(edit self, coil: CoilId, now: Int) {
-  claim @queue == if old @queue.has(coil) { old @queue } else { old @queue + [coil] }
-  claim @began == if old @queue.is_empty() { now } else { old @began }
+  claim has_ordered(old self, self, coil, now)
 
   if @queue.is_empty() { @began = now }
   if not @queue.has(coil) { @queue.push(coil) }
+}
+
+// Says that a coil has joined the back of the queue, unless it was there, and that the first repair
+// begins at once.
+pub spec fn has_ordered(before: Workshop, after: Workshop, coil: CoilId, now: Int) -> Bool {
+  after.queue == (if before.queue.has(coil) { before.queue } else { before.queue + [coil] })
+    and after.began == (if before.queue.is_empty() { now } else { before.began })
 }
 
 pub fn Workshop.withdraw(edit self, coil: CoilId) {
@@ -40,14 +46,24 @@ pub fn Workshop.withdraw(edit self, coil: CoilId) {
 
 // Returns the coil whose repair ends at `now`, and begins the next.
 pub fn Workshop.finish_due(edit self, now: Int) -> CoilId? {
-  claim result == if now == old @began + 120 { old @queue.first() } else { none }
-  claim if result is none {
-    identical(self, old self)
-  } else {
-    @queue == old @queue[1..] and @began == now
-  }
+  claim result == due_at(old self, now) and has_moved_on(old self, self, now)
 
   if @queue.is_empty() or now != @began + repair_minutes { return none }
   @began = now
   @queue.remove(0)
+}
+
+// The coil that has had its two hours at `now`.
+pub spec fn due_at(workshop: Workshop, now: Int) -> CoilId? {
+  if now == workshop.began + 120 { workshop.queue.first() } else { none }
+}
+
+// Says that a repair which is due has left the queue, and that the next has begun at once.
+pub spec fn has_moved_on(before: Workshop, after: Workshop, now: Int) -> Bool {
+  if due_at(before, now) is none { return identical(after, before) }
+  after.queue == before.queue[1..] and after.began == now
+}
+
+pub spec fn is_on_time(workshop: Workshop, now: Int) -> Bool {
+  workshop.queue.is_empty() or workshop.began <= now < workshop.began + 120
 }
