@@ -40,6 +40,11 @@ pub fn bookings(
   var future = Future(panel, is_propped)
   var stand_in = copy scheduler, booked = List<Booking>()
   for _ in 0..horizon {
+    // The prover can find this one for itself, but only by a long search.
+    invariant every booking in booked {
+      if is_propped[booking.coil / 2] { booking.frost >= scheduler.threshold + 40 }
+    }
+
     invariant every coil in future.panel.workshop.queue { panel.workshop.queue.has(coil) }
     invariant every coil: CoilId {
       if panel.bank.cycles[coil].is_isolated() and not panel.workshop.queue.has(coil) {

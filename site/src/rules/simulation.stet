@@ -145,7 +145,6 @@ pub fn Simulation.advance(edit self, minutes: Int) {
 
   for done in 0..minutes {
     invariant identical(some(self), after_minutes(old self, done))
-    invariant if is_on_time(old @workshop, old @now) { is_on_time(@workshop, @now) }
 
     @run_minute()
   }
