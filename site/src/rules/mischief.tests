@@ -409,3 +409,24 @@ test "a busy week of isolating and repairing coils breaks no rule" {
   expect audit.plant.starts > 50 and audit.twin.starts > 50 and audit.umpire.turns > 15
   expect audit.fitter.repairs > 10 and audit.clerk.written.size > 100
 }
+
+// Adds up the bookings after each step, and then reads both warehouses' meters.
+fn summarize_busy_week(seed: Int) -> Text {
+  var simulation = Simulation(), rng = random.new(seed), booked = 0
+  while simulation.now < 7 * 24 * 60 {
+    minutes = make_mischief(edit simulation, busy_step(edit rng))
+    booked += simulation.bookings().sum(one => one.starts * (one.coil + 1) + one.ends + one.frost)
+    simulation.advance(minutes)
+  }
+
+  meters = [simulation.plant.meters, simulation.twin.meters]
+  figures = meters.map(one => "{one.defrosts} {one.energy().to_fixed(3)} {one.warm_minutes}")
+  "{booked}, {figures.join(", ")}"
+}
+
+// These came from the program as it was before a coil could be isolated.
+test "until a coil is isolated, every defrost, booking and figure is as it was" {
+  set_time_limit(120s)
+  expect summarize_busy_week(1) == "91946699, 148 10340.180 7829, 144 10810.596 8695"
+  expect summarize_busy_week(2) == "100346631, 139 11372.706 6185, 154 11866.481 7596"
+}
