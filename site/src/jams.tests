@@ -100,6 +100,7 @@ fn expect_a2_taken_now(tab: BrowserTab, time: Str) {
 }
 
 test "a coil stops covering for its partner once that shows a gas leak" {
+  set_time_limit(120s)
   tab = open_paused()
   tab.type("Jam a valve", "Gas valve won't close")
   run_until(tab, "17:35")

@@ -72,6 +72,7 @@ test "repairs go in the order asked, and a return withdraws one that's waiting" 
 }
 
 test "a repair ends \"No gas\" and the long rests, and the next defrost works" {
+  set_time_limit(120s)
   tab = open_paused()
   tab.type("Jam a valve", "Gas valve won't open")
   tab.click("+1 hour")

@@ -3,7 +3,7 @@
 // can move.
 import ./alarm { next_alarm }
 import ./cycle { Stage, chilled_metal }
-import ./layout { CoilId, bay_count, bays, coils, exposure }
+import ./layout { BayId, CoilId, bay_count, bays, coils, exposure }
 import ./readings { Flow }
 import ./scheduler { Panel, Scheduler }
 import ./trucks { is_door_booked }
@@ -40,7 +40,7 @@ pub fn bookings(
   var future = Future(panel, is_propped)
   var stand_in = copy scheduler, booked = List<Booking>()
   for _ in 0..horizon {
-    // The prover can find this one for itself, but only by a long search.
+    invariant future.is_propped == is_propped and stand_in.threshold == scheduler.threshold
     invariant every booking in booked {
       if is_propped[booking.coil / 2] { booking.frost >= scheduler.threshold + 40 }
     }
@@ -86,6 +86,10 @@ fn Future.new(take panel: Panel, is_propped: [Bool; bay_count]) -> Future {
 }
 
 fn Future.advance(edit self, moisture: F64) {
+  claim every door: BayId {
+    if @is_propped[door] { @panel.open_doors[door] }
+  }
+
   claim every coil: CoilId {
     @panel.bank.cycles[coil].is_isolated() == old @panel.bank.cycles[coil].is_isolated()
   }
