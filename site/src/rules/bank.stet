@@ -1,7 +1,8 @@
 // The six coils share one hot gas line. This is the interlock that every defrost goes through.
 import ./cycle { Cycle }
 import ./fan_safety {
-  after_ending, after_isolating, after_reading, after_returning, after_starting,
+  after_ending, after_isolating, after_reading, after_returning, after_returning_into_defrost,
+  after_starting,
 }
 import ./layout { CoilId, coil_count, coils }
 import ./readings { Reading }
@@ -52,6 +53,8 @@ pub fn Balance.spare(self) -> Int { max(@supplying - @needed(), 0) / (suppliers_
 // `cooling` counts the other coils that would be left at work if one more defrost started.
 pub data Supply { cooling: Int, needed: Int }
 
+fn Supply.is_enough(self) -> Bool { @cooling >= @needed }
+
 pub fn Bank.supply_for(self, coil: CoilId, readings: Readings) -> Supply {
   drawing = coils.count(other => other != coil and @is_drawing(other, readings))
   Supply {
@@ -65,13 +68,12 @@ pub fn Bank.refusal(self, coil: CoilId, readings: Readings) -> Refusal? {
 
   if @cycles[coil].is_isolated() { return :isolated }
   if @cycles[coil].stage != :cooling { return :already_defrosting }
-  supply = @supply_for(coil, readings)
-  if supply.cooling < supply.needed { :short_of_gas } else { none }
+  if @supply_for(coil, readings).is_enough() { none } else { :short_of_gas }
 }
 
 // The rule, in words that share nothing with the code above: two other coils are cooling for this
 // defrost, and two more for each that's under way.
-pub spec fn may_start(bank: Bank, coil: CoilId, readings: Readings) -> Bool {
+pub spec fn has_gas_for(bank: Bank, coil: CoilId, readings: Readings) -> Bool {
   cooling = coils.count(
     other => other != coil
       and bank.cycles[other].stage == :cooling
@@ -81,7 +83,11 @@ pub spec fn may_start(bank: Bank, coil: CoilId, readings: Readings) -> Bool {
     other => other != coil
       and (bank.cycles[other].stage is :pumping_out | :melting or readings[other].flow == :hot_gas)
   )
-  bank.cycles[coil].stage == :cooling and cooling >= 2 + 2 * under_way
+  cooling >= 2 + 2 * under_way
+}
+
+pub spec fn may_start(bank: Bank, coil: CoilId, readings: Readings) -> Bool {
+  bank.cycles[coil].stage == :cooling and has_gas_for(bank, coil, readings)
 }
 
 // There aren't two coils cooling, so not even one defrost can be supplied.
@@ -124,6 +130,23 @@ pub fn Bank.return_to_service(edit self, coil: CoilId) {
   claim every other: CoilId { other == coil or @cycles[other] == old @cycles[other] }
 
   @cycles[coil].return_to_service()
+}
+
+// Returns whether the defrost has started. With too little gas for one, the coil is only returned.
+pub fn Bank.return_into_defrost(edit self, coil: CoilId, readings: Readings) -> Bool {
+  spec was = old @cycles[coil]
+  claim result == (was.is_isolated() and has_gas_for(old self, coil, readings))
+  claim @cycles[coil]
+    == if result { after_returning_into_defrost(was) } else { after_returning(was) }
+  claim every other: CoilId { other == coil or @cycles[other] == old @cycles[other] }
+
+  if not @cycles[coil].is_isolated() or not @supply_for(coil, readings).is_enough() {
+    @return_to_service(coil)
+    return false
+  }
+
+  @cycles[coil].return_into_defrost()
+  true
 }
 
 pub fn Bank.tick(edit self, readings: Readings) {

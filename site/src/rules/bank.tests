@@ -1,3 +1,4 @@
+import ./cycle { Stage }
 import ./readings { Flow }
 
 fn with_flows(flows: [Flow; coil_count]) -> Readings {
@@ -34,6 +35,25 @@ test "a starved coil doesn't count as cooling" {
 test "a leaking gas valve uses up two suppliers" {
   expect Bank().refusal(0, with_flows([fed, fed, fed, fed, fed, :hot_gas])) is none
   expect Bank().refusal(0, with_flows([fed, fed, fed, fed, :still, :hot_gas])) == :short_of_gas
+}
+
+test "a coil is returned into a defrost only if it has its suppliers, and otherwise drains" {
+  (others, stage) = each<([Flow; 5], Stage)>(
+    ([fed, fed, :still, :still, :still], :pumping_out),
+    ([fed, :still, :still, :still, :still], :draining),
+    ([fed, fed, fed, fed, :hot_gas], :pumping_out),
+    ([fed, fed, fed, :still, :hot_gas], :draining),
+  )
+  readings = with_flows([:still, others[0], others[1], others[2], others[3], others[4]])
+  var bank = Bank()
+  bank.isolate(0)
+  expect bank.return_into_defrost(0, readings) == (stage == :pumping_out)
+  expect bank.cycles[0].stage == stage
+}
+
+test "a coil that isn't isolated can't be returned into a defrost" {
+  var bank = Bank()
+  expect not bank.return_into_defrost(0, with_flows([fed; coil_count])) and bank == Bank()
 }
 
 test "each spare coil takes itself and two others out of the balance" {

@@ -59,6 +59,13 @@ pub fn Cycle.return_to_service(edit self) {
   if @is_isolated() { self = entering(:draining) }
 }
 
+// The fan stays off, and the coil drains and chills at the end of the defrost.
+pub fn Cycle.return_into_defrost(edit self) {
+  claim if old @is_isolated() { @stage == :pumping_out and @minutes == 0 } else { self == old self }
+
+  if @is_isolated() { self = entering(:pumping_out) }
+}
+
 // Counts a minute that ended with this reading.
 pub fn Cycle.tick(edit self, reading: Reading) {
   claim @stage == old @stage or @stage == stage_after(old @stage)

@@ -4,7 +4,7 @@ import ./cycle { Cycle }
 import ./readings { Reading }
 
 // Everything that can be done to a Cycle.
-pub type Event = start_defrost | end_melt | isolate | return_to_service | minute(Reading)
+pub type Event = start_defrost | end_melt | isolate | return_to_service | return_into_defrost | minute(Reading)
 
 // What each event makes of a Cycle. The bank, the plant and the simulation claim to move their
 // coils by these alone, which is how the proof below comes to cover them.
@@ -29,6 +29,12 @@ pub spec fn after_isolating(before: Cycle) -> Cycle {
 pub spec fn after_returning(before: Cycle) -> Cycle {
   var cycle = before
   cycle.return_to_service()
+  cycle
+}
+
+pub spec fn after_returning_into_defrost(before: Cycle) -> Cycle {
+  var cycle = before
+  cycle.return_into_defrost()
   cycle
 }
 
@@ -72,6 +78,7 @@ spec fn after_event(before: Watched, event: Event) -> Watched {
     :end_melt => coil = after_ending(coil)
     :isolate => coil = after_isolating(coil)
     :return_to_service => coil = after_returning(coil)
+    :return_into_defrost => coil = after_returning_into_defrost(coil)
     :minute(reading) => {
       if not coil.is_fan_on() { witness = after_seeing(witness, reading) }
       coil = after_reading(coil, reading)
