@@ -34,7 +34,7 @@ pub fn has_block(tab: BrowserTab, coil: Int, label: Str) -> Bool {
 }
 
 // The console's figure and the timers', in one row of the scoreboard.
-fn score(tab: BrowserTab, row: Int) -> List<Text> {
+pub fn score(tab: BrowserTab, row: Int) -> List<Text> {
   tab.texts(css("#scoreboard tbody tr:nth-child({row}) td"))[1..]
 }
 

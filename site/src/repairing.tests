@@ -2,7 +2,7 @@
 import test_tabs { BrowserTab, css }
 
 import ./browsing { open_paused, run_until, said_of, stage_of }
-import ./isolating { flip_isolate, has_block, open_with_a1_leaking, twins_tags }
+import ./isolating { flip_isolate, has_block, open_with_a1_leaking, score, twins_tags }
 
 with test_tabs
 
@@ -21,11 +21,16 @@ fn expect_repair_to_end(tab: BrowserTab, name: Str, time: Str) {
   expect said_of(tab, name).contains("will end at {time}.")
 }
 
+fn first_booking(tab: BrowserTab, coil: Int) -> Text {
+  booking = css("#coil-lane-{coil} .kind-booked:not(.kind-booked ~ *)")
+  tab.attribute(booking, "aria-label") else panic("it has no label")
+}
+
 test "a leaking coil is repaired in two hours, and then drains, chills and rests" {
   tab = open_with_a1_leaking()
   isolate_and_repair(tab)
   expect_repair_to_end(tab, "A1", "20:22")
-  expect has_block(tab, 0, "Booked, 06:29")
+  expect first_booking(tab, 0).starts_with("Booked, 06:29")
   for _ in 0..2 {
     expect tab.texts(css(".tag"))[0] == "A1 Under repair" and tab.count(css(".jammed")) == 1
     tab.click("+1 hour")
@@ -71,24 +76,101 @@ test "repairs go in the order asked, and a return withdraws one that's waiting" 
   expect_stage(tab, "21:31", 5, "Cooling")
 }
 
-test "a repair ends \"No gas\" and the long rests, and the next defrost works" {
-  set_time_limit(120s)
+// It's then 18:22.
+fn open_with_a1_denied_gas() -> BrowserTab {
   tab = open_paused()
   tab.type("Jam a valve", "Gas valve won't open")
   tab.click("+1 hour")
   expect tab.texts(css(".tag"))[0] == "A1 No gas"
+  tab
+}
+
+fn a1s_frost(tab: BrowserTab) -> Text? {
+  tab.attribute(css("#bay-0 .gas-line + .cooler .frost rect"), "opacity")
+}
+
+test "a repair that clears \"No gas\" ends in a defrost, but not in the twin" {
+  set_time_limit(120s)
+  tab = open_with_a1_denied_gas()
   isolate_and_repair(tab)
-  expect has_block(tab, 0, "Booked, 21:33")
+  tab.click("+1 hour")
+  for (time, ours, twins) in [
+    ("20:21", "Under repair", "Under repair"),
+    ("20:22", "Pumping out", "Draining"),
+    ("20:24", "Pumping out", "Draining"),
+    ("20:25", "Melting", "Draining"),
+    ("20:30", "Melting", "Chilling"),
+    ("20:31", "Melting", "Cooling"),
+    ("20:38", "Melting", "Cooling"),
+    ("20:39", "Draining", "Cooling"),
+    ("20:47", "Chilling", "Cooling"),
+    ("20:48", "Cooling", "Cooling"),
+  ] {
+    run_until(tab, time)
+    expect tab.texts(css(".tag"))[0] == "A1 {ours}" and twins_tags(tab)[0] == "A1 {twins}"
+  }
+
+  expect a1s_frost(tab) == "0" and has_block(tab, 0, "Defrost, 20:22 to 20:48")
+  expect has_block(tab, 0, "Isolated, 18:22 to 20:22")
+  run_until(tab, "21:02")
+  expect score(tab, 5) == ["13", "24"]
+  expect tab.texts(css(".turn"))[0].starts_with("At 19:41 the scheduler took B1")
+}
+
+test "neither a hold nor a propped door stops a repair's defrost" {
+  set_time_limit(120s)
+  tab = open_with_a1_denied_gas()
+  isolate_and_repair(tab)
+  tab.click("Hold")
+  tab.click("Prop door A")
   for _ in 0..2 { tab.click("+1 hour") }
-  expect tab.texts(css(".tag"))[0] == "A1 Draining"
+  expect stage_of(tab, "A1") == "Pumping out"
+  run_until(tab, "20:47")
+  expect stage_of(tab, "A1") == "Chilling"
+  run_until(tab, "20:48")
+  expect stage_of(tab, "A1") == "Cooling" and tab.is_checked("Hold")
+}
+
+test "a repair's defrost can be ended early, which leaves the frost" {
+  tab = open_with_a1_denied_gas()
+  isolate_and_repair(tab)
+  frost = a1s_frost(tab)
+  for _ in 0..2 { tab.click("+1 hour") }
+  tab.click("End early")
+  expect_stage(tab, "20:22", 0, "Draining")
   expect_stage(tab, "20:30", 0, "Chilling")
   expect_stage(tab, "20:31", 0, "Cooling")
+  expect a1s_frost(tab) == frost and frost != "0"
+
+  // The three-hour rests are over, though no gas has come yet.
   run_until(tab, "20:41")
   expect said_of(tab, "A1") == "It has had a turn, and rests until 21:31."
-  tab.click("+1 hour")
-  expect tab.texts(css(".turn"))[0].starts_with("At 21:33 the scheduler took A1")
-  run_until(tab, "22:00")
-  expect tab.attribute(css("#bay-0 .gas-line + .cooler .frost rect"), "opacity") == "0"
+}
+
+test "a return by the switch starts no defrost, and \"No gas\" stands" {
+  tab = open_with_a1_denied_gas()
+  tab.click("Isolate")
+  tab.type("Jam a valve", "No jam")
+  tab.click("Isolate")
+  for (time, stage) in [("18:22", "Draining"), ("18:30", "Chilling"), ("18:31", "Cooling")] {
+    run_until(tab, time)
+    expect stage_of(tab, "A1") == stage and tab.texts(css(".tag"))[0] == "A1 No gas"
+  }
+
+  expect not has_block(tab, 0, "Defrost, 18:22")
+}
+
+test "a gas valve that has raised no alarm is repaired with no defrost" {
+  tab = open_paused()
+  tab.click("Coil B1")
+  tab.type("Jam a valve", "Gas valve won't open")
+  isolate_and_repair(tab)
+  expect first_booking(tab, 2).starts_with("Booked, 21:20")
+  for _ in 0..2 { tab.click("+1 hour") }
+  expect_stage(tab, "19:22", 2, "Draining")
+  expect_stage(tab, "19:30", 2, "Chilling")
+  expect_stage(tab, "19:31", 2, "Cooling")
+  expect not has_block(tab, 2, "Defrost, 19:22")
 }
 
 test "clearing a jam changes no isolation or repair" {

@@ -86,7 +86,8 @@ data Drying { still_minutes: Int = 0, has_drained: Bool = false }
 // Watches one warehouse.
 data Watch { drying: [Drying; coil_count] = [Drying {}; coil_count], starts: Int = 0 }
 
-fn Watch.see_minute(edit self, before: Plant, after: Plant) {
+// `owed` is the coil whose repair has just cleared its "No gas".
+fn Watch.see_minute(edit self, before: Plant, after: Plant, owed: CoilId? = none) {
   for coil, unit in after.warehouse.coils {
     edit seen = @drying[coil]
     if is_fan_on(before, coil) or is_drawing(before, coil) { seen = Drying {} }
@@ -96,14 +97,17 @@ fn Watch.see_minute(edit self, before: Plant, after: Plant) {
     if is_asking(after, coil) { expect suppliers(after) >= 2 }
   }
 
-  @see_change(before, after)
+  @see_change(before, after, owed: owed)
 }
 
-fn Watch.see_change(edit self, before: Plant, after: Plant) {
+fn Watch.see_change(edit self, before: Plant, after: Plant, owed: CoilId? = none) {
   for coil in coils {
     (was_on, is_on) = (is_fan_on(before, coil), is_fan_on(after, coil))
     unit = after.warehouse.coils[coil]
-    if is_isolated(before, coil) { expect not is_asking(after, coil) }
+    if is_isolated(before, coil) and is_asking(after, coil) {
+      expect coil == owed and has_suppliers(after, coil)
+    }
+
     if is_isolated(before, coil) or is_isolated(after, coil) { @drying[coil] = Drying {} }
     if is_isolated(after, coil) {
       expect unit.flow == :still and unit.cooling == 0.0
@@ -130,9 +134,17 @@ data Umpire {
   was_denied_gas: [Bool; coil_count] = [false; coil_count],
   rests_until: [Int; coil_count] = [0; coil_count],
   turns: Int = 0,
+  // Whether each repair that cleared "No gas" had the gas for its defrost.
+  had_gas: List<Bool> = [],
 }
 
-fn Umpire.see_minute(edit self, before: Plant, after: Simulation, repaired: CoilId?) {
+fn Umpire.see_minute(
+  edit self,
+  before: Plant,
+  after: Simulation,
+  repaired: CoilId?,
+  owed: CoilId?,
+) {
   for coil, reading in after.plant.warehouse.readings() {
     cycle = before.bank.cycles[coil]
     @gauges[coil].observe(cycle.stage, reading)
@@ -152,10 +164,17 @@ fn Umpire.see_minute(edit self, before: Plant, after: Simulation, repaired: Coil
     }
   }
 
+  if owed is some(coil) {
+    has_gas = had_suppliers(before, after.plant, coil)
+    expect after.plant.bank.cycles[coil].stage == if has_gas { :pumping_out } else { :draining }
+    @had_gas.push(has_gas)
+  }
+
   taken = coils.filter(coil => is_fan_on(before, coil) and not is_fan_on(after.plant, coil))
   eligible = coils.filter(coil => @is_eligible(before, after, coil))
   most_frosted_first = eligible.sorted_by(coil => -(@gauges[coil].frost() else 0))
   expect taken == most_frosted_first[..min(eligible.size, 1)]
+  expect (after.latest_turn?.minute == after.now) == (taken.size == 1)
   @turns += taken.size
 }
 
@@ -163,13 +182,8 @@ fn Umpire.see_minute(edit self, before: Plant, after: Simulation, repaired: Coil
 fn Umpire.is_eligible(self, before: Plant, after: Simulation, coil: CoilId) -> Bool {
   frost = @gauges[coil].frost() else return false
   (door, plant, scheduler) = (coil / 2, after.plant, after.scheduler)
-  running = coils.filter(other => is_fan_on(before, other) or is_fan_on(plant, other))
+  running = running_coils(before, plant)
   others = coils.filter(other => other != coil)
-  cooling =
-    others.count(other => running.has(other) and plant.warehouse.coils[other].flow == :refrigerant)
-  drawing = others.count(
-    other => is_still_asking(before, other) or plant.warehouse.coils[other].flow == :hot_gas
-  )
   clear_until = after.now + 35 + max(frost - 60, 0) / 4
   is_truck_near = after.trucks.any(
     truck => truck.door == door and truck.leaves > after.now and truck.arrives < clear_until
@@ -183,10 +197,28 @@ fn Umpire.is_eligible(self, before: Plant, after: Simulation, coil: CoilId) -> B
   is_bay_ready = not after.propped[door] and not is_truck_near and not is_partner_away
   running.has(coil)
     and frost >= scheduler.threshold
-    and cooling >= 2 + 2 * drawing
+    and had_suppliers(before, plant, coil)
     and not scheduler.notes[coil].is_held
     and after.now >= @rests_until[coil]
     and (is_bay_ready or frost >= scheduler.threshold + 40)
+}
+
+fn running_coils(before: Plant, after: Plant) -> List<CoilId> {
+  coils.filter(coil => is_fan_on(before, coil) or is_fan_on(after, coil))
+}
+
+// Rule 1, as things stood before the scheduler chose. A repair may already have started a defrost.
+fn had_suppliers(before: Plant, after: Plant, coil: CoilId) -> Bool {
+  running = running_coils(before, after)
+  others = coils.filter(other => other != coil)
+  cooling =
+    others.count(other => running.has(other) and after.warehouse.coils[other].flow == :refrigerant)
+  drawing = others.count(
+    other => is_still_asking(before, other)
+      or (is_isolated(before, other) and is_asking(after, other))
+      or after.warehouse.coils[other].flow == :hot_gas
+  )
+  cooling >= 2 + 2 * drawing
 }
 
 // The minute has shown that the coil can't get refrigerant, or can't be rid of its gas.
@@ -310,13 +342,19 @@ fn jam_in(plant: Plant, coil: CoilId) -> Jam { plant.warehouse.coils[coil].jam }
 fn Audit.pass(edit self, minutes: Int) {
   for _ in 0..minutes {
     (plant, twin) = (copy @simulation.plant, copy @simulation.twin)
-    @simulation.advance(1)
-    @plant.see_minute(plant, @simulation.plant)
-    @twin.see_minute(twin, @simulation.twin)
     repaired = @fitter.work_a_minute()
+    owed = if repaired is some(coil) and @simulation.alarms[coil] == Alarm.no_gas {
+      repaired
+    } else {
+      none
+    }
+
+    @simulation.advance(1)
+    @plant.see_minute(plant, @simulation.plant, owed: owed)
+    @twin.see_minute(twin, @simulation.twin)
     @fitter.check(@simulation)
     @clerk.see(@simulation, repaired)
-    @umpire.see_minute(plant, @simulation, repaired)
+    @umpire.see_minute(plant, @simulation, repaired, owed)
     for coil in coils {
       jam = if coil == repaired { Jam.free } else { jam_in(plant, coil) }
       expect jam_in(@simulation.plant, coil) == jam and jam_in(@simulation.twin, coil) == jam
@@ -408,6 +446,28 @@ test "a busy week of isolating and repairing coils breaks no rule" {
 
   expect audit.plant.starts > 50 and audit.twin.starts > 50 and audit.umpire.turns > 15
   expect audit.fitter.repairs > 10 and audit.clerk.written.size > 100
+}
+
+// Left to chance, few of the repairs are of coils that show "No gas".
+fn no_gas_step(edit rng: random.Rng, simulation: Simulation) -> Mischief {
+  coil = coils[rng.below(coil_count)]
+  if simulation.alarms[coil] == Alarm.no_gas and not simulation.workshop.queue.has(coil) {
+    return if simulation.is_isolated(coil) { :repair(coil) } else { :isolate(coil) }
+  }
+
+  if rng.below(8) == 0 { :jam(coil, :gas_shut) } else { busy_step(edit rng) }
+}
+
+test "a busy week of repairing coils that show \"No gas\" breaks no rule" {
+  set_time_limit(120s)
+  var audit = Audit {}, rng = random.new(each(1..=3))
+  while audit.simulation.now < 7 * 24 * 60 {
+    minutes = audit.take_step(no_gas_step(edit rng, audit.simulation))
+    if rng.below(2) == 0 { audit.pass(minutes) }
+  }
+
+  expect audit.umpire.had_gas.count(had => had) > 10
+    and audit.umpire.had_gas.count(had => not had) > 3
 }
 
 // Adds up the bookings after each step, and then reads both warehouses' meters.

@@ -11,7 +11,7 @@ import ./warehouse { OpenDoors, Warehouse, Weather }
 // Frozen food has to be kept at -18 °C or colder.
 pub const warm_limit = -18.0
 
-pub type Starter = scheduler | timer | operator
+pub type Starter = scheduler | timer | operator | repair
 
 // A defrost has ended when its fan restarts, or its coil is isolated.
 pub data Defrost { coil: CoilId, starter: Starter, started: Int, ended: Int? = none }
@@ -54,12 +54,13 @@ pub type Plant {
     cut_unsupplied_defrosts,
     isolate,
     return_to_service,
+    return_into_defrost,
     run,
   ] { @bank == old @bank }
   claim every method except [cut_unsupplied_defrosts, isolate, run] {
     @is_cut_short == old @is_cut_short
   }
-  claim every method except [set_jam, isolate, return_to_service, run] {
+  claim every method except [set_jam, isolate, return_to_service, return_into_defrost, run] {
     identical(@warehouse, old @warehouse)
   }
 
@@ -104,6 +105,10 @@ pub fn Plant.start_defrost(edit self, coil: CoilId, starter: Starter, now: Int) 
   }
 
   @bank.start_defrost(coil, @warehouse.readings())
+  @record_defrost(coil, starter, now)
+}
+
+fn Plant.record_defrost(edit self, coil: CoilId, starter: Starter, now: Int) {
   @meters.defrosts += 1
   @defrosts.push(Defrost { coil, starter, started: now })
 }
@@ -159,6 +164,14 @@ pub fn Plant.return_to_service(edit self, coil: CoilId) {
   if not @bank.cycles[coil].is_isolated() { return }
   @bank.return_to_service(coil)
   @warehouse.open_hand_valves(coil)
+}
+
+// With too little gas for a defrost, the coil is only returned.
+pub fn Plant.return_into_defrost(edit self, coil: CoilId, now: Int) {
+  if not @bank.cycles[coil].is_isolated() { return }
+  has_started = @bank.return_into_defrost(coil, @warehouse.readings())
+  @warehouse.open_hand_valves(coil)
+  if has_started { @record_defrost(coil, :repair, now) }
 }
 
 pub fn Plant.set_jam(edit self, coil: CoilId, jam: Jam) { @warehouse.set_jam(coil, jam) }

@@ -227,12 +227,13 @@ fn Simulation.finish_due_repair(edit self) {
   }
 
   coil = @workshop.finish_due(@now) else return
+  had_no_gas = @alarms[coil] == Alarm.no_gas
   @set_jam(coil, :free)
   @logbook.add(@now, coil, :repaired)
   @logbook.note_alarm(@now, coil, @alarms[coil], none)
   @alarms[coil] = none
   @scheduler.note_repair(coil)
-  @end_isolation(coil)
+  @end_isolation(coil, wants_defrost: had_no_gas)
 }
 
 fn Simulation.run_console(edit self) {
@@ -398,11 +399,17 @@ pub fn Simulation.return_to_service(edit self, coil: CoilId) {
   @end_isolation(coil)
 }
 
-fn Simulation.end_isolation(edit self, coil: CoilId) {
+// The timers notice no alarm, so the twin's coil is only ever returned.
+fn Simulation.end_isolation(edit self, coil: CoilId, wants_defrost: Bool = false) {
   proved require not @workshop.queue.has(coil)
 
   if @is_isolated(coil) { @logbook.add(@now, coil, :returned) }
-  @plant.return_to_service(coil)
+  if wants_defrost {
+    @plant.return_into_defrost(coil, @now)
+  } else {
+    @plant.return_to_service(coil)
+  }
+
   @twin.return_to_service(coil)
   for edit isolation in @isolations {
     if isolation.coil == coil and isolation.ended is none { isolation.ended = @now }

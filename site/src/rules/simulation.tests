@@ -1,3 +1,4 @@
+import ./cycle { Stage }
 import ./layout { bay_of, bays }
 import ./mischief { Mischief, make_mischief }
 import ./plant { Defrost }
@@ -391,4 +392,93 @@ test "a coil that's repaired for a leak rests for the usual hour" {
 
   // That's 21:31.
   expect simulation.scheduler.notes[0].rests_until == 2731
+}
+
+// It's then 18:22, and the repair will end at 20:22, which is minute 2662.
+pub fn with_a1_repairing_for_no_gas() -> Simulation {
+  var simulation = at_opening()
+  simulation.set_jam(0, :gas_shut)
+  simulation.advance(60)
+  simulation.isolate(0)
+  simulation.order_repair(0)
+  simulation
+}
+
+fn stages_of(plant: Plant) -> List<Stage> { plant.bank.cycles.map(cycle => cycle.stage) }
+
+test "a repaired coil rests for an hour after its defrost" {
+  var simulation = with_a1_repairing_for_no_gas()
+  simulation.advance(150)
+
+  // That's 21:48.
+  expect simulation.scheduler.notes[0].rests_until == 2748
+}
+
+test "a day's frost is melted as its repair ends, though a truck is at the door" {
+  var simulation = at_opening()
+  simulation.set_jam(0, :gas_shut)
+  simulation.advance(minutes_per_day)
+  simulation.isolate(0)
+  simulation.order_repair(0)
+  for _ in 0..120 {
+    expect simulation.is_isolated(0) and simulation.plant.warehouse.coils[0].flow == :still
+    simulation.advance(1)
+  }
+
+  expect stages_of(simulation.plant)[0] == :pumping_out and simulation.is_door_open(0)
+  expect simulation.plant.warehouse.coils[0].frost.to_fixed(0) == "116"
+
+  // Those are 19:54 and 20:03 on day 3.
+  simulation.advance(4074 - simulation.now)
+  expect simulation.plant.warehouse.coils[0].frost == 0.0
+  simulation.advance(8)
+  expect stages_of(simulation.plant)[0] == :chilling
+  simulation.advance(1)
+  expect stages_of(simulation.plant)[0] == :cooling and simulation.now == 4083
+}
+
+test "a repair's defrost doesn't wait for a partner, but does need suppliers for both" {
+  (jam, stage) = each((Jam.free, Stage.pumping_out), (Jam.liquid_shut, Stage.draining))
+  var simulation = with_a1_repairing_for_no_gas()
+  simulation.advance(119)
+  simulation.start_defrost(1)
+  simulation.set_jam(5, jam)
+  simulation.advance(1)
+  expect stages_of(simulation.plant)[..2] == [stage, :pumping_out]
+}
+
+test "with too few coils cooling, a repaired coil is only returned, and rests for an hour" {
+  var simulation = with_a1_repairing_for_no_gas()
+  simulation.advance(119)
+  for coil in [1, 2, 3, 4] { simulation.isolate(coil) }
+  defrosts = simulation.plant.meters.defrosts
+  simulation.advance(1)
+  expect stages_of(simulation.plant)[0] == :draining and not simulation.plant.is_cut_short[0]
+  expect simulation.alarms[0] is none
+
+  // The defrost isn't made up when the gas comes back.
+  for coil in [1, 2, 3, 4] { simulation.return_to_service(coil) }
+  simulation.advance(20)
+  expect stages_of(simulation.plant)[0] == :cooling and simulation.plant.meters.defrosts == defrosts
+  expect simulation.scheduler.notes[0].rests_until == 2731
+}
+
+test "a repair's defrost gets the last of the gas ahead of the scheduler's choice" {
+  var simulation = with_a1_repairing_for_no_gas()
+  simulation.isolate(5)
+  for coil in coils { simulation.set_held(coil, true) }
+  simulation.set_threshold(15)
+  simulation.advance(119)
+  simulation.set_held(2, false)
+  expect simulation.scheduler.standing(simulation.panel(), 2) == :eligible
+  simulation.advance(1)
+  expect stages_of(simulation.plant)[0] == :pumping_out
+  expect simulation.scheduler.standing(simulation.panel(), 2) == :short_of_gas
+}
+
+test "a repair's defrost goes by the alarm, whatever the jam has become" {
+  var simulation = with_a1_repairing_for_no_gas()
+  simulation.set_jam(0, each(Jam.all))
+  simulation.advance(125)
+  expect simulation.plant.warehouse.coils[0].flow == :hot_gas and simulation.alarms[0] is none
 }

@@ -24,7 +24,7 @@ table Kind | label: Str {
 }
 
 table kind_of(starter: Starter) -> Kind {
-  :scheduler => :done
+  :scheduler or :repair => :done
   :operator  => :manual
   :timer     => :timer
 }
