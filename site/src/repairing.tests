@@ -93,6 +93,7 @@ test "a repair that clears \"No gas\" ends in a defrost, but not in the twin" {
   set_time_limit(120s)
   tab = open_with_a1_denied_gas()
   isolate_and_repair(tab)
+  expect first_booking(tab, 0) == "Booked, 20:22 to 20:48"
   tab.click("+1 hour")
   for (time, ours, twins) in [
     ("20:21", "Under repair", "Under repair"),
@@ -123,6 +124,7 @@ test "neither a hold nor a propped door stops a repair's defrost" {
   isolate_and_repair(tab)
   tab.click("Hold")
   tab.click("Prop door A")
+  expect first_booking(tab, 0) == "Booked, 20:22 to 20:48"
   for _ in 0..2 { tab.click("+1 hour") }
   expect stage_of(tab, "A1") == "Pumping out"
   run_until(tab, "20:47")

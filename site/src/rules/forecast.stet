@@ -1,7 +1,7 @@
 // Books defrosts ahead, by playing the real scheduler against an imagined future. That future is
 // built from what the console knows and a rule of thumb, and never from the warehouse, so bookings
 // can move.
-import ./alarm { next_alarm }
+import ./alarm { Alarm, next_alarm }
 import ./cycle { Stage, chilled_metal }
 import ./layout { BayId, CoilId, bay_count, bays, coils, exposure }
 import ./readings { Flow }
@@ -53,8 +53,16 @@ pub fn bookings(
     }
 
     future.advance(moisture)
-    if future.finish_due_repair() is some(repaired) { stand_in.note_repair(repaired) }
     now = future.panel.now
+    if future.finish_due_repair() is some(repaired) {
+      stand_in.note_repair(repaired)
+      if future.panel.bank.cycles[repaired].wants_gas() {
+        // It has no estimate, and has gained no frost while it was isolated.
+        kept = panel.presumed_frost[repaired]
+        booked.push(Booking { coil: repaired, starts: now, ends: now + 1, frost: kept })
+      }
+    }
+
     for edit booking in booked {
       if booking.ends == now and not future.panel.bank.cycles[booking.coil].is_fan_on() {
         booking.ends += 1
@@ -116,7 +124,12 @@ fn Future.advance(edit self, moisture: F64) {
 
 fn Future.finish_due_repair(edit self) -> CoilId? {
   coil = try @panel.workshop.finish_due(@panel.now)
-  @panel.bank.return_to_service(coil)
+  if @panel.alarms[coil] == Alarm.no_gas {
+    _ = @panel.bank.return_into_defrost(coil, @panel.readings)
+  } else {
+    @panel.bank.return_to_service(coil)
+  }
+
   @panel.alarms[coil] = none
   @is_stuck[coil] = false
   coil

@@ -1,6 +1,6 @@
 import ./coil { Jam }
 import ./layout { bay_of }
-import ./simulation { Simulation }
+import ./simulation { Simulation, with_a1_repairing_for_no_gas }
 import ./trucks { minutes_per_day }
 import ./warehouse { Weather }
 
@@ -173,7 +173,8 @@ test "however a coil was stopped, its booking foretells the frost that it would 
 test "an isolated coil is booked only once its repair is ordered, and then as a sound one" {
   var simulation = after(2482)
   simulation.set_threshold(15)
-  simulation.set_jam(0, each(Jam.all))
+  jam = each(Jam.all)
+  simulation.set_jam(0, jam)
   simulation.advance(60)
   simulation.isolate(0)
 
@@ -182,7 +183,12 @@ test "an isolated coil is booked only once its repair is ordered, and then as a 
   expect not booked_coils(simulation).has(0)
   simulation.order_repair(0)
   booking = simulation.bookings().first_where(booking => booking.coil == 0) else panic("not booked")
-  expect booking.starts >= simulation.now + 120 + 9 + 60 and booking.ends == booking.starts + 26
+  expect booking.ends == booking.starts + 26
+  if jam == :gas_shut {
+    expect booking.starts == simulation.now + 120
+  } else {
+    expect booking.starts >= simulation.now + 120 + 9 + 60
+  }
 }
 
 test "bookings expect a waiting repair to end after those ahead of it" {
@@ -202,4 +208,48 @@ test "bookings expect a waiting repair to end after those ahead of it" {
   simulation.return_to_service(4)
   expect simulation.bookings().first_where(booking => booking.coil == 1)?.starts
     == simulation.now + 240 + 69
+}
+
+fn booked_starts(simulation: Simulation, coil: CoilId) -> List<Int> {
+  simulation.bookings().filter(booking => booking.coil == coil).map(booking => booking.starts)
+}
+
+test "a repair's defrost stays booked until it starts, and is expected to clear the coil" {
+  var simulation = with_a1_repairing_for_no_gas()
+  for _ in 0..12 {
+    booked = simulation.bookings().filter(booking => booking.coil == 0)
+    expect (booked[0].starts, booked[0].ends) == (2662, 2688)
+    expect F64(booked[0].frost).is_near(simulation.plant.warehouse.coils[0].frost, 8.0)
+    expect booked[1..].all(booking => booking.starts > 2662 + 6 * 60)
+    simulation.advance(10)
+  }
+
+  expect not booked_starts(simulation, 0).has(2662)
+}
+
+test "a waiting repair's defrost is booked for when it will end, until it's withdrawn" {
+  var simulation = after(2482)
+  simulation.set_jam(0, :gas_shut)
+  simulation.advance(60)
+  for coil in [4, 0] {
+    simulation.isolate(coil)
+    simulation.order_repair(coil)
+  }
+
+  expect booked_starts(simulation, 0).first() == 2782
+  var kept = copy simulation
+  kept.advance(240)
+  expect kept.plant.bank.cycles[0].stage == :pumping_out
+  simulation.return_to_service(0)
+  expect not booked_starts(simulation, 0).has(2782)
+}
+
+test "a repair's defrost isn't booked when too few coils will be cooling" {
+  var simulation = with_a1_repairing_for_no_gas()
+  for coil in [1, 2, 3] { simulation.isolate(coil) }
+  expect booked_starts(simulation, 0).first() == 2662
+  simulation.isolate(4)
+  expect booked_starts(simulation, 0) == []
+  simulation.return_to_service(4)
+  expect booked_starts(simulation, 0).first() == 2662
 }
