@@ -45,18 +45,24 @@ fn explain_stage(panel: Panel, coil: CoilId) -> Text {
     :melting => "It's calling for hot gas. The metal can't pass 0 °C until the frost has gone."
     :draining => "It has to drip for {drain_minutes - cycle.minutes} more min with the gas off."
     :chilling => "Its fan waits until it's refrigerated to {degrees(F64(chilled_metal) / 100.0)}, so that it sprays no water."
-    :isolated => explain_isolation(panel.workshop, coil)
+    :isolated => explain_isolation(panel, coil)
   }
 }
 
-fn explain_isolation(workshop: Workshop, coil: CoilId) -> Text {
-  ends = workshop.repair_ends(coil)
+fn explain_isolation(panel: Panel, coil: CoilId) -> Text {
+  ends = panel.workshop.repair_ends(coil)
     else return "Its hand valves are shut and its fan is off, until you return it or have it repaired."
 
-  if workshop.is_repairing(coil) {
-    "Its repair will end at {time_of_day(ends)}. It can't be returned while it's being worked on."
+  sequel = if panel.alarms[coil] == Alarm.no_gas {
+    " A defrost will follow, if enough other coils are cooling to supply it."
   } else {
-    "Its repair is waiting its turn, and will end at {time_of_day(ends)}. Returning it withdraws the repair."
+    ""
+  }
+
+  if panel.workshop.is_repairing(coil) {
+    "Its repair will end at {time_of_day(ends)}.{sequel} It can't be returned while it's being worked on."
+  } else {
+    "Its repair is waiting its turn, and will end at {time_of_day(ends)}.{sequel} Returning it withdraws the repair."
   }
 }
 

@@ -29,7 +29,8 @@ fn first_booking(tab: BrowserTab, coil: Int) -> Text {
 test "a leaking coil is repaired in two hours, and then drains, chills and rests" {
   tab = open_with_a1_leaking()
   isolate_and_repair(tab)
-  expect_repair_to_end(tab, "A1", "20:22")
+  expect said_of(tab, "A1")
+    == "Its repair will end at 20:22. It can't be returned while it's being worked on."
   expect first_booking(tab, 0).starts_with("Booked, 06:29")
   for _ in 0..2 {
     expect tab.texts(css(".tag"))[0] == "A1 Under repair" and tab.count(css(".jammed")) == 1
@@ -118,6 +119,25 @@ test "a repair that clears \"No gas\" ends in a defrost, but not in the twin" {
   expect tab.texts(css(".turn"))[0].starts_with("At 19:41 the scheduler took B1")
 }
 
+test "the panel says that a defrost will follow a \"No gas\" repair, whether or not it's waiting" {
+  tab = open_with_a1_denied_gas()
+  tab.click("Isolate")
+  expect not said_of(tab, "A1").contains("defrost")
+  sequel = "A defrost will follow, if enough other coils are cooling to supply it."
+  if each(false, true) {
+    tab.click("Coil C1")
+    isolate_and_repair(tab)
+    tab.click("Coil A1")
+    tab.click("Repair")
+    expect said_of(tab, "A1")
+      == "Its repair is waiting its turn, and will end at 22:22. {sequel} Returning it withdraws the repair."
+  } else {
+    tab.click("Repair")
+    expect said_of(tab, "A1")
+      == "Its repair will end at 20:22. {sequel} It can't be returned while it's being worked on."
+  }
+}
+
 test "neither a hold nor a propped door stops a repair's defrost" {
   set_time_limit(120s)
   tab = open_with_a1_denied_gas()
@@ -167,6 +187,7 @@ test "a gas valve that has raised no alarm is repaired with no defrost" {
   tab.click("Coil B1")
   tab.type("Jam a valve", "Gas valve won't open")
   isolate_and_repair(tab)
+  expect not said_of(tab, "B1").contains("defrost")
   expect first_booking(tab, 2).starts_with("Booked, 21:20")
   for _ in 0..2 { tab.click("+1 hour") }
   expect_stage(tab, "19:22", 2, "Draining")
