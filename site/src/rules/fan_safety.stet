@@ -4,7 +4,13 @@ import ./cycle { Cycle }
 import ./readings { Reading }
 
 // Everything that can be done to a Cycle.
-pub type Event = start_defrost | end_melt | isolate | return_to_service | return_into_defrost | minute(Reading)
+pub type Event =
+  | start_defrost
+  | end_melt
+  | isolate
+  | return_to_service
+  | return_into_defrost
+  | minute(Reading)
 
 // What each event makes of a Cycle. The bank, the plant and the simulation claim to move their
 // coils by these alone, which is how the proof below comes to cover them.

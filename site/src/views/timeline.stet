@@ -25,8 +25,8 @@ table Kind | label: Str {
 
 table kind_of(starter: Starter) -> Kind {
   :scheduler or :repair => :done
-  :operator  => :manual
-  :timer     => :timer
+  :operator             => :manual
+  :timer                => :timer
 }
 
 data Entry { kind: Kind, from: Int, until: Int }
