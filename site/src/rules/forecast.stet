@@ -7,6 +7,7 @@ import ./layout { BayId, CoilId, bay_count, bays, coils, exposure }
 import ./readings { Flow }
 import ./scheduler { Panel, Scheduler }
 import ./trucks { is_door_booked }
+import ./workshop { Workshop }
 
 pub const horizon = 14 * 60
 
@@ -29,8 +30,12 @@ pub fn bookings(
   is_propped: [Bool; bay_count],
   moisture: F64,
 ) -> List<Booking> {
+  proved require every coil in panel.workshop.queue { panel.bank.cycles[coil].is_isolated() }
+
   claim every booking in result {
-    if is_propped[booking.coil / 2] { booking.frost >= scheduler.threshold + 40 }
+    if is_propped[booking.coil / 2] {
+      booking.frost >= scheduler.threshold + 40 or follows_repair(panel, booking)
+    }
   }
 
   claim every booking in result {
@@ -42,7 +47,15 @@ pub fn bookings(
   for _ in 0..horizon {
     invariant future.is_propped == is_propped and stand_in.threshold == scheduler.threshold
     invariant every booking in booked {
-      if is_propped[booking.coil / 2] { booking.frost >= scheduler.threshold + 40 }
+      if is_propped[booking.coil / 2] {
+        booking.frost >= scheduler.threshold + 40 or follows_repair(panel, booking)
+      }
+    }
+
+    invariant is_later_workshop(panel.workshop, future.panel.workshop)
+    invariant every coil in future.panel.workshop.queue {
+      future.panel.bank.cycles[coil].is_isolated()
+        and (future.panel.alarms[coil] == Alarm.no_gas) == (panel.alarms[coil] == Alarm.no_gas)
     }
 
     invariant every coil in future.panel.workshop.queue { panel.workshop.queue.has(coil) }
@@ -82,6 +95,20 @@ pub fn bookings(
   booked
 }
 
+// Says that a booking is for a coil that shows "No gas", in the minute that its repair will end.
+pub spec fn follows_repair(panel: Panel, booking: Booking) -> Bool {
+  panel.alarms[booking.coil] == Alarm.no_gas and any place in 0..panel.workshop.queue.size {
+    panel.workshop.queue[place] == booking.coil
+      and booking.starts == panel.workshop.began + 120 * (place + 1)
+  }
+}
+
+// Says that some repairs have ended, each on time, and that the rest are still in their order.
+spec fn is_later_workshop(before: Workshop, after: Workshop) -> Bool {
+  done = before.queue.size - after.queue.size
+  done >= 0 and after.queue == before.queue[done..] and after.began == before.began + 120 * done
+}
+
 fn Future.new(take panel: Panel, is_propped: [Bool; bay_count]) -> Future {
   now = panel.now
   panel.trucks.retain(truck => truck.leaves > now)
@@ -100,6 +127,12 @@ fn Future.advance(edit self, moisture: F64) {
 
   claim every coil: CoilId {
     @panel.bank.cycles[coil].is_isolated() == old @panel.bank.cycles[coil].is_isolated()
+  }
+
+  claim every coil: CoilId {
+    if @panel.bank.cycles[coil].is_isolated() {
+      (@panel.alarms[coil] == Alarm.no_gas) == (old @panel.alarms[coil] == Alarm.no_gas)
+    }
   }
 
   for coil in coils {

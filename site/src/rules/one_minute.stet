@@ -1,9 +1,12 @@
 // What a minute of the simulation has to do, for its claims. The rules are proved of the parts, and
 // this says that each part is run once and is given the truth.
-import ./alarm { next_alarm }
-import ./bank { Bank, Readings, has_too_few_suppliers }
+import ./alarm { Alarm, next_alarm }
+import ./bank { Bank, Readings, has_gas_for, has_too_few_suppliers }
 import ./cycle { Stage }
-import ./fan_safety { after_ending, after_reading, after_returning, after_starting, is_commanded }
+import ./fan_safety {
+  after_ending, after_reading, after_returning, after_returning_into_defrost, after_starting,
+  is_commanded,
+}
 import ./gauge { Gauge }
 import ./layout { BayId, CoilId }
 import ./plant { Plant, after_a_minute }
@@ -66,16 +69,28 @@ pub spec fn has_worked(before: Plant, after: Plant, doors: OpenDoors, weather: W
 // The coil that will have had its two hours of repair when the coming minute ends.
 pub spec fn next_repaired(before: Simulation) -> CoilId? { due_at(before.workshop, before.now + 1) }
 
-// Says that `repaired` has been mended and returned in a plant, and that nothing else has happened.
-pub spec fn has_mended(before: Plant, after: Plant, repaired: CoilId?) -> Bool {
-  identical(after.warehouse, after_mending(before.warehouse, repaired))
-    and after.warehouse.readings() == before.warehouse.readings()
-    and after.bank == after_handing_back(before.bank, repaired)
+// Says that `repaired` shows "No gas", and so is owed a defrost in the console's freezer.
+pub spec fn is_owed_defrost(before: Simulation, repaired: CoilId?) -> Bool {
+  repaired is some(coil) and before.alarms[coil] == Alarm.no_gas
 }
 
-spec fn after_handing_back(before: Bank, repaired: CoilId?) -> Bank {
+// Says that `repaired` has been mended and returned in a plant, and that nothing else has happened.
+pub spec fn has_mended(before: Plant, after: Plant, repaired: CoilId?, is_owed: Bool) -> Bool {
+  identical(after.warehouse, after_mending(before.warehouse, repaired))
+    and after.warehouse.readings() == before.warehouse.readings()
+    and after.bank
+      == after_handing_back(before.bank, repaired, is_owed, before.warehouse.readings())
+}
+
+spec fn after_handing_back(
+  before: Bank,
+  repaired: CoilId?,
+  is_owed: Bool,
+  readings: Readings,
+) -> Bank {
   var bank = before
-  if repaired is some(coil) { bank.return_to_service(coil) }
+  coil = repaired else return bank
+  if is_owed { _ = bank.return_into_defrost(coil, readings) } else { bank.return_to_service(coil) }
   bank
 }
 
@@ -87,17 +102,27 @@ spec fn after_mending(before: Warehouse, repaired: CoilId?) -> Warehouse {
 
 // Says that one minute has passed in a plant, under the doors and the weather of `conditions`. Each
 // coil counted it once by its own readings, was mended and returned if its repair was over, and may
-// then have been started or ended.
-pub spec fn is_a_minute_on(before: Plant, after: Plant, conditions: Simulation) -> Bool {
+// then have been started or ended. A coil is returned into a defrost just when it's owed one, and
+// rule 1 allows that.
+pub spec fn is_a_minute_on(
+  before: Plant,
+  after: Plant,
+  conditions: Simulation,
+  is_owed: Bool,
+) -> Bool {
   (doors, weather) = (doors_of(conditions), conditions.weather)
   repaired = next_repaired(conditions)
   worked = after_a_minute(before.warehouse, before.bank, doors, weather)
+  readings = after.warehouse.readings()
   identical(after.warehouse, after_mending(worked, repaired)) and every coil: CoilId {
-    counted = after_reading(before.bank.cycles[coil], after.warehouse.readings()[coil])
-    is_commanded(
-      if repaired == coil { after_returning(counted) } else { counted },
-      after.bank.cycles[coil],
-    )
+    counted = after_reading(before.bank.cycles[coil], readings[coil])
+    if repaired != coil {
+      is_commanded(counted, after.bank.cycles[coil])
+    } else if is_owed and has_gas_for(after_ticking(before.bank, readings), coil, readings) {
+      after.bank.cycles[coil] == after_returning_into_defrost(counted)
+    } else {
+      is_commanded(after_returning(counted), after.bank.cycles[coil])
+    }
   }
 }
 
@@ -152,8 +177,10 @@ pub spec fn after_forgiving(before: Scheduler, repaired: CoilId?) -> Scheduler {
 // Says that the scheduler was shown the panel as the minute ended, after any repair that ended too.
 pub spec fn has_run_scheduler(before: Simulation, after: Simulation) -> Bool {
   repaired = next_repaired(before)
-  bank = after_ticking(before.plant.bank, after.plant.warehouse.readings())
-  has_obeyed(after_forgiving(before.scheduler, repaired), after_handing_back(bank, repaired), after)
+  readings = after.plant.warehouse.readings()
+  ticked = after_ticking(before.plant.bank, readings)
+  bank = after_handing_back(ticked, repaired, is_owed_defrost(before, repaired), readings)
+  has_obeyed(after_forgiving(before.scheduler, repaired), bank, after)
 }
 
 // Says that the scheduler alone decided what was started or ended in `bank`, unless too few coils

@@ -1,8 +1,9 @@
 // A warehouse with its interlock and its meters, which the console or the timers can run.
-import ./bank { Bank, has_too_few_suppliers, may_start, suppliers_per_defrost }
+import ./bank { Bank, has_gas_for, has_too_few_suppliers, may_start, suppliers_per_defrost }
 import ./coil { Jam }
 import ./fan_safety {
-  after_ending, after_isolating, after_reading, after_returning, after_starting,
+  after_ending, after_isolating, after_reading, after_returning, after_returning_into_defrost,
+  after_starting,
 }
 import ./layout { CoilId, coil_count, coils }
 import ./trucks { minutes_per_day }
@@ -168,6 +169,21 @@ pub fn Plant.return_to_service(edit self, coil: CoilId) {
 
 // With too little gas for a defrost, the coil is only returned.
 pub fn Plant.return_into_defrost(edit self, coil: CoilId, now: Int) {
+  spec was = old @bank.cycles[coil]
+  spec starts = was.is_isolated() and has_gas_for(old @bank, coil, old @warehouse.readings())
+  claim @bank.cycles[coil]
+    == if starts { after_returning_into_defrost(was) } else { after_returning(was) }
+  claim every other: CoilId {
+    other == coil or @bank.cycles[other] == old @bank.cycles[other]
+  }
+
+  claim @meters.defrosts == old @meters.defrosts + if starts { 1 } else { 0 }
+
+  // A repaired coil takes no gas that the others aren't really making.
+  claim if @bank.cycles[coil].wants_gas() and not was.wants_gas() {
+    others_at_work(old self, coil) >= 2 + 2 * others_on_gas(old self, coil)
+  }
+
   if not @bank.cycles[coil].is_isolated() { return }
   has_started = @bank.return_into_defrost(coil, @warehouse.readings())
   @warehouse.open_hand_valves(coil)

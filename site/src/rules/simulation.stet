@@ -6,14 +6,14 @@ import ./coil { Jam }
 import ./fan_safety {
   after_ending, after_isolating, after_reading, after_returning, after_starting, is_commanded,
 }
-import ./forecast { Booking }
+import ./forecast { Booking, follows_repair }
 import ./gauge { Gauge }
 import ./history { History }
 import ./layout { BayId, CoilId, bay_count, coil_count, coils }
 import ./logbook { Logbook }
 import ./one_minute {
   after_forgiving, doors_of, has_mended, has_obeyed, has_observed, has_read_sensors,
-  has_run_scheduler, has_worked, is_a_minute_on, panel_of,
+  has_run_scheduler, has_worked, is_a_minute_on, is_owed_defrost, next_repaired, panel_of,
 }
 import ./plant { Plant, after_a_minute, is_every_defrost_supplied }
 import ./readings { Flow }
@@ -128,8 +128,11 @@ pub fn Simulation.panel(self) -> Panel {
 
 pub fn Simulation.bookings(self) -> List<Booking> {
   // Behind a propped door, no coil is booked until its frost is urgent, whatever the trucks do.
+  // Only the defrost that finishes a repair doesn't wait.
   claim every booking in result {
-    if @propped[booking.coil / 2] { booking.frost >= @scheduler.threshold + 40 }
+    if @propped[booking.coil / 2] {
+      booking.frost >= @scheduler.threshold + 40 or follows_repair(panel_of(self), booking)
+    }
   }
 
   // No defrost is promised to an isolated coil, unless its repair has been ordered.
@@ -163,12 +166,24 @@ fn a_minute_after(take simulation: Simulation) -> Simulation? {
 
 fn Simulation.run_minute(edit self) {
   claim @now == old @now + 1
-  claim is_a_minute_on(old @plant, @plant, old self)
-  claim is_a_minute_on(old @twin, @twin, old self)
+  claim is_a_minute_on(
+    old @plant,
+    @plant,
+    old self,
+    is_owed_defrost(old self, next_repaired(old self)),
+  )
+  claim is_a_minute_on(old @twin, @twin, old self, false)
   claim has_read_sensors(old self, self)
   claim has_run_scheduler(old self, self)
   claim is_every_defrost_supplied(@plant) and is_every_defrost_supplied(@twin)
   claim has_moved_on(old @workshop, @workshop, @now)
+
+  // No coil is let out of isolation before its repair has had its two hours.
+  claim every coil: CoilId {
+    if old @plant.bank.cycles[coil].is_isolated() and next_repaired(old self) != coil {
+      @plant.bank.cycles[coil].is_isolated()
+    }
+  }
 
   // An isolated coil raises no alarm, and keeps none but "No gas".
   claim every coil: CoilId {
@@ -220,7 +235,9 @@ fn Simulation.run_warehouses(edit self, doors: OpenDoors) {
 fn Simulation.finish_due_repair(edit self) {
   spec repaired = due_at(old @workshop, old @now)
   claim has_moved_on(old @workshop, @workshop, @now)
-  claim has_mended(old @plant, @plant, repaired) and has_mended(old @twin, @twin, repaired)
+  claim has_mended(old @plant, @plant, repaired, is_owed_defrost(old self, repaired))
+  claim has_mended(old @twin, @twin, repaired, false)
+  claim identical(@latest_turn, old @latest_turn)
   claim @scheduler == after_forgiving(old @scheduler, repaired)
   claim every coil: CoilId {
     @alarms[coil] == if repaired == coil { none } else { old @alarms[coil] }
