@@ -45,20 +45,23 @@ pub fn bookings(
   var future = Future(panel, is_propped)
   var stand_in = copy scheduler, booked = List<Booking>()
   for _ in 0..horizon {
+    // The doors and the threshold are fixed, so each choice behind a propped door is an urgent one.
     invariant future.is_propped == is_propped and stand_in.threshold == scheduler.threshold
+
+    // Lengthening a booking changes neither its start nor its frost.
     invariant every booking in booked {
       if is_propped[booking.coil / 2] {
         booking.frost >= scheduler.threshold + 40 or follows_repair(panel, booking)
       }
     }
 
+    // A repair ends when it was due to, and its coil's "No gas" stands until then.
     invariant is_later_workshop(panel.workshop, future.panel.workshop)
     invariant every coil in future.panel.workshop.queue {
       future.panel.bank.cycles[coil].is_isolated()
         and (future.panel.alarms[coil] == Alarm.no_gas) == (panel.alarms[coil] == Alarm.no_gas)
     }
 
-    invariant every coil in future.panel.workshop.queue { panel.workshop.queue.has(coil) }
     invariant every coil: CoilId {
       if panel.bank.cycles[coil].is_isolated() and not panel.workshop.queue.has(coil) {
         future.panel.bank.cycles[coil].is_isolated()

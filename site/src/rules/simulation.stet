@@ -243,6 +243,11 @@ fn Simulation.finish_due_repair(edit self) {
     @alarms[coil] == if repaired == coil { none } else { old @alarms[coil] }
   }
 
+  // A defrost that it starts has its suppliers, so it isn't cut short in the same minute.
+  claim if repaired is some(coil) and @plant.bank.cycles[coil].wants_gas() {
+    not has_too_few_suppliers(@plant.bank, @plant.warehouse.readings())
+  }
+
   coil = @workshop.finish_due(@now) else return
   had_no_gas = @alarms[coil] == Alarm.no_gas
   @set_jam(coil, :free)
@@ -261,6 +266,14 @@ fn Simulation.run_console(edit self) {
 
   claim has_obeyed(old @scheduler, old @plant.bank, self)
   claim is_every_defrost_supplied(@plant)
+
+  // A coil that's pumping out is left to it, so long as it has suppliers.
+  claim if not has_too_few_suppliers(old @plant.bank, @plant.warehouse.readings()) {
+    every coil: CoilId {
+      was = old @plant.bank.cycles[coil]
+      if was.stage == :pumping_out { @plant.bank.cycles[coil] == was }
+    }
+  }
 
   panel = @panel()
   @scheduler.take_notes(panel)
