@@ -253,3 +253,24 @@ test "a repair's defrost isn't booked when too few coils will be cooling" {
   simulation.return_to_service(4)
   expect booked_starts(simulation, 0).first() == 2662
 }
+
+test "of six \"No gas\" repairs in a row, those that are booked a defrost get one" {
+  var simulation = Simulation()
+  for coil in coils { simulation.set_held(coil, true) }
+  for coil in coils {
+    simulation.set_jam(coil, :gas_shut)
+    simulation.start_defrost(coil)
+    simulation.advance(20)
+  }
+
+  for coil in coils {
+    simulation.isolate(coil)
+    simulation.order_repair(coil)
+  }
+
+  // The first two come back with fewer than two coils cooling.
+  expected: List<(CoilId, Int)> = [(2, 480), (3, 600), (4, 720), (5, 840)]
+  expect simulation.bookings().map(booking => (booking.coil, booking.starts)) == expected
+  simulation.advance(14 * 60)
+  expect simulation.plant.defrosts[6..].map(defrost => (defrost.coil, defrost.started)) == expected
+}
