@@ -1,7 +1,6 @@
 import widgets/dialog
 import widgets/shortcuts
 import widgets/toasts
-import widgets/tooltips
 
 import ./commands
 import ./session
@@ -38,6 +37,5 @@ view Page() {
     if session.is_guide_open { <Guide on.close={session.show_guide(false)}/> }
     <dialog.ConfirmDialog/>
     <toasts.ToastList/>
-    <tooltips.Tooltips/>
   </div>
 }

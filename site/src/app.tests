@@ -1,4 +1,4 @@
-import test_tabs { BrowserTab, css, open_tab, wait }
+import test_tabs { BrowserTab, css, open_tab, role, wait }
 
 import ./browsing { open_paused }
 
@@ -71,13 +71,14 @@ test "the page fits a phone, a tablet and a laptop" {
   }
 }
 
-// Reads the focused tip and its neighbors, by the arrow keys.
+// Reads the focused block's tip and its neighbors', by the arrow keys.
 fn read_row_of_tips(tab: BrowserTab) -> List<Text> {
   var tips = List<Text>()
   tab.press("home")
   loop {
-    tip = tab.attribute(css(":focus"), "data-tip") else panic("the focus has left the row")
+    tip = tab.attribute(css(".block:focus"), "aria-label") else panic("it has no label")
     if tips.last() == tip { return tips }
+    if not tips.is_empty() { expect tab.texts(role(:tooltip)) == [tip] }
     tips.push(tip)
     tab.press("right")
   }
@@ -93,7 +94,7 @@ test "the keyboard reaches every tip and every chart on the page" {
   var tips = 0, charts = 0
   while not tab.is_focused(css("#timer-gas")) {
     tab.press("tab")
-    if tab.count(css("[data-tip]:focus")) == 1 { tips += read_row_of_tips(tab).size }
+    if tab.count(css(".block:focus")) == 1 { tips += read_row_of_tips(tab).size }
     if tab.count(css("figure :focus")) == 1 {
       tab.press("home")
       expect tab.texts(css("figure:focus-within li"))[0] == "18:25"
@@ -101,6 +102,6 @@ test "the keyboard reaches every tip and every chart on the page" {
     }
   }
 
-  expect (tips, charts) == (tab.count(css("[data-tip]")), tab.count(css("figure")))
+  expect (tips, charts) == (tab.count(css(".block")), tab.count(css("figure")))
   expect tips > 0 and charts > 0
 }

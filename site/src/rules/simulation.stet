@@ -24,7 +24,8 @@ import ./turn { Turn }
 import ./warehouse { OpenDoors, Warehouse, Weather }
 import ./workshop { Workshop, due_at, has_moved_on, has_ordered, is_on_time }
 
-pub data Isolation { coil: CoilId, started: Int, ended: Int? = none }
+// `number` counts the isolations from the first, since a coil can have several in one minute.
+pub data Isolation { number: Int, coil: CoilId, started: Int, ended: Int? = none }
 
 pub type Simulation {
   pub readonly now: Int = 0,
@@ -402,8 +403,9 @@ pub fn Simulation.isolate(edit self, coil: CoilId) {
 
   if not @is_isolated(coil) {
     now = @now
+    number = (@isolations.last()?.number else 0) + 1
     @isolations.retain(isolation => (isolation.ended else now) > now - minutes_per_day)
-    @isolations.push(Isolation { coil, started: now })
+    @isolations.push(Isolation { number, coil, started: now })
     @logbook.add(now, coil, :isolated)
   }
 

@@ -33,6 +33,23 @@
 .past { position: absolute; inset-block: 0; border-right: 1px solid #ffffffa0; background: #00000038 }
 .block { position: absolute; inset-block: 4px 6px; min-width: 3px; border-radius: 3px }
 
+/* A block's hover card is placed by this, and is made to look like a tooltip. */
+.anchor { display: block; height: 100% }
+
+.block :global(.block-tip [role=dialog]) {
+  width: max-content;
+  min-width: 0;
+  padding: 4px 8px;
+  border: 0;
+  border-radius: 6px;
+  background: var(--foreground);
+  color: var(--background);
+  font-size: 0.82rem;
+}
+
+/* The pointer's tip takes the place of the keyboard's. */
+.lanes:has(.block:hover [role=tooltip]) .block:not(:hover) :global(.block-tip) { display: none }
+
 .kind-truck { background: #7d92a8 }
 .kind-done { background: var(--gas) }
 .kind-booked { border: 1.5px dashed var(--gas); background: #ff944722 }

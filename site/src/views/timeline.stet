@@ -1,5 +1,7 @@
 // The trucks, defrosts and repairs on one time axis, with a row for each door and each coil.
+import widgets/floating
 import widgets/list_keys
+import widgets/tooltips
 
 import ../explanations { explain_turn, short_standing, shown_alarm }
 import ../rules/forecast { horizon }
@@ -29,7 +31,8 @@ table kind_of(starter: Starter) -> Kind {
   :timer                => :timer
 }
 
-data Entry { kind: Kind, from: Int, until: Int }
+// An `id` stays the same while its times change, so that the focus and the tip stay with the block.
+data Entry { key id: Text, kind: Kind, from: Int, until: Int }
 
 live now = session.simulation.now
 live first = @now - look_back
@@ -95,7 +98,12 @@ view DoorLane(door: BayId) {
 
 fn trucks_at(door: BayId) -> List<Entry> {
   trucks = session.simulation.trucks.filter(truck => truck.door == door)
-  trucks.map(truck => Entry { kind: :truck, from: truck.arrives, until: truck.leaves })
+  trucks.map(truck => Entry {
+    id: "truck-{truck.arrives}",
+    kind: :truck,
+    from: truck.arrives,
+    until: truck.leaves,
+  })
 }
 
 view CoilLane(coil: CoilId) {
@@ -111,20 +119,30 @@ view CoilLane(coil: CoilId) {
 fn defrosts_of(coil: CoilId) -> List<Entry> {
   defrosts = session.simulation.twin.defrosts + session.simulation.plant.defrosts
   defrosts.filter(defrost => defrost.coil == coil).map(defrost => Entry {
+    id: "{defrost.starter.name}-{defrost.started}",
     kind: kind_of(defrost.starter),
     from: defrost.started,
     until: defrost.ended else @now,
   })
 }
 
+// A booking is known by its place after the coil's latest defrost. So it can move, but when it
+// starts, the next one doesn't inherit its focus.
 fn bookings_of(coil: CoilId) -> List<Entry> {
-  bookings = session.bookings.filter(booking => booking.coil == coil)
-  bookings.map(booking => Entry { kind: :booked, from: booking.starts, until: booking.ends })
+  latest = session.simulation.plant.defrosts.last_where(defrost => defrost.coil == coil)
+  var entries = List<Entry>()
+  for place, booking in session.bookings.filter(booking => booking.coil == coil) {
+    id = "booking-{latest?.started else 0}-{place}"
+    entries.push(Entry { id, kind: :booked, from: booking.starts, until: booking.ends })
+  }
+
+  entries
 }
 
 fn isolations_of(coil: CoilId) -> List<Entry> {
   isolations = session.simulation.isolations.filter(isolation => isolation.coil == coil)
   isolations.map(isolation => Entry {
+    id: "isolation-{isolation.number}",
     kind: :isolated,
     from: isolation.started,
     until: isolation.ended else @now,
@@ -133,7 +151,7 @@ fn isolations_of(coil: CoilId) -> List<Entry> {
 
 fn repairs_of(coil: CoilId) -> List<Entry> {
   ends = session.panel.workshop.repair_ends(coil) else return []
-  [Entry { kind: :repair, from: ends - repair_minutes, until: ends }]
+  [Entry { id: "repair", kind: :repair, from: ends - repair_minutes, until: ends }]
 }
 
 // The bar is full at 100 kg, and has a notch at the threshold.
@@ -161,31 +179,32 @@ view CoilHeading(coil: CoilId) {
   </button>
 }
 
-// Tab stops once in each row, at what's on now or comes next, and the arrows move along it.
+// Tab stops once in each row, at what's on now or comes next, and the arrows move along it. If the
+// focused block goes, the track has the focus, since it has a key handler.
 view Track(row: Str, entries: [Entry]) {
-  var focused: Int? = none
+  var focused: Text? = none
   live shown = entries
     .filter(entry => entry.until > @first and entry.from < @last)
     .sorted_by(entry => entry.from)
   live upcoming = @shown.find_where(entry => entry.until >= @now) else @shown.size
-  live tab_stop = min(@focused else @upcoming, @shown.size - 1)
+  live tab_stop =
+    @shown.find_where(entry => entry.id == @focused) else min(@upcoming, @shown.size - 1)
 
   fn move_focus(key: KeyEvent) {
     move = list_keys.move_for(key.key, :row) else return
     to = list_keys.item_after(move, Size.of(@tab_stop), @shown.size, :stop, _ => true) else return
     key.prevent_default()
-    Window.focus("block-{row}-{to}")
+    Window.focus("block-{row}-{@shown[to].id}")
   }
 
-  <div class="track" on.keydown={move_focus(event)}>
+  <div class="track" on.keydown={move_focus(event)} on.focusout={@focused = none}>
     <span class="past" style.width="{percent(look_back)}%"></span>
-    for i, entry in @shown key i {
+    for i, entry in @shown {
       <Block
         entry={entry}
-        id="block-{row}-{i}"
+        id="block-{row}-{entry.id}"
         tabindex={if i == @tab_stop { 0 } else { -1 }}
-        on.focus={@focused = i}
-        on.blur={@focused = none}
+        on.focus={@focused = entry.id}
       />
     }
   </div>
@@ -198,17 +217,23 @@ fn times_of(entry: Entry) -> Text {
   "{day_of(entry.from)} {from} to {day_of(entry.until)} {until}"
 }
 
+// The tip is a hover card, since a `data-tip` keeps the words that it opened with.
 view Block(entry: Entry, ...span) {
   left = max(entry.from, @first)
   description = "{entry.kind.label}, {times_of(entry)}"
 
-  <span
+  <tooltips.HoverCard
     ...
     class="block kind-{entry.kind.name}"
     role="img"
     aria-label={description}
-    data-tip={description}
+    popup_class="block-tip"
+    placement={floating.Placement { align: :center }}
+    delay={300ms}
     style.left="{percent(left - @first)}%"
     style.width="{percent(min(entry.until, @last) - left)}%"
-  ></span>
+  >
+    view label() { <span class="anchor"></span> }
+    <div role="tooltip">{description}</div>
+  </tooltips.HoverCard>
 }
