@@ -140,3 +140,11 @@ test "a key isolates the selected coil, and returns it" {
   tab.press("i")
   expect tab.texts(css(".tag"))[1] == "A2 Draining" and not tab.is_checked("Isolate")
 }
+
+test "a returned coil can't be defrosted while it drains, and isn't said to be defrosting" {
+  tab = open_paused()
+  tab.click("Coil B1")
+  for key in ["i", "i", "d"] { tab.press(key) }
+  expect tab.is_visible("B1 can't start a defrost until its fan restarts.")
+  expect stage_of(tab, "B1") == "Draining" and not tab.has_text(css(".toasts"), "defrosting")
+}

@@ -237,3 +237,61 @@ test "the guide has a repair to try, and its keys" {
   expect tab.has_text(css(".guide ul"), "isolate that coil, order its repair")
   expect tab.is_visible("Isolate it, or return it") and tab.is_visible("Order its repair")
 }
+
+const without_defrost = "It was returned without its defrost because too few coils were cooling."
+
+// It's then 20:22. A1's repair has just ended, while B1 is isolated and another coil has the gas.
+pub fn open_with_a1s_defrost_dropped() -> BrowserTab {
+  tab = open_paused()
+  tab.click("Muggy")
+  for name in ["A1", "B1"] {
+    tab.click("Coil {name}")
+    tab.type("Jam a valve", "Gas valve won't open")
+  }
+
+  tab.click("+1 hour")
+  for name in ["A1", "B1"] {
+    tab.click("Coil {name}")
+    isolate_and_repair(tab)
+  }
+
+  for _ in 0..2 { tab.click("+1 hour") }
+  tab
+}
+
+test "a coil whose repair's defrost is refused says so until its fan restarts" {
+  tab = open_with_a1s_defrost_dropped()
+  for (time, stage) in [("20:22", "Draining"), ("20:30", "Chilling")] {
+    run_until(tab, time)
+    expect (stage_of(tab, "A1"), said_of(tab, "A1")) == (stage, without_defrost)
+  }
+
+  run_until(tab, "20:31")
+  expect said_of(tab, "A1") == "Its frost can't be judged until it has been cooling for a while."
+}
+
+test "a coil whose repair's defrost was refused only rests, and is then the scheduler's to take" {
+  tab = open_with_a1s_defrost_dropped()
+  tab.click("+1 hour")
+  expect said_of(tab, "A1") == "It's due, but rests until 21:31."
+  run_until(tab, "21:33")
+  expect tab.texts(css(".turn"))[0].starts_with("At 21:33 the scheduler took A1")
+}
+
+test "an alarm is shown in place of a dropped defrost, and isolating the coil forgets it" {
+  tab = open_with_a1s_defrost_dropped()
+  tab.click("Coil A1")
+  if each(true, false) {
+    tab.type("Jam a valve", "Refrigerant valve shut")
+    run_until(tab, "20:29")
+    expect said_of(tab, "A1").starts_with("No refrigerant is reaching it")
+    tab.type("Jam a valve", "No jam")
+    run_until(tab, "20:30")
+    expect said_of(tab, "A1") == without_defrost
+  } else {
+    tab.click("Isolate")
+    expect said_of(tab, "A1").starts_with("Its hand valves are shut")
+    tab.click("Isolate")
+    expect said_of(tab, "A1") == "It has to drip for 6 more min with the gas off."
+  }
+}

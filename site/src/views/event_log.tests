@@ -2,7 +2,7 @@ import test_tabs { BrowserTab, css }
 
 import ../browsing { open_paused }
 import ../isolating { flip_isolate, open_with_a1_leaking }
-import ../repairing { isolate_and_repair }
+import ../repairing { isolate_and_repair, open_with_a1s_defrost_dropped }
 
 with test_tabs
 
@@ -38,6 +38,25 @@ test "\"No gas\" is cleared as the repair ends, and not before" {
     "Day 2 18:22 A1 Isolated",
     "Day 2 17:23 A1 \"No gas\" raised",
   ]
+}
+
+test "a repair's defrost that's refused is logged above the return" {
+  tab = open_with_a1s_defrost_dropped()
+  expect logged(tab)[..4] == [
+    "Day 2 20:22 A1 Defrost dropped: too few coils cooling",
+    "Day 2 20:22 A1 Returned",
+    "Day 2 20:22 A1 \"No gas\" cleared",
+    "Day 2 20:22 A1 Repaired",
+  ]
+}
+
+test "a return by the switch drops no defrost, though the coil shows \"No gas\"" {
+  tab = open_paused()
+  tab.type("Jam a valve", "Gas valve won't open")
+  tab.click("+1 hour")
+  flip_isolate(tab, ["A1", "A1"])
+  expect logged(tab)
+    == ["Day 2 18:22 A1 Returned", "Day 2 18:22 A1 Isolated", "Day 2 17:23 A1 \"No gas\" raised"]
 }
 
 test "a jam that has raised no alarm leaves no trace in the log, even when it's repaired" {
