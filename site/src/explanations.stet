@@ -4,6 +4,7 @@ import ./rules/bank { Balance, Refusal }
 import ./rules/cycle { Stage, chilled_metal, drain_minutes }
 import ./rules/layout { CoilId, bay_name, bay_of, coil_name, partner_of }
 import ./rules/scheduler { Panel, Scheduler, Standing, urgent_margin }
+import ./rules/simulation { Simulation }
 import ./rules/turn { Candidate, Turn }
 import ./rules/workshop { Workshop }
 import ./words { degrees, time_of_day }
@@ -18,7 +19,16 @@ pub fn stage_label(stage: Stage, workshop: Workshop, coil: CoilId) -> Str {
   if workshop.queue.has(coil) { "Awaiting repair" } else { stage.label }
 }
 
-pub fn explain_standing(scheduler: Scheduler, panel: Panel, coil: CoilId) -> Text {
+// What's said of a coil that shows no alarm.
+pub fn explain_coil(simulation: Simulation, panel: Panel, coil: CoilId) -> Text {
+  if simulation.plant.is_cut_short[coil] {
+    return "Its defrost was cut short because too few coils were cooling."
+  }
+
+  explain_standing(simulation.scheduler, panel, coil)
+}
+
+fn explain_standing(scheduler: Scheduler, panel: Panel, coil: CoilId) -> Text {
   door = bay_name(bay_of(coil))
   unless_urgent = "unless it reaches {scheduler.threshold + urgent_margin} kg"
   match scheduler.standing(panel, coil) {

@@ -1,3 +1,7 @@
+import random
+
+import ./rules/layout { coil_count, coils }
+import ./rules/mischief { make_mischief, mending_step, no_gas_step }
 import ./rules/scheduler { panel_with }
 import ./rules/trucks { Truck }
 
@@ -28,4 +32,63 @@ test "a turn says why a more frosted coil was passed over" {
 
   expect explain_turn(turn)
     == "At 10:00 the scheduler took B2 (50 kg), the only eligible coil. It passed over A1 (70 kg), {reason}."
+}
+
+// What last befell a coil, as worked out from its stages and its alarm.
+type Story = defrosted | returned | denied_its_defrost
+
+fn check_words(simulation: Simulation, coil: CoilId, story: Story) {
+  panel = simulation.panel()
+  said = explain_coil(simulation, panel, coil)
+  expect said.contains("returned without its defrost") == (story == :denied_its_defrost)
+  if story == :defrosted { return }
+  refusal = panel.bank.refusal(coil, panel.readings).map(why => explain_refusal(why, panel, coil))
+  for words in [said, short_standing(simulation.scheduler, panel, coil), refusal else ""] {
+    for untruth in ["defrosting", "had a turn", "cut short"] { expect not words.contains(untruth) }
+  }
+}
+
+// Returns how many coils have just been denied a defrost.
+fn follow(edit stories: [Story; coil_count], before: Panel, after: Simulation) -> Int {
+  var denials = 0
+  for coil in coils {
+    (was, stage) = (before.bank.cycles[coil].stage, after.plant.bank.cycles[coil].stage)
+    is_owed = before.workshop.is_repairing(coil) and before.alarms[coil] == Alarm.no_gas
+    if stage == :pumping_out {
+      stories[coil] = :defrosted
+    } else if was == :isolated and stage == :draining and is_owed {
+      stories[coil] = :denied_its_defrost
+      denials += 1
+    } else if stage == :isolated or (stage == :cooling and stories[coil] == :denied_its_defrost) {
+      stories[coil] = :returned
+    }
+
+    check_words(after, coil, stories[coil])
+  }
+
+  denials
+}
+
+test "in a busy week, no returned coil passes for defrosted, and each dropped defrost is told" {
+  set_time_limit(120s)
+  var rng = random.new(each(1..=2)), simulation = Simulation()
+  var stories = [Story.defrosted; coil_count], denials = 0
+  while simulation.now < 7 * 24 * 60 {
+    step = if rng.below(3) == 0 {
+      mending_step(edit rng)
+    } else {
+      no_gas_step(edit rng, simulation)
+    }
+
+    var before = simulation.panel()
+    minutes = make_mischief(edit simulation, step)
+    denials += follow(edit stories, before, simulation)
+    for _ in 0..minutes {
+      before = simulation.panel()
+      simulation.advance(1)
+      denials += follow(edit stories, before, simulation)
+    }
+  }
+
+  expect denials > 2
 }

@@ -4,7 +4,7 @@ import ./layout { CoilId }
 
 pub const most_entries = 100
 
-pub type Event = raised(Alarm) | cleared(Alarm) | isolated | repaired | returned
+pub type Event = raised(Alarm) | cleared(Alarm) | isolated | repaired | returned | defrost_dropped
 
 // `number` counts the entries from the first, and tells apart two that are otherwise alike.
 pub data Entry { number: Int, minute: Int, coil: CoilId, event: Event }

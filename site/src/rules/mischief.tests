@@ -280,11 +280,15 @@ data Clerk {
   written: List<(Int, CoilId, Event)> = [],
 }
 
-fn Clerk.see(edit self, simulation: Simulation, repaired: CoilId?) {
+fn Clerk.see(edit self, simulation: Simulation, repaired: CoilId?, owed: CoilId? = none) {
   for coil in coils.filter(coil => coil != repaired) { @see_coil(simulation, coil) }
   if repaired is some(coil) {
     @written.push((simulation.now, coil, :repaired))
     @see_coil(simulation, coil)
+  }
+
+  if owed is some(coil) and not is_asking(simulation.plant, coil) {
+    @written.push((simulation.now, coil, :defrost_dropped))
   }
 
   entries = simulation.logbook.entries.map(entry => (entry.minute, entry.coil, entry.event))
@@ -353,7 +357,7 @@ fn Audit.pass(edit self, minutes: Int) {
     @plant.see_minute(plant, @simulation.plant, owed: owed)
     @twin.see_minute(twin, @simulation.twin)
     @fitter.check(@simulation)
-    @clerk.see(@simulation, repaired)
+    @clerk.see(@simulation, repaired, owed: owed)
     @umpire.see_minute(plant, @simulation, repaired, owed)
     for coil in coils {
       jam = if coil == repaired { Jam.free } else { jam_in(plant, coil) }
@@ -426,7 +430,7 @@ test "a busy week breaks no rule" {
 }
 
 // Coils are returned more often than they're isolated, so that there's gas for some defrosts.
-fn mending_step(edit rng: random.Rng) -> Mischief {
+pub fn mending_step(edit rng: random.Rng) -> Mischief {
   coil = coils[rng.below(coil_count)]
   match rng.below(15) {
     0 => :isolate(coil)
@@ -449,7 +453,7 @@ test "a busy week of isolating and repairing coils breaks no rule" {
 }
 
 // Left to chance, few of the repairs are of coils that show "No gas".
-fn no_gas_step(edit rng: random.Rng, simulation: Simulation) -> Mischief {
+pub fn no_gas_step(edit rng: random.Rng, simulation: Simulation) -> Mischief {
   coil = coils[rng.below(coil_count)]
   if simulation.alarms[coil] == Alarm.no_gas and not simulation.workshop.queue.has(coil) {
     return if simulation.is_isolated(coil) { :repair(coil) } else { :isolate(coil) }

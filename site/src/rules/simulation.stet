@@ -10,7 +10,7 @@ import ./forecast { Booking, follows_repair }
 import ./gauge { Gauge }
 import ./history { History }
 import ./layout { BayId, CoilId, bay_count, coil_count, coils }
-import ./logbook { Logbook }
+import ./logbook { Event, Logbook }
 import ./one_minute {
   after_forgiving, doors_of, has_mended, has_obeyed, has_observed, has_read_sensors,
   has_run_scheduler, has_worked, is_a_minute_on, is_owed_defrost, next_repaired, panel_of,
@@ -247,6 +247,14 @@ fn Simulation.finish_due_repair(edit self) {
   // A defrost that it starts has its suppliers, so it isn't cut short in the same minute.
   claim if repaired is some(coil) and @plant.bank.cycles[coil].wants_gas() {
     not has_too_few_suppliers(@plant.bank, @plant.warehouse.readings())
+  }
+
+  // A coil that's owed a defrost either gets it, or the log says that it didn't.
+  claim if repaired is some(coil) {
+    is_dropped = is_owed_defrost(old self, repaired) and not @plant.bank.cycles[coil].wants_gas()
+    @logbook.entries.first() is some(top)
+      and (top.minute, top.coil) == (@now, coil)
+      and top.event == if is_dropped { Event.defrost_dropped } else { Event.returned }
   }
 
   coil = @workshop.finish_due(@now) else return

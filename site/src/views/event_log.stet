@@ -28,6 +28,7 @@ fn describe(event: Event) -> Text {
     :isolated => "Isolated"
     :repaired => "Repaired"
     :returned => "Returned"
+    :defrost_dropped => "Defrost dropped: too few coils cooling"
   }
 }
 

@@ -1,7 +1,7 @@
 // The selected coil: what the console reads and makes of it, and the operator's overrides.
 import icons { Icon }
 
-import ../explanations { explain_standing, shown_alarm, stage_label }
+import ../explanations { explain_coil, shown_alarm, stage_label }
 import ../rules/coil { Jam }
 import ../rules/cycle { Stage }
 import ../rules/layout { CoilId, coil_name }
@@ -27,10 +27,8 @@ pub view Inspector() {
     <Stages coil={coil}/>
     if shown_alarm(session.panel, coil) is some(alarm) {
       <p class="why alarm">{alarm.advice}</p>
-    } else if session.simulation.plant.is_cut_short[coil] {
-      <p class="why">"Its defrost was cut short because too few coils were cooling."</p>
     } else {
-      <p class="why">{explain_standing(session.simulation.scheduler, session.panel, coil)}</p>
+      <p class="why">{explain_coil(session.simulation, session.panel, coil)}</p>
     }
     <Overrides coil={coil} key={coil}/>
     <Isolation coil={coil} key={coil}/>
