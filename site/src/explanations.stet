@@ -21,11 +21,11 @@ pub fn stage_label(stage: Stage, workshop: Workshop, coil: CoilId) -> Str {
 
 // What's said of a coil that shows no alarm.
 pub fn explain_coil(simulation: Simulation, panel: Panel, coil: CoilId) -> Text {
-  if simulation.plant.is_cut_short[coil] {
-    return "Its defrost was cut short because too few coils were cooling."
+  match simulation.plant.setbacks[coil] {
+    some(:cut_short) => "Its defrost was cut short because too few coils were cooling."
+    some(:dropped) => "It was returned without its defrost because too few coils were cooling."
+    none => explain_standing(simulation.scheduler, panel, coil)
   }
-
-  explain_standing(simulation.scheduler, panel, coil)
 }
 
 fn explain_standing(scheduler: Scheduler, panel: Panel, coil: CoilId) -> Text {
@@ -37,8 +37,7 @@ fn explain_standing(scheduler: Scheduler, panel: Panel, coil: CoilId) -> Text {
     :held => "You're holding it, so the scheduler passes it over."
     :unmeasured => "Its frost can't be judged until it has been cooling for a while."
     :not_due => "It isn't due a defrost until it has {scheduler.threshold} kg of frost."
-    :resting =>
-      "It has had a turn, and rests until {time_of_day(scheduler.notes[coil].rests_until)}."
+    :resting => "It's due, but rests until {time_of_day(scheduler.notes[coil].rests_until)}."
     :door_open => "It's due, but waits for door {door} to shut, {unless_urgent}."
     :truck_due => "It's due, but waits for a truck to come and go, {unless_urgent}."
     :partner_defrosting =>
@@ -81,6 +80,7 @@ pub fn explain_refusal(refusal: Refusal, panel: Panel, coil: CoilId) -> Text {
   match refusal {
     :isolated => "{coil_name(coil)} is isolated, so nothing can defrost it."
     :already_defrosting => "{coil_name(coil)} is already defrosting."
+    :fan_off => "{coil_name(coil)} can't start a defrost until its fan restarts."
     :short_of_gas => "Too little hot gas: {coil_name(coil)} needs {supply.needed} other coils cooling, and has {supply.cooling}."
   }
 }

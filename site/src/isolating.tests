@@ -119,7 +119,7 @@ test "a coil that's returned at once still drains and chills, and that's no defr
   // A rest shows only on a coil that's due.
   run_until(tab, "17:41")
   tab.type(css("#threshold"), "15")
-  expect said_of(tab, "B1") == "It has had a turn, and rests until 18:31."
+  expect said_of(tab, "B1") == "It's due, but rests until 18:31."
 }
 
 test "isolating is never refused, though it cuts other melts short" {

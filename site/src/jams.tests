@@ -44,7 +44,7 @@ test "a defrost that loses every supplier is cut short in both freezers, and say
   expect stage_of(tab, "A1") == "Cooling"
   expect said_of(tab, "A1") == "Its frost can't be judged until it has been cooling for a while."
   run_until(tab, "17:42")
-  expect said_of(tab, "A1") == "It has had a turn, and rests until 18:32."
+  expect said_of(tab, "A1") == "It's due, but rests until 18:32."
 }
 
 test "a coil that was cut short shows its alarm instead, for as long as it has one" {

@@ -166,7 +166,7 @@ test "a repair's defrost can be ended early, which leaves the frost" {
 
   // The three-hour rests are over, though no gas has come yet.
   run_until(tab, "20:41")
-  expect said_of(tab, "A1") == "It has had a turn, and rests until 21:31."
+  expect said_of(tab, "A1") == "It's due, but rests until 21:31."
 }
 
 test "a return by the switch starts no defrost, and \"No gas\" stands" {

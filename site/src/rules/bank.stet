@@ -12,7 +12,8 @@ pub const suppliers_per_defrost = 2
 
 pub type Readings = [Reading; coil_count]
 
-pub type Refusal = isolated | already_defrosting | short_of_gas
+// A coil whose fan is off may be finishing a defrost, or may only have been returned.
+pub type Refusal = isolated | already_defrosting | fan_off | short_of_gas
 
 pub type Bank { pub readonly cycles: [Cycle; coil_count] }
   // Whatever the sensors say, the room never loses more than two coils to hot gas at once.
@@ -65,9 +66,11 @@ pub fn Bank.supply_for(self, coil: CoilId, readings: Readings) -> Supply {
 
 pub fn Bank.refusal(self, coil: CoilId, readings: Readings) -> Refusal? {
   claim (result is none) == may_start(self, coil, readings)
+  claim if result == Refusal.already_defrosting { @cycles[coil].stage is :pumping_out | :melting }
 
   if @cycles[coil].is_isolated() { return :isolated }
-  if @cycles[coil].stage != :cooling { return :already_defrosting }
+  if @cycles[coil].wants_gas() { return :already_defrosting }
+  if @cycles[coil].stage != :cooling { return :fan_off }
   if @supply_for(coil, readings).is_enough() { none } else { :short_of_gas }
 }
 

@@ -17,6 +17,9 @@ pub type Starter = scheduler | timer | operator | repair
 // A defrost has ended when its fan restarts, or its coil is isolated.
 pub data Defrost { coil: CoilId, starter: Starter, started: Int, ended: Int? = none }
 
+// A defrost can lose its suppliers partway, or be dropped for want of them as a repair ends.
+pub type Setback = cut_short | dropped
+
 // Running totals, with energy in kWh. A minute is warm if any bay's air ends it over the limit.
 pub data Meters {
   compressor: F64 = 0.0,
@@ -34,15 +37,15 @@ pub type Plant {
   pub readonly meters: Meters = Meters {},
   // Only the last day's are kept.
   pub readonly defrosts: List<Defrost> = [],
-  // The coils whose defrosts lost their suppliers, and whose fans haven't yet restarted.
-  pub readonly is_cut_short: [Bool; coil_count] = [false; coil_count],
+  // Each stands until its coil's fan restarts, or the coil is isolated.
+  pub readonly setbacks: [Setback?; coil_count] = [none; coil_count],
 }
   // Whatever is jammed, no fan ever blows over hot gas, and none gets in once a coil has drained.
   claim every coil: CoilId {
     if @bank.cycles[coil].stage is :chilling | :cooling { @warehouse.coils[coil].flow != :hot_gas }
   }
   claim every coil: CoilId {
-    if @is_cut_short[coil] { @bank.cycles[coil].stage is :draining | :chilling }
+    if @setbacks[coil] is not none { @bank.cycles[coil].stage is :draining | :chilling }
   }
   // Whatever is jammed, nothing flows through an isolated coil.
   claim every coil: CoilId {
@@ -58,8 +61,8 @@ pub type Plant {
     return_into_defrost,
     run,
   ] { @bank == old @bank }
-  claim every method except [cut_unsupplied_defrosts, isolate, run] {
-    @is_cut_short == old @is_cut_short
+  claim every method except [cut_unsupplied_defrosts, isolate, return_into_defrost, run] {
+    @setbacks == old @setbacks
   }
   claim every method except [set_jam, isolate, return_to_service, return_into_defrost, run] {
     identical(@warehouse, old @warehouse)
@@ -130,14 +133,14 @@ pub fn Plant.cut_unsupplied_defrosts(edit self) {
     was = old @bank.cycles[coil]
     is_cut = was.wants_gas() and has_too_few_suppliers(old @bank, @warehouse.readings())
     @bank.cycles[coil] == (if is_cut { after_ending(was) } else { was })
-      and @is_cut_short[coil] == (is_cut or old @is_cut_short[coil])
+      and @setbacks[coil] == if is_cut { some(Setback.cut_short) } else { old @setbacks[coil] }
   }
 
   if @bank.balance(@warehouse.readings()).supplying >= suppliers_per_defrost { return }
   for coil in 0..coil_count {
     if @bank.cycles[coil].wants_gas() {
       @bank.end_melt(coil)
-      @is_cut_short[coil] = true
+      @setbacks[coil] = :cut_short
     }
   }
 }
@@ -150,7 +153,7 @@ pub fn Plant.isolate(edit self, coil: CoilId, now: Int) {
 
   @bank.isolate(coil)
   @warehouse.shut_hand_valves(coil)
-  @is_cut_short[coil] = false
+  @setbacks[coil] = none
   for edit defrost in @defrosts {
     if defrost.coil == coil and defrost.ended is none { defrost.ended = now }
   }
@@ -178,6 +181,10 @@ pub fn Plant.return_into_defrost(edit self, coil: CoilId, now: Int) {
   }
 
   claim @meters.defrosts == old @meters.defrosts + if starts { 1 } else { 0 }
+  claim every other: CoilId {
+    is_dropped = other == coil and was.is_isolated() and not starts
+    @setbacks[other] == if is_dropped { some(Setback.dropped) } else { old @setbacks[other] }
+  }
 
   // A repaired coil takes no gas that the others aren't really making.
   claim if @bank.cycles[coil].wants_gas() and not was.wants_gas() {
@@ -187,7 +194,7 @@ pub fn Plant.return_into_defrost(edit self, coil: CoilId, now: Int) {
   if not @bank.cycles[coil].is_isolated() { return }
   has_started = @bank.return_into_defrost(coil, @warehouse.readings())
   @warehouse.open_hand_valves(coil)
-  if has_started { @record_defrost(coil, :repair, now) }
+  if has_started { @record_defrost(coil, :repair, now) } else { @setbacks[coil] = :dropped }
 }
 
 pub fn Plant.set_jam(edit self, coil: CoilId, jam: Jam) { @warehouse.set_jam(coil, jam) }
@@ -225,9 +232,9 @@ pub fn Plant.run(edit self, now: Int, doors: OpenDoors, weather: Weather) {
     }
   }
 
-  // A coil is said to be cut short until its fan restarts.
+  // A setback stands until its coil's fan restarts.
   claim every coil: CoilId {
-    @is_cut_short[coil] == (old @is_cut_short[coil] and not @bank.cycles[coil].is_fan_on())
+    @setbacks[coil] == if @bank.cycles[coil].is_fan_on() { none } else { old @setbacks[coil] }
   }
 
   for work in @warehouse.run(@bank, doors, weather) {
@@ -239,7 +246,7 @@ pub fn Plant.run(edit self, now: Int, doors: OpenDoors, weather: Weather) {
   if @warmest_air() > warm_limit { @meters.warm_minutes += 1 }
   @bank.tick(@warehouse.readings())
   for coil in 0..coil_count {
-    if @bank.cycles[coil].is_fan_on() { @is_cut_short[coil] = false }
+    if @bank.cycles[coil].is_fan_on() { @setbacks[coil] = none }
   }
 
   for edit defrost in @defrosts {

@@ -446,6 +446,7 @@ fn Simulation.end_isolation(edit self, coil: CoilId, wants_defrost: Bool = false
   if @is_isolated(coil) { @logbook.add(@now, coil, :returned) }
   if wants_defrost {
     @plant.return_into_defrost(coil, @now)
+    if @plant.setbacks[coil] is some(:dropped) { @logbook.add(@now, coil, :defrost_dropped) }
   } else {
     @plant.return_to_service(coil)
   }

@@ -208,7 +208,7 @@ test "a melt that finishes or fails just as its suppliers go isn't said to be cu
   expect simulation.plant.bank.cycles[1].stage == :melting
   for coil in [0, 2, 3, 4] { simulation.set_jam(coil, :liquid_shut) }
   simulation.advance(1)
-  expect simulation.plant.bank.cycles[1].stage == :draining and not simulation.plant.is_cut_short[1]
+  expect simulation.plant.bank.cycles[1].stage == :draining and simulation.plant.setbacks[1] is none
   expect simulation.scheduler.notes[1].has_failed == has_failed
 }
 
@@ -234,8 +234,8 @@ test "until a valve is jammed no alarm is raised, and nothing is cut short unles
       simulation.advance(1)
       expect simulation.alarms.all(alarm => alarm is none)
       if has_isolated { continue }
-      expect not simulation.plant.is_cut_short.has(true)
-        and not simulation.twin.is_cut_short.has(true)
+      expect simulation.plant.setbacks.all(setback => setback is none)
+        and simulation.twin.setbacks.all(setback => setback is none)
     }
   }
 }
@@ -313,10 +313,10 @@ test "a coil that's isolated after a cut is no longer said to be cut short" {
   var simulation = at_opening()
   jam_all_but(edit simulation, 0, :liquid_shut)
   simulation.advance(1)
-  expect simulation.plant.is_cut_short[0]
+  expect simulation.plant.setbacks[0] is some(:cut_short)
   simulation.isolate(0)
   simulation.return_to_service(0)
-  expect not simulation.plant.is_cut_short[0]
+  expect simulation.plant.setbacks[0] is none
 }
 
 test "a partner that falls due as a repair ends waits for the repaired coil" {
@@ -453,7 +453,8 @@ test "with too few coils cooling, a repaired coil is only returned, and rests fo
   for coil in [1, 2, 3, 4] { simulation.isolate(coil) }
   defrosts = simulation.plant.meters.defrosts
   simulation.advance(1)
-  expect stages_of(simulation.plant)[0] == :draining and not simulation.plant.is_cut_short[0]
+  expect stages_of(simulation.plant)[0] == :draining
+  expect simulation.plant.setbacks[0] is some(:dropped) and simulation.twin.setbacks[0] is none
   expect simulation.alarms[0] is none
 
   // The defrost isn't made up when the gas comes back.

@@ -53,7 +53,7 @@ pub view EventLog() {
     </header>
     <data_table.Table
       table={@table}
-      label="Alarms, isolations, repairs and returns"
+      label="Alarms, isolations, repairs, returns and dropped defrosts"
       empty="No alarm has been raised, and no coil has been isolated."
       cards={false}
       style.max-height="19rem"

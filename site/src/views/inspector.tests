@@ -91,7 +91,7 @@ test "a coil whose defrost was cut short rests for an hour before it's taken aga
 
   // Its fan restarts at 17:31, after six minutes of draining and three of chilling.
   run_for(tab, 25)
-  expect tab.is_visible("It has had a turn, and rests until 18:31.")
+  expect tab.is_visible("It's due, but rests until 18:31.")
 }
 
 test "a starved coil isn't taken for a frosted one, and supplies no gas" {
