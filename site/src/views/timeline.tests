@@ -60,6 +60,18 @@ test "a booking makes way for a truck, and is then kept" {
   expect has_block(tab, "coil-lane-1", "Defrost, 18:22 to 18:24")
 }
 
+test "a booking that runs off the timeline gives its whole 26 minutes, and is drawn to the edge" {
+  tab = open_paused()
+  for _ in 0..4 { tab.click("+1 hour") }
+  for (coil, label) in [(0, "Booked, 11:08 to 11:34"), (2, "Booked, 11:09 to 11:35")] {
+    expect tab.attribute(css("#coil-lane-{coil} .block:last-child"), "aria-label") == label
+  }
+
+  // The axis ends at 11:22, so 14 of A1's minutes are among its 1,200.
+  style = style_of(tab, "#coil-lane-0 .block:last-child")
+  expect style.contains("left: 98.83%") and style.contains("width: 1.17%")
+}
+
 test "a hold cancels a coil's bookings, but the operator can still defrost it" {
   tab = open_paused()
   tab.click(css("#coil-lane-2 .heading"))
