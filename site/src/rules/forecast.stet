@@ -32,6 +32,8 @@ pub fn bookings(
 ) -> List<Booking> {
   proved require every coil in panel.workshop.queue { panel.bank.cycles[coil].is_isolated() }
 
+  // However far off it is, a booking has the time for a whole defrost.
+  claim every booking in result { booking.ends == booking.starts + 26 }
   claim every booking in result {
     if is_propped[booking.coil / 2] {
       booking.frost >= scheduler.threshold + 40 or follows_repair(panel, booking)

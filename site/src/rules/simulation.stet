@@ -128,6 +128,8 @@ pub fn Simulation.panel(self) -> Panel {
 }
 
 pub fn Simulation.bookings(self) -> List<Booking> {
+  claim every booking in result { booking.ends == booking.starts + 26 }
+
   // Behind a propped door, no coil is booked until its frost is urgent, whatever the trucks do.
   // Only the defrost that finishes a repair doesn't wait.
   claim every booking in result {
