@@ -2,7 +2,7 @@
 // built from what the console knows and a rule of thumb, and never from the warehouse, so bookings
 // can move.
 import ./alarm { Alarm, next_alarm }
-import ./cycle { Stage, chilled_metal }
+import ./cycle { Stage, chilled_metal, drain_minutes, least_chill_minutes, pump_out_minutes }
 import ./layout { BayId, CoilId, bay_count, bays, coils, exposure }
 import ./readings { Flow }
 import ./scheduler { Panel, Scheduler }
@@ -12,6 +12,7 @@ import ./workshop { Workshop }
 pub const horizon = 14 * 60
 
 const usual_melt_minutes = 14
+const usual_minutes = pump_out_minutes + usual_melt_minutes + drain_minutes + least_chill_minutes
 const frost_per_minute = 0.019
 
 // The share of the moisture that reaches a coil that usually sticks to it.
@@ -50,13 +51,6 @@ pub fn bookings(
     // The doors and the threshold are fixed, so each choice behind a propped door is an urgent one.
     invariant future.is_propped == is_propped and stand_in.threshold == scheduler.threshold
 
-    // Lengthening a booking changes neither its start nor its frost.
-    invariant every booking in booked {
-      if is_propped[booking.coil / 2] {
-        booking.frost >= scheduler.threshold + 40 or follows_repair(panel, booking)
-      }
-    }
-
     // A repair ends when it was due to, and its coil's "No gas" stands until then.
     invariant is_later_workshop(panel.workshop, future.panel.workshop)
     invariant every coil in future.panel.workshop.queue {
@@ -77,13 +71,7 @@ pub fn bookings(
       if future.panel.bank.cycles[repaired].wants_gas() {
         // It has no estimate, and has gained no frost while it was isolated.
         kept = panel.presumed_frost[repaired]
-        booked.push(Booking { coil: repaired, starts: now, ends: now + 1, frost: kept })
-      }
-    }
-
-    for edit booking in booked {
-      if booking.ends == now and not future.panel.bank.cycles[booking.coil].is_fan_on() {
-        booking.ends += 1
+        booked.push(Booking { coil: repaired, starts: now, ends: now + usual_minutes, frost: kept })
       }
     }
 
@@ -94,7 +82,7 @@ pub fn bookings(
     }
 
     frost = future.panel.frost[coil] else panic("the chosen coil has no estimate")
-    booked.push(Booking { coil, starts: now, ends: now + 1, frost })
+    booked.push(Booking { coil, starts: now, ends: now + usual_minutes, frost })
   }
 
   booked

@@ -480,7 +480,11 @@ fn summarize_week(seed: Int, next_step: fn(edit random.Rng, Simulation) -> Misch
   while simulation.now < 7 * 24 * 60 {
     step = next_step(edit rng, simulation)
     minutes = make_mischief(edit simulation, step)
-    booked += simulation.bookings().sum(one => one.starts * (one.coil + 1) + one.ends + one.frost)
+
+    // The programs that gave these sums ended every booking by the minute after the horizon.
+    edge = simulation.now + 14 * 60 + 1
+    booked += simulation.bookings()
+      .sum(one => one.starts * (one.coil + 1) + min(one.ends, edge) + one.frost)
     simulation.advance(minutes)
   }
 
