@@ -1,7 +1,8 @@
 // The scheduler's line and a called truck's notice give the day, whenever it isn't the clock's.
-import test_tabs { css }
+import random
+import test_tabs { css, wait }
 
-import ./browsing { open_paused }
+import ./browsing { open_paused, untouched }
 
 with test_tabs
 
@@ -20,4 +21,53 @@ test "the scheduler's line and a truck's notice give their day once it isn't tod
   tab.click("+1 hour")
   expect tab.texts(css(".turn"))
     == ["At 17:18 on day 2 the scheduler took A1 (39 kg), ahead of A2 (39 kg)."]
+}
+
+// Reads "17:18" or "17:18 on day 2" as an operator would, for whom a bare time is today's.
+fn minute_meant(when: Str, now: Int) -> Int? {
+  (time, named_day) = when.cut_text(" on day ")
+  today = now / 1440 + 1
+  day = if named_day is some(number) { try number.to_int() } else { today }
+  expect (named_day is none) == (day == today)
+  (day - 1) * 1440 + (try time[..2].to_int()) * 60 + try time[3..].to_int()
+}
+
+fn between(text: Str, before: Str, after: Str) -> Text {
+  (text.cut_text(before).1 else panic("the words aren't there")).cut_text(after).0
+}
+
+// The holds leave the last turn behind, and the trucks queue up for more than a day.
+test "at any hour, the line and the notices are read as the minutes that they mean" {
+  set_time_limit(120s)
+  var rng = random.new(1), expected = untouched(0), days_apart = Set<Int>()
+  tab = open_paused()
+  for round in 0..24 {
+    if round == 8 {
+      for coil, name in ["A1", "A2", "B1", "B2", "C1", "C2"] {
+        tab.click("Coil {name}")
+        tab.click("Hold")
+        expected.set_held(coil, true)
+      }
+    }
+
+    for _ in 0..1 + rng.below(5) {
+      tab.press("h")
+      expected.advance(60)
+    }
+
+    turn = expected.latest_turn else panic("there has been no turn")
+    line = tab.texts(css(".turn"))[0]
+    expect minute_meant(between(line, "At ", " the scheduler"), expected.now) == turn.minute
+    _ = days_apart.add(turn.minute / 1440 - expected.now / 1440)
+    for _ in 0..round / 3 {
+      tab.click("Call truck to door A")
+      truck = expected.call_truck(0)
+      notice = tab.texts(css(".toast"))[0]
+      expect minute_meant(between(notice, " at ", "."), expected.now) == truck.arrives
+      _ = days_apart.add(truck.arrives / 1440 - expected.now / 1440)
+      wait(30s)
+    }
+  }
+
+  expect [-2, -1, 0, 1, 2].all(days => days_apart.has(days))
 }
