@@ -7,7 +7,7 @@ import ./rules/scheduler { Panel, Scheduler, Standing, urgent_margin }
 import ./rules/simulation { Simulation }
 import ./rules/turn { Candidate, Turn }
 import ./rules/workshop { Workshop }
-import ./words { degrees, time_of_day }
+import ./words { degrees, time_as_of, time_of_day }
 
 // An isolated coil says so in place of any alarm that it still has.
 pub fn shown_alarm(panel: Panel, coil: CoilId) -> Alarm? {
@@ -107,14 +107,14 @@ pub fn short_standing(scheduler: Scheduler, panel: Panel, coil: CoilId) -> Text 
   }
 }
 
-pub fn explain_turn(turn: Turn) -> Text {
+pub fn explain_turn(turn: Turn, now: Int) -> Text {
   rivals = if turn.runner_up is some(next) {
     "ahead of {with_frost(next)}"
   } else {
     "the only eligible coil"
   }
 
-  taken = "At {time_of_day(turn.minute)} the scheduler took {with_frost(turn.taken)}, {rivals}."
+  taken = "At {time_as_of(turn.minute, now)} the scheduler took {with_frost(turn.taken)}, {rivals}."
   waiting = turn.passed_over else return taken
   "{taken} It passed over {with_frost(waiting)}, {reason_to_wait(waiting.standing)}."
 }

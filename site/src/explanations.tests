@@ -30,7 +30,7 @@ test "a turn says why a more frosted coil was passed over" {
     passed_over: Candidate { coil: 0, frost: 70, standing },
   }
 
-  expect explain_turn(turn)
+  expect explain_turn(turn, 600)
     == "At 10:00 the scheduler took B2 (50 kg), the only eligible coil. It passed over A1 (70 kg), {reason}."
 }
 

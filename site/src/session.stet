@@ -9,7 +9,7 @@ import ./rules/simulation { Simulation }
 import ./rules/timers { GasMinutes, Hours }
 import ./rules/trucks { minutes_per_day }
 import ./rules/warehouse { Weather }
-import ./words { time_of_day }
+import ./words { time_as_of }
 
 // The page opens on a busy afternoon, with a whole day behind it to compare.
 const opening_time = minutes_per_day + 17 * 60 + 22
@@ -87,7 +87,8 @@ pub fn toggle_propped(door: BayId) { @simulation.propped[door] = not @simulation
 
 pub fn call_truck(door: BayId) {
   truck = @simulation.call_truck(door)
-  toasts.show("A truck will reach door {bay_name(door)} at {time_of_day(truck.arrives)}.")
+  when = time_as_of(truck.arrives, @simulation.now)
+  toasts.show("A truck will reach door {bay_name(door)} at {when}.")
 }
 
 pub fn set_weather(weather: Weather) { @simulation.weather = weather }

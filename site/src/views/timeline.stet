@@ -59,7 +59,9 @@ pub view Timeline() {
         for coil in coils_in(bay) { <CoilLane coil={coil}/> }
       }
     </div>
-    if session.simulation.latest_turn is some(turn) { <p class="turn">{explain_turn(turn)}</p> }
+    if session.simulation.latest_turn is some(turn) {
+      <p class="turn">{explain_turn(turn, @now)}</p>
+    }
   </section>
 }
 
