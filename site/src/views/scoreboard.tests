@@ -1,7 +1,7 @@
 import test_tabs { BrowserTab, css }
 
 import ../browsing { open_paused, untouched }
-import ../isolating { flip_isolate }
+import ../isolating { flip_isolate, score }
 import ../rules/plant { Plant }
 
 with test_tabs
@@ -38,6 +38,12 @@ test "every figure agrees with a minute by minute count" {
   expect tab.texts(css("#scoreboard td:nth-child(3)")) == column_for(theirs)
   saved = (kilowatt_hours(theirs) - kilowatt_hours(ours)) * 100.0 / kilowatt_hours(theirs)
   expect tab.texts(css(".verdict"))[0].starts_with("{saved.to_fixed(1)}% less electricity")
+}
+
+test "the fresh page's scoreboard is for the day that ends at 17:22" {
+  tab = open_paused()
+  expect score(tab, 1) == ["1174 kWh", "1269 kWh"]
+  expect tab.texts(css(".verdict"))[0].starts_with("7.5% less electricity")
 }
 
 test "the warmest stock is still shown after the stock has cooled again" {
@@ -103,10 +109,14 @@ test "timers that save by letting their freezer warm up aren't shown as winning"
 test "a day with every coil isolated has no percentage" {
   tab = open_paused()
   flip_isolate(tab, ["A1", "A2", "B1", "B2", "C1", "C2"])
-  for skip in ["+1 day", "+1 hour"] { tab.click(skip) }
-  expect tab.texts(css("#scoreboard td"))[..3] == ["Electricity", "0 kWh", "0 kWh"]
-  expect tab.texts(css(".verdict"))
-    == ["The twin used no electricity, so there's no saving to work out."]
+  for (skip, ours, twins) in [("+1 day", 1430, 1439), ("+1 hour", 1440, 1440)] {
+    tab.click(skip)
+    expect tab.texts(css("#scoreboard td"))[..3] == ["Electricity", "0 kWh", "0 kWh"]
+    expect score(tab, 4) == ["{ours} min", "{twins} min"]
+    expect tab.texts(css(".verdict"))
+      == ["The twin used no electricity, so there's no saving to work out."]
+  }
+
   flip_isolate(tab, ["A1"])
   tab.click("+1 hour")
   expect tab.texts(css(".verdict"))[0].contains("% ")
