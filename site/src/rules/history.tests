@@ -1,3 +1,4 @@
+import ./mischief { Mischief, make_mischief }
 import ./simulation { Simulation }
 
 test "there are no totals until a period has ended" {
@@ -29,6 +30,14 @@ fn worst_now(simulation: Simulation) -> List<F64> {
   ])
 }
 
+fn peaks_of(totals: Comparison) -> List<F64> {
+  [totals.plant, totals.twin].flat_map(span => [
+    span.warmest_air,
+    span.warmest_stock,
+    span.most_frost,
+  ])
+}
+
 type Periods = Int where 1 <= it <= 400
 
 // The doors are propped and then let go, so that a peak can come well before the day's end.
@@ -48,10 +57,44 @@ test "each peak is the highest of the last day, however long ago the trouble end
 
   day = minutes[max(minutes.size - 1441, 0)..]
   totals = simulation.history.totals() else panic("no totals")
-  peaks = [totals.plant, totals.twin].flat_map(span => [
-    span.warmest_air,
-    span.warmest_stock,
-    span.most_frost,
-  ])
-  for i, peak in peaks { expect peak == day.map(worst => worst[i]).max() }
+  for i, peak in peaks_of(totals) { expect peak == day.map(worst => worst[i]).max() }
+}
+
+// What the meters and the peaks of both warehouses were as a minute ended.
+data Snapshot { meters: (Meters, Meters), worst: List<F64> }
+
+fn snapshot(simulation: Simulation) -> Snapshot {
+  Snapshot {
+    meters: (simulation.plant.meters, simulation.twin.meters),
+    worst: worst_now(simulation),
+  }
+}
+
+fn pass_and_check(edit simulation: Simulation, edit minutes: List<Snapshot>, count: Int) {
+  for _ in 0..count {
+    simulation.advance(1)
+    minutes.push(snapshot(simulation))
+  }
+
+  day = minutes[minutes.size - 1441..]
+  totals = simulation.history.totals() else panic("no totals")
+  expect (totals.plant.opening, totals.twin.opening) == day[0].meters
+  expect (totals.plant.closing, totals.twin.closing) == day[1440].meters
+  for i, peak in peaks_of(totals) { expect peak == day.map(minute => minute.worst[i]).max() }
+}
+
+type Steps = List<Mischief> where it.size <= 8
+
+test "at any minute, after any mischief, the totals are for the day that ends then" (
+  extra: u8,
+  steps: Steps,
+) {
+  set_time_limit(120s)
+  var simulation = Simulation()
+  var minutes: List<Snapshot> = [snapshot(simulation)]
+  pass_and_check(edit simulation, edit minutes, 1440 + Int(extra))
+  for step in steps {
+    count = make_mischief(edit simulation, step)
+    pass_and_check(edit simulation, edit minutes, count)
+  }
 }
