@@ -41,7 +41,7 @@ pub fn score(tab: BrowserTab, row: Int) -> List<Text> {
 test "a leak that's left for a day wastes electricity and warms both freezers" {
   tab = open_with_a1_leaking()
   tab.click("+1 day")
-  expect score(tab, 1) == ["1371 kWh", "1447 kWh"] and score(tab, 4) == ["403 min", "405 min"]
+  expect score(tab, 1) == ["1372 kWh", "1447 kWh"] and score(tab, 4) == ["405 min", "405 min"]
 }
 
 test "isolating a leaking coil stops the waste at once" {
@@ -50,7 +50,7 @@ test "isolating a leaking coil stops the waste at once" {
   expect tab.is_visible("Hot gas: 5 cooling, 0 drawing gas. 1 coil can be spared for a defrost.")
   expect tab.count(css("#coil-lane-0 .kind-booked")) == 0
   tab.click("+1 day")
-  expect score(tab, 1) == ["1113 kWh", "1187 kWh"] and score(tab, 4) == ["44 min", "136 min"]
+  expect score(tab, 1) == ["1114 kWh", "1187 kWh"] and score(tab, 4) == ["44 min", "136 min"]
 }
 
 test "an isolated coil looks shut off in both pictures, and says so in place of its alarm" {

@@ -1,4 +1,5 @@
-// The last 24 hours of both warehouses, in periods of five minutes.
+// The last 24 hours of both warehouses, by the minute for the totals, and in periods of five
+// minutes for the charts.
 import ./plant { Meters, Plant }
 import ./trucks { minutes_per_day }
 
@@ -64,25 +65,30 @@ pub fn Comparison.saving(self) -> F64 { 1.0 - @plant.energy() / @twin.energy() }
 // `frost` and `estimates` are for the console's coils, as the period ended.
 pub data Period { ends: Int, spans: Comparison, frost: List<F64>, estimates: List<Int?> }
 
-pub type History { pub readonly periods: List<Period> = [], unfinished: Comparison }
+// `instants` has both warehouses as each minute ended, from 24 hours ago to now.
+pub type History { pub readonly periods: List<Period> = [], instants: Deque<Comparison> }
 
 pub fn History.new(plant: Plant, twin: Plant) -> History {
-  History { unfinished: Comparison(plant, twin) }
+  History { instants: Deque.of([Comparison(plant, twin)]) }
 }
 
-// This has to be called every minute, or it will miss the peaks.
+// This has to be called once every minute.
 pub fn History.record(edit self, now: Int, plant: Plant, twin: Plant, estimates: [Int?]) {
-  latest = Comparison(plant, twin)
-  @unfinished.extend(latest)
+  @instants.push_back(Comparison(plant, twin))
+  if @instants.size > minutes_per_day + 1 { @instants.pop_front() }
   if now % period_minutes != 0 { return }
 
-  spans = replace(edit @unfinished, latest)
+  spans = @latest(period_minutes)
   @periods.push(Period { ends: now, spans, frost: frost_in(plant), estimates: copy estimates })
   if @periods.size > minutes_per_day / period_minutes { _ = @periods.remove(0) }
 }
 
-pub fn History.totals(self) -> Comparison? {
-  var totals = copy (try @periods.first()).spans
-  for period in @periods { totals.extend(period.spans) }
-  totals
+// On the first day, these go back to the start.
+pub fn History.totals(self) -> Comparison { @latest(@instants.size - 1) }
+
+fn History.latest(self, minutes: Int) -> Comparison {
+  first = @instants.size - 1 - minutes
+  var spans = copy @instants[first]
+  for later in first + 1..@instants.size { spans.extend(@instants[later]) }
+  spans
 }

@@ -1,10 +1,11 @@
 import ./mischief { Mischief, make_mischief }
 import ./simulation { Simulation }
 
-test "there are no totals until a period has ended" {
+test "on the first day, the totals go back to the start" {
   var simulation = Simulation()
   simulation.advance(4)
-  expect simulation.history.totals() is none
+  totals = simulation.history.totals()
+  expect (totals.plant.opening, totals.plant.closing) == (Meters {}, simulation.plant.meters)
 }
 
 test "the totals cover just the last day, and miss no peak" {
@@ -16,7 +17,7 @@ test "the totals cover just the last day, and miss no peak" {
     for air in simulation.twin.warehouse.air { warmest = max(warmest, air) }
   }
 
-  totals = simulation.history.totals() else panic("no totals")
+  totals = simulation.history.totals()
   expect totals.twin.opening == before and totals.twin.closing == simulation.twin.meters
   expect (totals.twin.warmest_air, totals.twin.defrosts()) == (warmest, 24)
 }
@@ -56,7 +57,7 @@ test "each peak is the highest of the last day, however long ago the trouble end
   }
 
   day = minutes[max(minutes.size - 1441, 0)..]
-  totals = simulation.history.totals() else panic("no totals")
+  totals = simulation.history.totals()
   for i, peak in peaks_of(totals) { expect peak == day.map(worst => worst[i]).max() }
 }
 
@@ -77,7 +78,7 @@ fn pass_and_check(edit simulation: Simulation, edit minutes: List<Snapshot>, cou
   }
 
   day = minutes[minutes.size - 1441..]
-  totals = simulation.history.totals() else panic("no totals")
+  totals = simulation.history.totals()
   expect (totals.plant.opening, totals.twin.opening) == day[0].meters
   expect (totals.plant.closing, totals.twin.closing) == day[1440].meters
   for i, peak in peaks_of(totals) { expect peak == day.map(minute => minute.worst[i]).max() }

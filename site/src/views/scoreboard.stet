@@ -39,15 +39,15 @@ fn scores(totals: Comparison) -> List<Score> {
 }
 
 pub view Scoreboard() {
+  live totals = session.simulation.history.totals()
+
   <section class="panel" id="scoreboard" aria-label="Scoreboard">
     <header>
       <h2>"Against fixed timers"</h2>
       <p class="note">"Last 24 hours"</p>
     </header>
-    if session.simulation.history.totals() is some(totals) {
-      <Verdict totals={totals}/>
-      <Scores totals={totals}/>
-    }
+    <Verdict totals={@totals}/>
+    <Scores totals={@totals}/>
   </section>
 }
 

@@ -19,14 +19,13 @@ fn column_for(day: [Plant]) -> List<Text> {
     degrees(day.map(plant => plant.warehouse.air.max() else 0.0).max() else 0.0),
     degrees(day.map(plant => plant.warehouse.stock.max() else 0.0).max() else 0.0),
     "{day[1..].count(plant => plant.warehouse.air.any(air => air > -18.0))} min",
-    "{day[1440].defrosts.count(defrost => defrost.started > 1040)}",
+    "{day[1440].defrosts.count(defrost => defrost.started > 1042)}",
     "{(frost.max() else 0.0).to_fixed(0)} kg",
   ]
 }
 
 test "every figure agrees with a minute by minute count" {
-  // The last whole period ended at 17:20, two minutes before the page opened.
-  var simulation = untouched(-1442), ours = List<Plant>(), theirs = List<Plant>()
+  var simulation = untouched(-1440), ours = List<Plant>(), theirs = List<Plant>()
   for _ in 0..=1440 {
     ours.push(simulation.plant)
     theirs.push(simulation.twin)
@@ -90,7 +89,7 @@ test "when both freezers are too warm all day, a saving that warms the stock say
   hold_every_coil(tab)
   for _ in 0..3 { tab.click("+1 day") }
   expect tab.texts(css("#scoreboard td:nth-child(2)"))[2..4] == ["−8.3 °C", "1440 min"]
-  expect tab.texts(css("#scoreboard td:nth-child(3)"))[2..4] == ["−16.5 °C", "1440 min"]
+  expect tab.texts(css("#scoreboard td:nth-child(3)"))[2..4] == ["−16.4 °C", "1440 min"]
   expect tab.texts(css(".verdict.warmer"))
     == ["70.2% less electricity than the twin, with warmer stock"]
 }
@@ -100,9 +99,9 @@ test "timers that save by letting their freezer warm up aren't shown as winning"
   tab.type(css("#timer-hours"), "24")
   tab.click("+1 day")
   expect tab.texts(css("#scoreboard td:nth-child(2)"))[3] == "909 min"
-  expect tab.texts(css("#scoreboard td:nth-child(3)"))[3] == "1295 min"
+  expect tab.texts(css("#scoreboard td:nth-child(3)"))[3] == "1297 min"
   expect tab.texts(css(".verdict.warmer"))
-    == ["87.3% more electricity than the twin, which had the air too warm for 386 min longer"]
+    == ["87.6% more electricity than the twin, which had the air too warm for 388 min longer"]
   expect tab.count(css(".verdict.losing")) == 0
 }
 
