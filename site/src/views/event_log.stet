@@ -62,7 +62,7 @@ pub view EventLog() {
         match field {
           "when" => "{line.when}"
           "name" => <CoilButton line={line}/>
-          else => <span class.alarm={line.is_alarm}>{line.what}</span>
+          else => <span class="what" class.alarm={line.is_alarm}>{line.what}</span>
         }
       }
     </data_table.Table>

@@ -50,6 +50,14 @@ test "a repair's defrost that's refused is logged above the return" {
   ]
 }
 
+test "on a phone, the whole of a dropped defrost's entry can be read" {
+  set_time_limit(120s)
+  tab = open_with_a1s_defrost_dropped()
+  tab.resize(360, 800)
+  (log, entry) = (tab.bounding_box(css("#log")), tab.bounding_boxes(css("#log .what"))[0])
+  expect entry.x + entry.width < log.x + log.width
+}
+
 test "a return by the switch drops no defrost, though the coil shows \"No gas\"" {
   tab = open_paused()
   tab.type("Jam a valve", "Gas valve won't open")
