@@ -30,6 +30,7 @@
 .axis, .track { position: relative; height: 100% }
 .axis > * { position: absolute; top: 3px; color: var(--muted-foreground); font-size: 0.75rem; translate: -50% }
 .axis > b { color: var(--foreground) }
+.track:focus-visible { outline: 1px solid var(--ice); outline-offset: -1px }
 .past { position: absolute; inset-block: 0; border-right: 1px solid #ffffffa0; background: #00000038 }
 .block { position: absolute; inset-block: 4px 6px; min-width: 3px; border-radius: 3px }
 
