@@ -1,11 +1,7 @@
 // Helpers for the page tests.
 import test_tabs { BrowserTab, css, open_tab, wait }
 
-import ./rules/simulation { Simulation }
-
 // The page opens at 17:22 on day 2.
-pub const opening_minute = 2482
-
 pub fn open_paused() -> BrowserTab {
   tab = open_tab("/")
   tab.click("Pause")
@@ -35,11 +31,4 @@ pub fn said_of(tab: BrowserTab, name: Str) -> Text {
 
 pub fn style_of(tab: BrowserTab, selector: Str) -> Text {
   tab.attribute(css(selector), "style") else panic("it has no style")
-}
-
-// What the page should be showing, this long after it opened, if nobody has touched it.
-pub fn untouched(minutes: Int) -> Simulation {
-  var simulation = Simulation()
-  simulation.advance(opening_minute + minutes)
-  simulation
 }

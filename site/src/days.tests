@@ -2,7 +2,8 @@
 import random
 import test_tabs { css, wait }
 
-import ./browsing { open_paused, untouched }
+import ./browsing { open_paused }
+import ./rules/situations { at_opening }
 
 with test_tabs
 
@@ -39,7 +40,7 @@ fn between(text: Str, before: Str, after: Str) -> Text {
 // The holds leave the last turn behind, and the trucks queue up for more than a day.
 test "at any hour, the line and the notices are read as the minutes that they mean" {
   set_time_limit(120s)
-  var rng = random.new(1), expected = untouched(0), days_apart = Set<Int>()
+  var rng = random.new(1), expected = at_opening(), days_apart = Set<Int>()
   tab = open_paused()
   for round in 0..24 {
     if round == 8 {

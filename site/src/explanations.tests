@@ -2,12 +2,12 @@ import random
 
 import ./rules/layout { coil_count, coils }
 import ./rules/mischief { make_mischief, mending_step, no_gas_step }
-import ./rules/scheduler { panel_with }
+import ./rules/situations { on_day, panel_with }
 import ./rules/trucks { Truck }
 
 test "a coil that's due says whether it waits for a truck or for gas" {
   var panel = panel_with([60, 0, 50, 0, 0, 0])
-  panel.trucks = [Truck { door: 0, arrives: 620, leaves: 650 }]
+  panel.trucks = [Truck { door: 0, arrives: on_day(1, "10:20"), leaves: on_day(1, "10:50") }]
   for starved in [1, 3, 4, 5] { panel.readings[starved].flow = :still }
   expect explain_standing(Scheduler {}, panel, 0)
     == "It's due, but waits for a truck to come and go, unless it reaches 75 kg."
@@ -24,13 +24,13 @@ test "a turn says why a more frosted coil was passed over" {
     (Standing.short_of_gas, "which wasn't eligible"),
   )
   turn = Turn {
-    minute: 600,
+    minute: on_day(1, "10:00"),
     taken: Candidate { coil: 3, frost: 50, standing: :eligible },
     runner_up: none,
     passed_over: Candidate { coil: 0, frost: 70, standing },
   }
 
-  expect explain_turn(turn, 600)
+  expect explain_turn(turn, on_day(1, "10:00"))
     == "At 10:00 the scheduler took B2 (50 kg), the only eligible coil. It passed over A1 (70 kg), {reason}."
 }
 

@@ -1,14 +1,8 @@
 import ./coil { Jam }
 import ./layout { bay_of }
-import ./simulation { Simulation, with_a1_repairing_for_no_gas }
-import ./trucks { minutes_per_day }
+import ./simulation { Simulation }
+import ./situations { at_opening, on_day, untouched_until, with_a1_repairing_for_no_gas }
 import ./warehouse { Weather }
-
-fn after(minutes: Int) -> Simulation {
-  var simulation = Simulation()
-  simulation.advance(minutes)
-  simulation
-}
 
 test "bookings miss the trucks, and most of the near ones are kept" {
   var simulation = Simulation(), near = 0, kept = 0
@@ -41,8 +35,9 @@ test "bookings miss the trucks, and most of the near ones are kept" {
 }
 
 test "a truck that's called in moves a booking to when it leaves" {
-  var simulation = after(2482)
-  expect simulation.bookings().first_where(booking => booking.coil == 1)?.starts == 2504
+  var simulation = at_opening()
+  expect simulation.bookings().first_where(booking => booking.coil == 1)?.starts
+    == on_day(2, "17:44")
   truck = simulation.call_truck(0)
   expect simulation.bookings().first_where(booking => booking.coil == 1)?.starts == truck.leaves
 }
@@ -53,7 +48,7 @@ fn booked_coils(simulation: Simulation) -> List<CoilId> {
 }
 
 test "held and faulty coils aren't booked, and nor is any coil when gas is short" {
-  var simulation = after(2482)
+  var simulation = at_opening()
   simulation.set_jam(0, :gas_open)
   simulation.set_held(3, true)
   simulation.set_threshold(15)
@@ -68,18 +63,19 @@ test "held and faulty coils aren't booked, and nor is any coil when gas is short
 }
 
 test "a coil is booked without waiting for a stuck partner" {
-  var simulation = after(2482)
+  var simulation = at_opening()
   simulation.set_held(1, true)
   simulation.set_jam(0, each(Jam.gas_open, Jam.liquid_shut))
   simulation.advance(25)
   simulation.set_held(1, false)
-  expect simulation.bookings().first_where(booking => booking.coil == 1)?.starts == 2508
+  expect simulation.bookings().first_where(booking => booking.coil == 1)?.starts
+    == on_day(2, "17:48")
   simulation.advance(1)
   expect simulation.plant.bank.cycles[1].stage == :pumping_out
 }
 
 test "bookings know that a starved coil loses its alarm while it's defrosted" {
-  var simulation = after(2482)
+  var simulation = at_opening()
   simulation.set_held(1, true)
   simulation.advance(25)
   simulation.set_jam(0, :liquid_shut)
@@ -94,7 +90,7 @@ test "bookings know that a starved coil loses its alarm while it's defrosted" {
 }
 
 test "damper weather books more defrosts" {
-  var simulation = after(minutes_per_day + 5 * 60)
+  var simulation = untouched_until(on_day(2, "05:00"))
   var counts = List<Int>()
   for weather in Weather.all {
     simulation.weather = weather
@@ -105,7 +101,7 @@ test "damper weather books more defrosts" {
 }
 
 test "a propped door is expected to stay open, so its coil waits until its frost is urgent" {
-  var simulation = after(2482)
+  var simulation = at_opening()
   expect simulation.gauges[2].frost() == 29
   simulation.propped[1] = true
 
@@ -116,15 +112,16 @@ test "a propped door is expected to stay open, so its coil waits until its frost
   expect booking.frost == 75
 }
 
-// A1 began its defrost at minute 2478 with 44 kg, and none of that has melted by 2482.
+// A1 began its defrost at 17:18 with 44 kg, and none of that has melted by 17:22.
 test "a coil whose defrost cleared nothing is booked again as soon as it can go" {
-  var simulation = after(2482)
+  var simulation = at_opening()
   if each(true, false) { simulation.end_melt(0) } else { simulation.set_jam(0, :gas_shut) }
   simulation.advance(3)
   booking = simulation.bookings().first_where(booking => booking.coil == 0) else panic("not booked")
   simulation.advance(5 * 60)
-  real =
-    simulation.plant.defrosts.first_where(defrost => defrost.coil == 0 and defrost.started > 2482)
+  real = simulation.plant.defrosts.first_where(
+    defrost => defrost.coil == 0 and defrost.started > on_day(2, "17:22")
+  )
   expect real?.started == booking.starts
 }
 
@@ -171,7 +168,7 @@ test "however a coil was stopped, its booking foretells the frost that it would 
 }
 
 test "an isolated coil is booked only once its repair is ordered, and then as a sound one" {
-  var simulation = after(2482)
+  var simulation = at_opening()
   simulation.set_threshold(15)
   jam = each(Jam.all)
   simulation.set_jam(0, jam)
@@ -193,7 +190,7 @@ test "an isolated coil is booked only once its repair is ordered, and then as a 
 
 test "bookings expect a waiting repair to end after those ahead of it" {
   // A2 is due, and has nothing to wait for in the small hours but its repair and its rest.
-  var simulation = after(2482)
+  var simulation = at_opening()
   simulation.set_held(1, true)
   simulation.advance(4 * 60)
   simulation.set_held(1, false)
@@ -218,17 +215,17 @@ test "a repair's defrost stays booked until it starts, and is expected to clear 
   var simulation = with_a1_repairing_for_no_gas()
   for _ in 0..12 {
     booked = simulation.bookings().filter(booking => booking.coil == 0)
-    expect (booked[0].starts, booked[0].ends) == (2662, 2688)
+    expect (booked[0].starts, booked[0].ends) == (on_day(2, "20:22"), on_day(2, "20:48"))
     expect F64(booked[0].frost).is_near(simulation.plant.warehouse.coils[0].frost, 8.0)
-    expect booked[1..].all(booking => booking.starts > 2662 + 6 * 60)
+    expect booked[1..].all(booking => booking.starts > on_day(3, "02:22"))
     simulation.advance(10)
   }
 
-  expect not booked_starts(simulation, 0).has(2662)
+  expect not booked_starts(simulation, 0).has(on_day(2, "20:22"))
 }
 
 test "a waiting repair's defrost is booked for when it will end, until it's withdrawn" {
-  var simulation = after(2482)
+  var simulation = at_opening()
   simulation.set_jam(0, :gas_shut)
   simulation.advance(60)
   for coil in [4, 0] {
@@ -236,22 +233,22 @@ test "a waiting repair's defrost is booked for when it will end, until it's with
     simulation.order_repair(coil)
   }
 
-  expect booked_starts(simulation, 0).first() == 2782
+  expect booked_starts(simulation, 0).first() == on_day(2, "22:22")
   var kept = copy simulation
   kept.advance(240)
   expect kept.plant.bank.cycles[0].stage == :pumping_out
   simulation.return_to_service(0)
-  expect not booked_starts(simulation, 0).has(2782)
+  expect not booked_starts(simulation, 0).has(on_day(2, "22:22"))
 }
 
 test "a repair's defrost isn't booked when too few coils will be cooling" {
   var simulation = with_a1_repairing_for_no_gas()
   for coil in [1, 2, 3] { simulation.isolate(coil) }
-  expect booked_starts(simulation, 0).first() == 2662
+  expect booked_starts(simulation, 0).first() == on_day(2, "20:22")
   simulation.isolate(4)
   expect booked_starts(simulation, 0) == []
   simulation.return_to_service(4)
-  expect booked_starts(simulation, 0).first() == 2662
+  expect booked_starts(simulation, 0).first() == on_day(2, "20:22")
 }
 
 test "of six \"No gas\" repairs in a row, those that are booked a defrost get one" {
@@ -269,7 +266,12 @@ test "of six \"No gas\" repairs in a row, those that are booked a defrost get on
   }
 
   // The first two come back with fewer than two coils cooling.
-  expected: List<(CoilId, Int)> = [(2, 480), (3, 600), (4, 720), (5, 840)]
+  expected: List<(CoilId, Int)> = [
+    (2, on_day(1, "08:00")),
+    (3, on_day(1, "10:00")),
+    (4, on_day(1, "12:00")),
+    (5, on_day(1, "14:00")),
+  ]
   expect simulation.bookings().map(booking => (booking.coil, booking.starts)) == expected
   simulation.advance(14 * 60)
   expect simulation.plant.defrosts[6..].map(defrost => (defrost.coil, defrost.started)) == expected

@@ -1,19 +1,4 @@
-import ./readings { Reading }
-
-pub fn panel_with(frost: [Int?; coil_count]) -> Panel {
-  reading = Reading { flow: :refrigerant, air: -21_00, metal: -26_00, watts: 10_000 }
-  Panel {
-    now: 600,
-    bank: Bank(),
-    readings: [reading; coil_count],
-    alarms: [none; coil_count],
-    frost,
-    presumed_frost: [0; coil_count],
-    open_doors: [false; bay_count],
-    trucks: [],
-    workshop: Workshop(),
-  }
-}
+import ./situations { on_day, panel_with }
 
 test "the most frosted coil is taken, once one is due" {
   expect Scheduler {}.choose(panel_with([40, 10, none, 60, 50, 0])) == 3
@@ -24,10 +9,10 @@ test "the most frosted coil is taken, once one is due" {
 
 test "a coil gives way while a truck is near its door" {
   var panel = panel_with([60, 50, 40, 0, 0, 0])
-  panel.trucks = [Truck { door: 0, arrives: 634, leaves: 660 }]
+  panel.trucks = [Truck { door: 0, arrives: on_day(1, "10:34"), leaves: on_day(1, "11:00") }]
   expect Scheduler {}.standing(panel, 0) == :truck_due
   expect Scheduler {}.choose(panel) == 2
-  panel.trucks[0].arrives = 635
+  panel.trucks[0].arrives = on_day(1, "10:35")
   expect Scheduler {}.choose(panel) == 0
 }
 
@@ -55,11 +40,11 @@ test "a coil doesn't wait for a stuck partner, but still waits for everything el
   expect scheduler.choose(panel) == 0
   for starved in 2..coil_count { panel.readings[starved].flow = :still }
   expect scheduler.standing(panel, 0) == :short_of_gas
-  panel.trucks = [Truck { door: 0, arrives: 620, leaves: 650 }]
+  panel.trucks = [Truck { door: 0, arrives: on_day(1, "10:20"), leaves: on_day(1, "10:50") }]
   expect scheduler.standing(panel, 0) == :truck_due
   panel.open_doors[0] = true
   expect scheduler.standing(panel, 0) == :door_open
-  scheduler.notes[0].rests_until = 601
+  scheduler.notes[0].rests_until = on_day(1, "10:01")
   expect scheduler.standing(panel, 0) == :resting
   scheduler.notes[0].is_held = true
   expect scheduler.standing(panel, 0) == :held
@@ -81,8 +66,8 @@ test "a melt that gets no gas is given up, and its coil rests for three hours" {
   expect is_melt_over(panel, 0)
   scheduler.take_notes(panel)
 
-  // It's minute 600, and the fan can't restart before 601.
-  expect scheduler.notes[0] == Notes { has_failed: true, rests_until: 781 }
+  // The fan can't restart until a minute from now.
+  expect scheduler.notes[0] == Notes { has_failed: true, rests_until: on_day(1, "13:01") }
 }
 
 test "an isolated coil is never taken, and its partner waits for it only once it's returned" {

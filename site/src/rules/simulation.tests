@@ -2,6 +2,7 @@ import ./cycle { Stage }
 import ./layout { bay_of, bays }
 import ./mischief { Mischief, make_mischief }
 import ./plant { Defrost }
+import ./situations { at_opening, on_day, untouched_until, with_a1_repairing_for_no_gas }
 import ./workshop { UnderRepair }
 
 test "with nothing jammed, no alarm is raised and the estimates stay near the real frost" {
@@ -49,8 +50,7 @@ test "a queue of trucks that's days long never puts two at one door" {
 }
 
 test "at midnight the timetable gains tomorrow, and keeps yesterday and a truck that's at its door" {
-  var simulation = Simulation()
-  simulation.advance(2 * minutes_per_day - 30)
+  var simulation = untouched_until(on_day(2, "23:30"))
   late = simulation.call_truck(2)
   simulation.advance(30)
   expect simulation.trucks == trucks_on(2) + trucks_on(3) + [late] + trucks_on(4)
@@ -93,9 +93,8 @@ test "bookings treat a propped door as one whose truck never leaves" (
 ) {
   set_time_limit(120s)
 
-  // By 08:00 the dock is busy.
-  var simulation = Simulation()
-  simulation.advance(8 * 60)
+  // By now the dock is busy.
+  var simulation = untouched_until(on_day(1, "08:00"))
   simulation.propped[door] = true
   for step in steps {
     minutes = make_mischief(edit simulation, step)
@@ -153,13 +152,6 @@ test "whatever its frost, a coil that can wait is cooling again before its truck
   expect gaps_taken > 0 or frost <= 15
 }
 
-// At 17:22 on day 2, A1 has just begun to melt, and the twin's C2 is melting.
-fn at_opening() -> Simulation {
-  var simulation = Simulation()
-  simulation.advance(2482)
-  simulation
-}
-
 fn jam_all_but(edit simulation: Simulation, spared: CoilId, jam: Jam) {
   for coil in coils {
     if coil != spared { simulation.set_jam(coil, jam) }
@@ -190,10 +182,11 @@ test "a timer's turn that's cut short isn't made up" {
   expect simulation.twin.bank.cycles[5].stage == :draining
   jam_all_but(edit simulation, 5, :free)
 
-  // C2's timer rang at 17:00, and rings again at 23:00.
+  // C2's timer rings every six hours.
+  (rang, rings_again) = (on_day(2, "17:00"), on_day(2, "23:00"))
   simulation.advance(6 * 60)
-  turns = simulation.twin.defrosts.filter(defrost => defrost.coil == 5 and defrost.started >= 2460)
-  expect turns.map(defrost => defrost.started) == [2460, 2820]
+  turns = simulation.twin.defrosts.filter(defrost => defrost.coil == 5 and defrost.started >= rang)
+  expect turns.map(defrost => defrost.started) == [rang, rings_again]
 }
 
 test "a melt that finishes or fails just as its suppliers go isn't said to be cut short" {
@@ -251,9 +244,8 @@ test "whatever goes wrong with a defrost, no coil covers for its partner for ove
 ) {
   set_time_limit(120s)
 
-  // At 04:00 the dock is quiet, and most coils are due at the lowest threshold.
-  var simulation = Simulation(), covered = [0; coil_count]
-  simulation.advance(4 * 60)
+  // The dock is quiet, and most coils are due at the lowest threshold.
+  var simulation = untouched_until(on_day(1, "04:00")), covered = [0; coil_count]
   simulation.start_defrost(coil) catch _ {}
   simulation.set_threshold(15)
   simulation.advance(minutes)
@@ -306,7 +298,7 @@ test "a timer's turn that was waiting is dropped, even if its coil is returned a
   jam_all_but(edit simulation, 2, :free)
   simulation.advance(6 * 60)
   turns = simulation.twin.defrosts.filter(defrost => defrost.coil == 2)
-  expect turns.map(defrost => defrost.started) == [420]
+  expect turns.map(defrost => defrost.started) == [on_day(1, "07:00")]
 }
 
 test "a coil that's isolated after a cut is no longer said to be cut short" {
@@ -330,7 +322,7 @@ test "a partner that falls due as a repair ends waits for the repaired coil" {
   simulation.advance(119)
   simulation.set_held(1, false)
   expect simulation.scheduler.standing(simulation.panel(), 1) == :eligible
-  expect simulation.bookings().first()?.starts == 189
+  expect simulation.bookings().first()?.starts == on_day(1, "03:09")
   simulation.advance(9)
   expect simulation.scheduler.standing(simulation.panel(), 1) == :partner_defrosting
   simulation.advance(1)
@@ -375,10 +367,8 @@ test "each fan restarts nine minutes after its return or its repair, in both war
   simulation.advance(60)
   expect simulation.return_to_service(4) fails UnderRepair {}
   simulation.return_to_service(2)
-
-  // Those are 18:31, 19:31 and 21:31.
-  for (coil, minute) in [(2, 2551), (4, 2611), (5, 2731)] {
-    expect fan_restarts(simulation, coil, 4)[..2] == [minute, minute]
+  for (coil, time) in [(2, "18:31"), (4, "19:31"), (5, "21:31")] {
+    expect fan_restarts(simulation, coil, 4)[..2] == [on_day(2, time), on_day(2, time)]
   }
 }
 
@@ -389,19 +379,7 @@ test "a coil that's repaired for a leak rests for the usual hour" {
   simulation.isolate(0)
   simulation.order_repair(0)
   simulation.advance(140)
-
-  // That's 21:31.
-  expect simulation.scheduler.notes[0].rests_until == 2731
-}
-
-// It's then 18:22, and the repair will end at 20:22, which is minute 2662.
-pub fn with_a1_repairing_for_no_gas() -> Simulation {
-  var simulation = at_opening()
-  simulation.set_jam(0, :gas_shut)
-  simulation.advance(60)
-  simulation.isolate(0)
-  simulation.order_repair(0)
-  simulation
+  expect simulation.scheduler.notes[0].rests_until == on_day(2, "21:31")
 }
 
 fn stages_of(plant: Plant) -> List<Stage> { plant.bank.cycles.map(cycle => cycle.stage) }
@@ -409,9 +387,7 @@ fn stages_of(plant: Plant) -> List<Stage> { plant.bank.cycles.map(cycle => cycle
 test "a repaired coil rests for an hour after its defrost" {
   var simulation = with_a1_repairing_for_no_gas()
   simulation.advance(150)
-
-  // That's 21:48.
-  expect simulation.scheduler.notes[0].rests_until == 2748
+  expect simulation.scheduler.notes[0].rests_until == on_day(2, "21:48")
 }
 
 test "a day's frost is melted as its repair ends, though a truck is at the door" {
@@ -427,14 +403,12 @@ test "a day's frost is melted as its repair ends, though a truck is at the door"
 
   expect stages_of(simulation.plant)[0] == :pumping_out and simulation.is_door_open(0)
   expect simulation.plant.warehouse.coils[0].frost.to_fixed(0) == "116"
-
-  // Those are 19:54 and 20:03 on day 3.
-  simulation.advance(4074 - simulation.now)
+  simulation.advance(on_day(3, "19:54") - simulation.now)
   expect simulation.plant.warehouse.coils[0].frost == 0.0
   simulation.advance(8)
   expect stages_of(simulation.plant)[0] == :chilling
   simulation.advance(1)
-  expect stages_of(simulation.plant)[0] == :cooling and simulation.now == 4083
+  expect stages_of(simulation.plant)[0] == :cooling and simulation.now == on_day(3, "20:03")
 }
 
 test "a repair's defrost doesn't wait for a partner, but does need suppliers for both" {
@@ -461,7 +435,7 @@ test "with too few coils cooling, a repaired coil is only returned, and rests fo
   for coil in [1, 2, 3, 4] { simulation.return_to_service(coil) }
   simulation.advance(20)
   expect stages_of(simulation.plant)[0] == :cooling and simulation.plant.meters.defrosts == defrosts
-  expect simulation.scheduler.notes[0].rests_until == 2731
+  expect simulation.scheduler.notes[0].rests_until == on_day(2, "21:31")
 }
 
 test "a repair's defrost gets the last of the gas ahead of the scheduler's choice" {

@@ -1,4 +1,5 @@
 import ./coil { Jam }
+import ./situations { on_day }
 
 fn run_between(edit timers: Timers, edit plant: Plant, from: Int, until: Int) {
   for now in from + 1..=until {
@@ -29,14 +30,14 @@ test "a timer that's refused gas takes its turn as soon as there is some" {
 }
 
 test "a timer that rings during its coil's defrost doesn't queue another" {
-  // B1's timer rings at 01:00 and 07:00, and its stuck valve keeps it draining in between.
+  // B1's timer rings every six hours, and its stuck valve keeps it draining past the second time.
   var timers = Timers {}, plant = Plant()
   plant.set_jam(2, :gas_open)
-  run_between(edit timers, edit plant, 0, 430)
+  run_between(edit timers, edit plant, 0, on_day(1, "07:10"))
   plant.set_jam(2, :free)
-  run_between(edit timers, edit plant, 430, 780)
+  run_between(edit timers, edit plant, on_day(1, "07:10"), on_day(1, "13:00"))
   turns = plant.defrosts.filter(defrost => defrost.coil == 2)
-  expect turns.map(defrost => defrost.started) == [60, 780]
+  expect turns.map(defrost => defrost.started) == [on_day(1, "01:00"), on_day(1, "13:00")]
 }
 
 test "an hour's meters agree with a sum by hand" {

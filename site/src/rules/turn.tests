@@ -1,10 +1,10 @@
-import ./scheduler { panel_with }
+import ./situations { on_day, panel_with }
 
 test "a turn names the next in line, and the most frosted coil that had to wait" {
   var panel = panel_with([60, 70, 40, 50, 45, none])
   panel.open_doors[0] = true
   expect Turn(Scheduler {}, panel, 3) == Turn {
-    minute: 600,
+    minute: on_day(1, "10:00"),
     taken: Candidate { coil: 3, frost: 50, standing: :eligible },
     runner_up: Candidate { coil: 4, frost: 45, standing: :eligible },
     passed_over: Candidate { coil: 1, frost: 70, standing: :door_open },

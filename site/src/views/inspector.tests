@@ -1,14 +1,15 @@
 import test_tabs { BrowserTab, css }
 
-import ../browsing { open_paused, run_for, untouched }
+import ../browsing { open_paused, run_for }
 import ../rules/alarm { Alarm }
+import ../rules/situations { at_opening }
 
 with test_tabs
 
 fn stage_and_fan(tab: BrowserTab) -> List<Text> { tab.texts(css("[aria-current=step], #fan")) }
 
 test "picking a coil shows its readings, and what's inferred from them" {
-  (tab, expected) = (open_paused(), untouched(0))
+  (tab, expected) = (open_paused(), at_opening())
   tab.click("Coil B1")
   (warehouse, gauge) = (expected.plant.warehouse, expected.gauges[2])
   expect tab.texts(css(".figures dd")) == [

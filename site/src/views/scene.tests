@@ -1,6 +1,7 @@
 import test_tabs { css }
 
-import ../browsing { open_paused, run_for, untouched }
+import ../browsing { open_paused, run_for }
+import ../rules/situations { at_opening, on_day, untouched_until }
 
 with test_tabs
 
@@ -18,7 +19,7 @@ test "the picture shows the defrost and the truck that the page opens on" {
 }
 
 test "each bay shows its own air, its real frost and the console's estimate" {
-  (tab, expected) = (open_paused(), untouched(0))
+  (tab, expected) = (open_paused(), at_opening())
   expect tab.texts(css(".air")) == expected.plant.warehouse.air.map(degrees)
   for coil in 1..6 {
     expect tab.texts(css(".tag"))[coil]
@@ -38,7 +39,7 @@ test "a propped door stays open and frosts its coil, until it's let go" {
   tab.click("+1 hour")
   expect tab.count(css("#bay-1 .door.open")) == 1 and tab.count(css("#bay-1 .trailer")) == 0
   frost = tab.texts(css(".tag"))[2].split(' ').list()[1].to_int() else 0
-  expect frost > (untouched(60).gauges[2].frost() else 99) + 8
+  expect frost > (untouched_until(on_day(2, "18:22")).gauges[2].frost() else 99) + 8
   tab.click("Prop door B")
   expect tab.count(css("#bay-1 .door.open")) == 0
 }
@@ -82,7 +83,7 @@ test "the twin has its own defrosts and air, and shares a jam but not an overrid
   tab.click("Twin on timers")
   expect tab.texts(css(".tag"))
     == ["A1 Cooling", "A2 Cooling", "B1 Cooling", "B2 Cooling", "C1 Cooling", "C2 Melting"]
-  expect tab.texts(css(".air")) == untouched(0).twin.warehouse.air.map(degrees)
+  expect tab.texts(css(".air")) == at_opening().twin.warehouse.air.map(degrees)
   expect tab.count(css("#bay-1 .jammed")) == 1
 }
 

@@ -1,8 +1,9 @@
 import test_tabs { BrowserTab, css }
 
-import ../browsing { open_paused, untouched }
+import ../browsing { open_paused }
 import ../isolating { flip_isolate, score }
 import ../rules/plant { Plant }
+import ../rules/situations { on_day, untouched_until }
 
 with test_tabs
 
@@ -19,13 +20,14 @@ fn column_for(day: [Plant]) -> List<Text> {
     degrees(day.map(plant => plant.warehouse.air.max() else 0.0).max() else 0.0),
     degrees(day.map(plant => plant.warehouse.stock.max() else 0.0).max() else 0.0),
     "{day[1..].count(plant => plant.warehouse.air.any(air => air > -18.0))} min",
-    "{day[1440].defrosts.count(defrost => defrost.started > 1042)}",
+    "{day[1440].defrosts.count(defrost => defrost.started > on_day(1, "17:22"))}",
     "{(frost.max() else 0.0).to_fixed(0)} kg",
   ]
 }
 
 test "every figure agrees with a minute by minute count" {
-  var simulation = untouched(-1440), ours = List<Plant>(), theirs = List<Plant>()
+  var simulation = untouched_until(on_day(1, "17:22"))
+  var ours = List<Plant>(), theirs = List<Plant>()
   for _ in 0..=1440 {
     ours.push(simulation.plant)
     theirs.push(simulation.twin)

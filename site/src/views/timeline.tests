@@ -1,6 +1,7 @@
 import test_tabs { BrowserTab, css, role }
 
-import ../browsing { open_paused, run_for, style_of, untouched }
+import ../browsing { open_paused, run_for, style_of }
+import ../rules/situations { at_opening, on_day, untouched_until }
 
 with test_tabs
 
@@ -10,7 +11,7 @@ fn has_block(tab: BrowserTab, lane: Str, description: Str) -> Bool {
 
 test "each coil's row has its estimate and its standing" {
   tab = open_paused()
-  expect tab.texts(css(".estimate")) == untouched(0).gauges.map(gauge => kilograms(gauge.frost()))
+  expect tab.texts(css(".estimate")) == at_opening().gauges.map(gauge => kilograms(gauge.frost()))
   expect tab.texts(css(".standing"))
     == ["Melting", "Covering A1", "Not due", "Not due", "Not due", "Not due"]
 }
@@ -98,8 +99,9 @@ test "the scheduler says which coil it took, and which it passed over" {
 
 test "the operator's own defrost isn't put down to the scheduler" {
   // A2 has been covering for A1, whose fan restarts at 17:45.
-  (tab, expected) = (open_paused(), untouched(23))
-  expect expected.plant.defrosts.last_where(defrost => defrost.coil == 0)?.ended == 2505
+  (tab, expected) = (open_paused(), untouched_until(on_day(2, "17:45")))
+  expect expected.plant.defrosts.last_where(defrost => defrost.coil == 0)?.ended
+    == on_day(2, "17:45")
   expect expected.gauges[1].frost() == 41
   run_for(tab, 23)
   tab.click("Coil C1")

@@ -1,6 +1,7 @@
 import test_tabs { BrowserTab, css }
 
-import ../browsing { open_paused, style_of, untouched }
+import ../browsing { open_paused, style_of }
+import ../rules/situations { on_day, untouched_until }
 
 with test_tabs
 
@@ -14,7 +15,8 @@ fn drawn_value(tab: BrowserTab, chart: Str, pen: Str) -> F64 {
 }
 
 test "each line ends at its own plant's latest value" {
-  (tab, before, latest) = (open_paused(), untouched(-7), untouched(-2))
+  tab = open_paused()
+  (before, latest) = (untouched_until(on_day(2, "17:15")), untouched_until(on_day(2, "17:20")))
   power = (latest.plant.meters.energy() - before.plant.meters.energy()) * 12.0
   twin_power = (latest.twin.meters.energy() - before.twin.meters.energy()) * 12.0
   expect drawn_value(tab, "power-chart", "pen-console").is_near(power, 0.1)
@@ -28,7 +30,7 @@ test "each line ends at its own plant's latest value" {
 }
 
 test "the frost chart follows the selected coil" {
-  (tab, latest) = (open_paused(), untouched(-2))
+  (tab, latest) = (open_paused(), untouched_until(on_day(2, "17:20")))
   tab.click("Coil B2")
   expect drawn_value(tab, "frost-chart", "pen-actual")
     .is_near(latest.plant.warehouse.coils[3].frost, 0.1)
