@@ -1,10 +1,50 @@
-// Helpers for the page tests.
+// Every helper that the page tests share. The first ones open the page, the next ones work it, and
+// the last ones read it.
 import test_tabs { BrowserTab, css, open_tab, wait }
+
+pub const coil_names: [Str; 6] = ["A1", "A2", "B1", "B2", "C1", "C2"]
 
 // The page opens at 17:22 on day 2.
 pub fn open_paused() -> BrowserTab {
   tab = open_tab("/")
   tab.click("Pause")
+  tab
+}
+
+// It's then 18:22.
+pub fn open_with_a1_leaking() -> BrowserTab {
+  tab = open_paused()
+  tab.type("Jam a valve", "Gas valve won't close")
+  tab.click("+1 hour")
+  expect tab.texts(css(".tag"))[0] == "A1 Gas leak"
+  tab
+}
+
+// It's then 18:22.
+pub fn open_with_a1_denied_gas() -> BrowserTab {
+  tab = open_paused()
+  tab.type("Jam a valve", "Gas valve won't open")
+  tab.click("+1 hour")
+  expect tab.texts(css(".tag"))[0] == "A1 No gas"
+  tab
+}
+
+// It's then 20:22. A1's repair has just ended, while B1 is isolated and another coil has the gas.
+pub fn open_with_a1s_defrost_dropped() -> BrowserTab {
+  tab = open_paused()
+  tab.click("Muggy")
+  for name in ["A1", "B1"] {
+    tab.click("Coil {name}")
+    tab.type("Jam a valve", "Gas valve won't open")
+  }
+
+  tab.click("+1 hour")
+  for name in ["A1", "B1"] {
+    tab.click("Coil {name}")
+    isolate_and_repair(tab)
+  }
+
+  for _ in 0..2 { tab.click("+1 hour") }
   tab
 }
 
@@ -19,6 +59,32 @@ pub fn run_until(tab: BrowserTab, time: Str) {
   while not tab.texts(css(".clock"))[0].ends_with(time) { run_for(tab, 1) }
 }
 
+pub fn hold_every_coil(tab: BrowserTab) {
+  for name in coil_names {
+    tab.click("Coil {name}")
+    tab.click("Hold")
+  }
+}
+
+pub fn starve(tab: BrowserTab, names: [Str]) {
+  for name in names {
+    tab.click("Coil {name}")
+    tab.type("Jam a valve", "Refrigerant valve shut")
+  }
+}
+
+pub fn flip_isolate(tab: BrowserTab, names: [Str]) {
+  for name in names {
+    tab.click("Coil {name}")
+    tab.click("Isolate")
+  }
+}
+
+pub fn isolate_and_repair(tab: BrowserTab) {
+  tab.click("Isolate")
+  tab.click("Repair")
+}
+
 pub fn stage_of(tab: BrowserTab, name: Str) -> Text {
   tab.click("Coil {name}")
   tab.texts(css("[aria-current=step]"))[0]
@@ -31,4 +97,16 @@ pub fn said_of(tab: BrowserTab, name: Str) -> Text {
 
 pub fn style_of(tab: BrowserTab, selector: Str) -> Text {
   tab.attribute(css(selector), "style") else panic("it has no style")
+}
+
+// The opacity of the frost that's drawn on A1, which is 1 at 100 kg.
+pub fn a1s_frost(tab: BrowserTab) -> Text? {
+  tab.attribute(css("#bay-0 .gas-line + .cooler .frost rect"), "opacity")
+}
+
+pub fn twins_tags(tab: BrowserTab) -> List<Text> {
+  tab.click("Twin on timers")
+  tags = tab.texts(css(".tag"))
+  tab.click("Console's freezer")
+  tags
 }

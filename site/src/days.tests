@@ -2,18 +2,15 @@
 import random
 import test_tabs { css, wait }
 
-import ./browsing { open_paused }
+import ./browsing { hold_every_coil, open_paused }
+import ./rules/layout { coils }
 import ./rules/situations { at_opening }
 
 with test_tabs
 
 test "the scheduler's line and a truck's notice give their day once it isn't today" {
   tab = open_paused()
-  for name in ["A1", "A2", "B1", "B2", "C1", "C2"] {
-    tab.click("Coil {name}")
-    tab.click("Hold")
-  }
-
+  hold_every_coil(tab)
   for _ in 0..6 { tab.click("+1 hour") }
   expect tab.texts(css(".turn")) == ["At 17:18 the scheduler took A1 (39 kg), ahead of A2 (39 kg)."]
   for _ in 0..2 { tab.click("Call truck to door A") }
@@ -44,11 +41,8 @@ test "at any hour, the line and the notices are read as the minutes that they me
   tab = open_paused()
   for round in 0..24 {
     if round == 8 {
-      for coil, name in ["A1", "A2", "B1", "B2", "C1", "C2"] {
-        tab.click("Coil {name}")
-        tab.click("Hold")
-        expected.set_held(coil, true)
-      }
+      hold_every_coil(tab)
+      for coil in coils { expected.set_held(coil, true) }
     }
 
     for _ in 0..1 + rng.below(5) {

@@ -2,32 +2,12 @@
 // and A2 covering for it. In the twin, C2 is melting.
 import test_tabs { BrowserTab, css }
 
-import ./browsing { open_paused, run_until, said_of, stage_of }
+import ./browsing {
+  a1s_frost, flip_isolate, open_paused, open_with_a1_leaking, run_until, said_of, stage_of,
+  twins_tags,
+}
 
 with test_tabs
-
-// It's then 18:22.
-pub fn open_with_a1_leaking() -> BrowserTab {
-  tab = open_paused()
-  tab.type("Jam a valve", "Gas valve won't close")
-  tab.click("+1 hour")
-  expect tab.texts(css(".tag"))[0] == "A1 Gas leak"
-  tab
-}
-
-pub fn flip_isolate(tab: BrowserTab, names: [Str]) {
-  for name in names {
-    tab.click("Coil {name}")
-    tab.click("Isolate")
-  }
-}
-
-pub fn twins_tags(tab: BrowserTab) -> List<Text> {
-  tab.click("Twin on timers")
-  tags = tab.texts(css(".tag"))
-  tab.click("Console's freezer")
-  tags
-}
 
 pub fn has_block(tab: BrowserTab, coil: Int, label: Str) -> Bool {
   tab.count(css("#coil-lane-{coil} .block[aria-label^=\"{label}\"]")) == 1
@@ -95,7 +75,7 @@ test "nothing defrosts an isolated coil, and it comes back with its frost" {
   expect stage_of(tab, "A1") == "Chilling"
   run_until(tab, "18:31")
   expect stage_of(tab, "A1") == "Cooling"
-  expect tab.attribute(css("#bay-0 .gas-line + .cooler .frost rect"), "opacity") == "0.44"
+  expect a1s_frost(tab) == "0.44"
   tab.click("+1 hour")
   expect tab.texts(css(".turn"))[0].starts_with("At 19:31 the scheduler took A1")
   expect tab.count(css("#coil-lane-0 .kind-timer")) == 0

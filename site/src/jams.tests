@@ -2,30 +2,16 @@
 // melting and A2 covering for it. In the twin, C2 is melting.
 import test_tabs { BrowserTab, css }
 
-import ./browsing { open_paused, run_until, said_of, stage_of }
+import ./browsing { open_paused, run_until, said_of, stage_of, starve, twins_tags }
 import ./rules/alarm { Alarm }
 
 with test_tabs
 
 const cut_short = "Its defrost was cut short because too few coils were cooling."
 
-fn starve(tab: BrowserTab, names: [Str]) {
-  for name in names {
-    tab.click("Coil {name}")
-    tab.type("Jam a valve", "Refrigerant valve shut")
-  }
-}
-
 fn defrost(tab: BrowserTab, name: Str) {
   tab.click("Coil {name}")
   tab.click("Defrost now")
-}
-
-fn twins_c2(tab: BrowserTab) -> Text {
-  tab.click("Twin on timers")
-  tag = tab.texts(css(".tag"))[5]
-  tab.click("Console's freezer")
-  tag
 }
 
 test "a defrost that loses every supplier is cut short in both freezers, and says why" {
@@ -33,7 +19,7 @@ test "a defrost that loses every supplier is cut short in both freezers, and say
   starve(tab, ["A2", "B1", "B2", "C1", "C2"])
   run_until(tab, "17:23")
   expect (stage_of(tab, "A1"), said_of(tab, "A1")) == ("Draining", cut_short)
-  expect twins_c2(tab) == "C2 Draining"
+  expect twins_tags(tab)[5] == "C2 Draining"
   run_until(tab, "17:28")
   expect stage_of(tab, "A1") == "Draining"
   run_until(tab, "17:29")
@@ -68,9 +54,9 @@ test "one supplier is too few, so both defrosts are cut short, but the twin has 
   }
 
   run_until(tab, "17:27")
-  expect twins_c2(tab) == "C2 Melting"
+  expect twins_tags(tab)[5] == "C2 Melting"
   run_until(tab, "17:28")
-  expect twins_c2(tab) == "C2 Draining"
+  expect twins_tags(tab)[5] == "C2 Draining"
   run_until(tab, "17:31")
   expect (stage_of(tab, "A1"), stage_of(tab, "B1")) == ("Chilling", "Chilling")
   run_until(tab, "17:32")

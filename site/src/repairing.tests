@@ -1,19 +1,17 @@
 // Repairing a coil, as the operator sees it. The page opens at 17:22, with A1 melting.
 import test_tabs { BrowserTab, css }
 
-import ./browsing { open_paused, run_until, said_of, stage_of }
-import ./isolating { flip_isolate, has_block, open_with_a1_leaking, score, twins_tags }
+import ./browsing {
+  a1s_frost, coil_names, flip_isolate, isolate_and_repair, open_paused, open_with_a1_denied_gas,
+  open_with_a1_leaking, open_with_a1s_defrost_dropped, run_until, said_of, stage_of, twins_tags,
+}
+import ./isolating { has_block, score }
 
 with test_tabs
 
-pub fn isolate_and_repair(tab: BrowserTab) {
-  tab.click("Isolate")
-  tab.click("Repair")
-}
-
 fn expect_stage(tab: BrowserTab, time: Str, coil: Int, stage: Str) {
   run_until(tab, time)
-  name = ["A1", "A2", "B1", "B2", "C1", "C2"][coil]
+  name = coil_names[coil]
   expect stage_of(tab, name) == stage and twins_tags(tab)[coil] == "{name} {stage}"
 }
 
@@ -75,19 +73,6 @@ test "repairs go in the order asked, and a return withdraws one that's waiting" 
   expect stage_of(tab, "C1") == "Cooling" and stage_of(tab, "C2") == "Under repair"
   for _ in 0..2 { tab.click("+1 hour") }
   expect_stage(tab, "21:31", 5, "Cooling")
-}
-
-// It's then 18:22.
-fn open_with_a1_denied_gas() -> BrowserTab {
-  tab = open_paused()
-  tab.type("Jam a valve", "Gas valve won't open")
-  tab.click("+1 hour")
-  expect tab.texts(css(".tag"))[0] == "A1 No gas"
-  tab
-}
-
-fn a1s_frost(tab: BrowserTab) -> Text? {
-  tab.attribute(css("#bay-0 .gas-line + .cooler .frost rect"), "opacity")
 }
 
 test "a repair that clears \"No gas\" ends in a defrost, but not in the twin" {
@@ -239,25 +224,6 @@ test "the guide has a repair to try, and its keys" {
 }
 
 const without_defrost = "It was returned without its defrost because too few coils were cooling."
-
-// It's then 20:22. A1's repair has just ended, while B1 is isolated and another coil has the gas.
-pub fn open_with_a1s_defrost_dropped() -> BrowserTab {
-  tab = open_paused()
-  tab.click("Muggy")
-  for name in ["A1", "B1"] {
-    tab.click("Coil {name}")
-    tab.type("Jam a valve", "Gas valve won't open")
-  }
-
-  tab.click("+1 hour")
-  for name in ["A1", "B1"] {
-    tab.click("Coil {name}")
-    isolate_and_repair(tab)
-  }
-
-  for _ in 0..2 { tab.click("+1 hour") }
-  tab
-}
 
 test "a coil whose repair's defrost is refused says so until its fan restarts" {
   tab = open_with_a1s_defrost_dropped()

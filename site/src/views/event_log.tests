@@ -1,8 +1,9 @@
 import test_tabs { BrowserTab, css }
 
-import ../browsing { open_paused }
-import ../isolating { flip_isolate, open_with_a1_leaking }
-import ../repairing { isolate_and_repair, open_with_a1s_defrost_dropped }
+import ../browsing {
+  flip_isolate, isolate_and_repair, open_paused, open_with_a1_denied_gas, open_with_a1_leaking,
+  open_with_a1s_defrost_dropped,
+}
 
 with test_tabs
 
@@ -26,9 +27,7 @@ test "the log has a leak and its repair, newest first" {
 }
 
 test "\"No gas\" is cleared as the repair ends, and not before" {
-  tab = open_paused()
-  tab.type("Jam a valve", "Gas valve won't open")
-  tab.click("+1 hour")
+  tab = open_with_a1_denied_gas()
   isolate_and_repair(tab)
   for _ in 0..2 { tab.click("+1 hour") }
   expect logged(tab) == [
@@ -59,9 +58,7 @@ test "on a phone, the whole of a dropped defrost's entry can be read" {
 }
 
 test "a return by the switch drops no defrost, though the coil shows \"No gas\"" {
-  tab = open_paused()
-  tab.type("Jam a valve", "Gas valve won't open")
-  tab.click("+1 hour")
+  tab = open_with_a1_denied_gas()
   flip_isolate(tab, ["A1", "A1"])
   expect logged(tab)
     == ["Day 2 18:22 A1 Returned", "Day 2 18:22 A1 Isolated", "Day 2 17:23 A1 \"No gas\" raised"]

@@ -1,6 +1,6 @@
 import test_tabs { css }
 
-import ../browsing { open_paused, run_for }
+import ../browsing { open_paused, run_for, starve }
 import ../rules/situations { at_opening, on_day, untouched_until }
 
 with test_tabs
@@ -47,11 +47,7 @@ test "a propped door stays open and frosts its coil, until it's let go" {
 test "a bay that's too warm turns red, and the others don't" {
   tab = open_paused()
   expect tab.count(css(".air.warm")) == 0
-  for name in ["C1", "C2"] {
-    tab.click("Coil {name}")
-    tab.type("Jam a valve", "Refrigerant valve shut")
-  }
-
+  starve(tab, ["C1", "C2"])
   tab.click("+1 hour")
   air = tab.texts(css(".air"))
     .map(label => label.replace("−", "-").replace(" °C", "").to_float() else 0.0)

@@ -1,7 +1,7 @@
 import test_tabs { BrowserTab, css }
 
-import ../browsing { open_paused }
-import ../isolating { flip_isolate, score }
+import ../browsing { coil_names, flip_isolate, hold_every_coil, open_paused }
+import ../isolating { score }
 import ../rules/plant { Plant }
 import ../rules/situations { on_day, untouched_until }
 
@@ -58,13 +58,6 @@ test "the warmest stock is still shown after the stock has cooled again" {
   expect tab.texts(css("#scoreboard td:nth-child(3)"))[2] == "−19.9 °C"
 }
 
-fn hold_every_coil(tab: BrowserTab) {
-  for name in ["A1", "A2", "B1", "B2", "C1", "C2"] {
-    tab.click("Coil {name}")
-    tab.click("Hold")
-  }
-}
-
 test "a saving that's made by letting the freezer warm up says so" {
   tab = open_paused()
   expect tab.count(css(".verdict.warmer")) == 0
@@ -109,7 +102,7 @@ test "timers that save by letting their freezer warm up aren't shown as winning"
 
 test "a day with every coil isolated has no percentage" {
   tab = open_paused()
-  flip_isolate(tab, ["A1", "A2", "B1", "B2", "C1", "C2"])
+  flip_isolate(tab, coil_names)
   for (skip, ours, twins) in [("+1 day", 1430, 1439), ("+1 hour", 1440, 1440)] {
     tab.click(skip)
     expect tab.texts(css("#scoreboard td"))[..3] == ["Electricity", "0 kWh", "0 kWh"]
