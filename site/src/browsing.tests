@@ -2,6 +2,8 @@
 // the last ones read it.
 import test_tabs { BrowserTab, css, open_tab, wait }
 
+import ./views/timeline { Kind }
+
 pub const coil_names: [Str; 6] = ["A1", "A2", "B1", "B2", "C1", "C2"]
 
 // The page opens at 17:22 on day 2.
@@ -109,4 +111,49 @@ pub fn twins_tags(tab: BrowserTab) -> List<Text> {
   tags = tab.texts(css(".tag"))
   tab.click("Console's freezer")
   tags
+}
+
+// The timeline's rows, from the top.
+pub const row_names: [Str; 9] = ["Door A", "A1", "A2", "Door B", "B1", "B2", "Door C", "C1", "C2"]
+
+// The selector of a row. The axis comes before the first.
+pub fn lane_of(row: Str) -> Text {
+  ".lane:nth-child({2 + (row_names.find(row) else panic("there's no such row"))})"
+}
+
+// The labels of a row's blocks, or of those of one kind, from left to right.
+pub fn labels_in(tab: BrowserTab, row: Str, kind: Kind? = none) -> List<Text> {
+  class = if kind is some(wanted) { "kind-{wanted.name}" } else { "block" }
+  var labels = List<Text>()
+  for position in 1..=tab.count(css("{lane_of(row)} .track > *")) {
+    block = css("{lane_of(row)} .track > .{class}:nth-child({position})")
+    if tab.count(block) == 0 { continue }
+    labels.push(tab.attribute(block, "aria-label") else panic("it has no label"))
+  }
+
+  labels
+}
+
+// Says that just one block in the row has this whole label.
+pub fn has_block(tab: BrowserTab, row: Str, label: Str) -> Bool {
+  labels_in(tab, row).count(other => other == label) == 1
+}
+
+// Gives "17:44" for a label such as "Booked, 17:44 to 18:10".
+pub fn start_time(label: Str) -> Text {
+  label[(label.find(':') else panic("it has no time")) - 2..][..5]
+}
+
+pub fn start_times(tab: BrowserTab, row: Str, kind: Kind) -> List<Text> {
+  labels_in(tab, row, kind: kind).map(label => start_time(label))
+}
+
+// Each of the scoreboard's rows has a measure, the console's figure and the timers'.
+pub fn score_rows(tab: BrowserTab) -> List<List<Text>> {
+  tab.texts(css("#scoreboard td")).chunks(3).map(cells => copy cells)
+}
+
+pub fn score(tab: BrowserTab, measure: Str) -> List<Text> {
+  row = score_rows(tab).first_where(row => row[0] == measure) else panic("there's no such measure")
+  row[1..]
 }

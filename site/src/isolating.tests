@@ -1,27 +1,19 @@
 // Isolating and returning a coil, as the operator sees it. The page opens at 17:22, with A1 melting
 // and A2 covering for it. In the twin, C2 is melting.
-import test_tabs { BrowserTab, css }
+import test_tabs { css }
 
 import ./browsing {
-  a1s_frost, flip_isolate, open_paused, open_with_a1_leaking, run_until, said_of, stage_of,
-  twins_tags,
+  a1s_frost, flip_isolate, has_block, open_paused, open_with_a1_leaking, run_until, said_of, score,
+  stage_of, twins_tags,
 }
 
 with test_tabs
 
-pub fn has_block(tab: BrowserTab, coil: Int, label: Str) -> Bool {
-  tab.count(css("#coil-lane-{coil} .block[aria-label^=\"{label}\"]")) == 1
-}
-
-// The console's figure and the timers', in one row of the scoreboard.
-pub fn score(tab: BrowserTab, row: Int) -> List<Text> {
-  tab.texts(css("#scoreboard tbody tr:nth-child({row}) td"))[1..]
-}
-
 test "a leak that's left for a day wastes electricity and warms both freezers" {
   tab = open_with_a1_leaking()
   tab.click("+1 day")
-  expect score(tab, 1) == ["1372 kWh", "1447 kWh"] and score(tab, 4) == ["405 min", "405 min"]
+  expect score(tab, "Electricity") == ["1372 kWh", "1447 kWh"]
+  expect score(tab, "Air above −18 °C") == ["405 min", "405 min"]
 }
 
 test "isolating a leaking coil stops the waste at once" {
@@ -30,7 +22,8 @@ test "isolating a leaking coil stops the waste at once" {
   expect tab.is_visible("Hot gas: 5 cooling, 0 drawing gas. 1 coil can be spared for a defrost.")
   expect tab.count(css("#coil-lane-0 .kind-booked")) == 0
   tab.click("+1 day")
-  expect score(tab, 1) == ["1114 kWh", "1187 kWh"] and score(tab, 4) == ["44 min", "136 min"]
+  expect score(tab, "Electricity") == ["1114 kWh", "1187 kWh"]
+  expect score(tab, "Air above −18 °C") == ["44 min", "136 min"]
 }
 
 test "an isolated coil looks shut off in both pictures, and says so in place of its alarm" {
@@ -69,7 +62,8 @@ test "nothing defrosts an isolated coil, and it comes back with its frost" {
   expect tab.is_visible("A1 is isolated, so nothing can defrost it.")
   expect tab.is_disabled("Defrost now") and stage_of(tab, "A1") == "Isolated"
   tab.click("+1 hour")
-  expect has_block(tab, 0, "Defrost, 17:18 to 17:22") and has_block(tab, 1, "Defrost, 17:23")
+  expect has_block(tab, "A1", "Defrost, 17:18 to 17:22")
+  expect has_block(tab, "A2", "Defrost, 17:23 to 17:48")
   tab.click("Isolate")
   run_until(tab, "18:30")
   expect stage_of(tab, "A1") == "Chilling"
@@ -80,7 +74,7 @@ test "nothing defrosts an isolated coil, and it comes back with its frost" {
   expect tab.texts(css(".turn"))[0].starts_with("At 19:31 the scheduler took A1")
   expect tab.count(css("#coil-lane-0 .kind-timer")) == 0
   for _ in 0..5 { tab.click("+1 hour") }
-  expect has_block(tab, 0, "Timers' defrost, 00:00")
+  expect has_block(tab, "A1", "Timers' defrost, 00:00 to 00:31")
 }
 
 test "a coil that's returned at once still drains and chills, and that's no defrost" {
@@ -94,7 +88,7 @@ test "a coil that's returned at once still drains and chills, and that's no defr
   }
 
   run_until(tab, "17:34")
-  expect score(tab, 5) == ["12", "24"]
+  expect score(tab, "Defrosts") == ["12", "24"]
 
   // A rest shows only on a coil that's due.
   run_until(tab, "17:41")

@@ -2,7 +2,9 @@
 // melting and A2 covering for it. In the twin, C2 is melting.
 import test_tabs { BrowserTab, css }
 
-import ./browsing { open_paused, run_until, said_of, stage_of, starve, twins_tags }
+import ./browsing {
+  has_block, labels_in, open_paused, run_until, said_of, stage_of, starve, twins_tags,
+}
 import ./rules/alarm { Alarm }
 
 with test_tabs
@@ -76,10 +78,6 @@ test "two suppliers keep two melts going, slowly" {
 
 fn standings_in_bay_a(tab: BrowserTab) -> List<Text> { tab.texts(css(".standing"))[..2] }
 
-fn has_block_for_a2(tab: BrowserTab, label: Str) -> Bool {
-  tab.count(css("#coil-lane-1 .block[aria-label^=\"{label}\"]")) == 1
-}
-
 fn expect_a2_taken_now(tab: BrowserTab, time: Str) {
   expect tab.texts(css(".turn"))[0].starts_with("At {time} the scheduler took A2")
   expect stage_of(tab, "A2") == "Pumping out"
@@ -97,9 +95,9 @@ test "a coil stops covering for its partner once that shows a gas leak" {
   expect standings_in_bay_a(tab) == ["Gas leak", "Pumping out"]
   expect_a2_taken_now(tab, "17:37")
   run_until(tab, "18:22")
-  expect has_block_for_a2(tab, "Booked, 07:57")
+  expect has_block(tab, "A2", "Booked, 07:57 to 08:23")
   for _ in 0..14 { tab.click("+1 hour") }
-  expect has_block_for_a2(tab, "Defrost, 07:57")
+  expect has_block(tab, "A2", "Defrost, 07:57 to 08:22")
 }
 
 test "a coil stops covering for its partner once that shows as starved" {
@@ -131,8 +129,7 @@ test "a coil doesn't wait for a starved partner whose fan is on" {
   tab.click("+1 hour")
   starve(tab, ["A1"])
   for _ in 0..14 { tab.click("+1 hour") }
-  expect tab.count(css("#coil-lane-1 .block.kind-done")) == 1
-  expect has_block_for_a2(tab, "Defrost, 07:57")
+  expect labels_in(tab, "A2", kind: :done) == ["Defrost, 07:57 to 08:22"]
 }
 
 test "a coil still covers for a partner that got no gas" {

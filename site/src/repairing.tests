@@ -2,10 +2,10 @@
 import test_tabs { BrowserTab, css }
 
 import ./browsing {
-  a1s_frost, coil_names, flip_isolate, isolate_and_repair, open_paused, open_with_a1_denied_gas,
-  open_with_a1_leaking, open_with_a1s_defrost_dropped, run_until, said_of, stage_of, twins_tags,
+  a1s_frost, coil_names, flip_isolate, has_block, isolate_and_repair, labels_in, open_paused,
+  open_with_a1_denied_gas, open_with_a1_leaking, open_with_a1s_defrost_dropped, run_until, said_of,
+  score, stage_of, start_times, twins_tags,
 }
-import ./isolating { has_block, score }
 
 with test_tabs
 
@@ -19,17 +19,12 @@ fn expect_repair_to_end(tab: BrowserTab, name: Str, time: Str) {
   expect said_of(tab, name).contains("will end at {time}.")
 }
 
-fn first_booking(tab: BrowserTab, coil: Int) -> Text {
-  booking = css("#coil-lane-{coil} .kind-booked:not(.kind-booked ~ *)")
-  tab.attribute(booking, "aria-label") else panic("it has no label")
-}
-
 test "a leaking coil is repaired in two hours, and then drains, chills and rests" {
   tab = open_with_a1_leaking()
   isolate_and_repair(tab)
   expect said_of(tab, "A1")
     == "Its repair will end at 20:22. It can't be returned while it's being worked on."
-  expect first_booking(tab, 0).starts_with("Booked, 06:29")
+  expect labels_in(tab, "A1", kind: :booked)[0] == "Booked, 06:29 to 06:55"
   for _ in 0..2 {
     expect tab.texts(css(".tag"))[0] == "A1 Under repair" and tab.count(css(".jammed")) == 1
     tab.click("+1 hour")
@@ -79,7 +74,7 @@ test "a repair that clears \"No gas\" ends in a defrost, but not in the twin" {
   set_time_limit(120s)
   tab = open_with_a1_denied_gas()
   isolate_and_repair(tab)
-  expect first_booking(tab, 0) == "Booked, 20:22 to 20:48"
+  expect labels_in(tab, "A1", kind: :booked)[0] == "Booked, 20:22 to 20:48"
   tab.click("+1 hour")
   for (time, ours, twins) in [
     ("20:21", "Under repair", "Under repair"),
@@ -97,10 +92,10 @@ test "a repair that clears \"No gas\" ends in a defrost, but not in the twin" {
     expect tab.texts(css(".tag"))[0] == "A1 {ours}" and twins_tags(tab)[0] == "A1 {twins}"
   }
 
-  expect a1s_frost(tab) == "0" and has_block(tab, 0, "Defrost, 20:22 to 20:48")
-  expect has_block(tab, 0, "Isolated, 18:22 to 20:22")
+  expect a1s_frost(tab) == "0" and has_block(tab, "A1", "Defrost, 20:22 to 20:48")
+  expect has_block(tab, "A1", "Isolated, 18:22 to 20:22")
   run_until(tab, "21:02")
-  expect score(tab, 5) == ["13", "24"]
+  expect score(tab, "Defrosts") == ["13", "24"]
   expect tab.texts(css(".turn"))[0].starts_with("At 19:41 the scheduler took B1")
 }
 
@@ -129,7 +124,7 @@ test "neither a hold nor a propped door stops a repair's defrost" {
   isolate_and_repair(tab)
   tab.click("Hold")
   tab.click("Prop door A")
-  expect first_booking(tab, 0) == "Booked, 20:22 to 20:48"
+  expect labels_in(tab, "A1", kind: :booked)[0] == "Booked, 20:22 to 20:48"
   for _ in 0..2 { tab.click("+1 hour") }
   expect stage_of(tab, "A1") == "Pumping out"
   run_until(tab, "20:47")
@@ -164,7 +159,7 @@ test "a return by the switch starts no defrost, and \"No gas\" stands" {
     expect stage_of(tab, "A1") == stage and tab.texts(css(".tag"))[0] == "A1 No gas"
   }
 
-  expect not has_block(tab, 0, "Defrost, 18:22")
+  expect not start_times(tab, "A1", :done).has("18:22")
 }
 
 test "a gas valve that has raised no alarm is repaired with no defrost" {
@@ -173,12 +168,12 @@ test "a gas valve that has raised no alarm is repaired with no defrost" {
   tab.type("Jam a valve", "Gas valve won't open")
   isolate_and_repair(tab)
   expect not said_of(tab, "B1").contains("defrost")
-  expect first_booking(tab, 2).starts_with("Booked, 21:20")
+  expect labels_in(tab, "B1", kind: :booked)[0] == "Booked, 21:20 to 21:46"
   for _ in 0..2 { tab.click("+1 hour") }
   expect_stage(tab, "19:22", 2, "Draining")
   expect_stage(tab, "19:30", 2, "Chilling")
   expect_stage(tab, "19:31", 2, "Cooling")
-  expect not has_block(tab, 2, "Defrost, 19:22")
+  expect not start_times(tab, "B1", :done).has("19:22")
 }
 
 test "clearing a jam changes no isolation or repair" {

@@ -1,7 +1,6 @@
 import test_tabs { BrowserTab, css }
 
-import ../browsing { coil_names, flip_isolate, hold_every_coil, open_paused }
-import ../isolating { score }
+import ../browsing { coil_names, flip_isolate, hold_every_coil, open_paused, score, score_rows }
 import ../rules/plant { Plant }
 import ../rules/situations { on_day, untouched_until }
 
@@ -35,15 +34,15 @@ test "every figure agrees with a minute by minute count" {
   }
 
   tab = open_paused()
-  expect tab.texts(css("#scoreboard td:nth-child(2)")) == column_for(ours)
-  expect tab.texts(css("#scoreboard td:nth-child(3)")) == column_for(theirs)
+  expect score_rows(tab).map(row => row[1]) == column_for(ours)
+  expect score_rows(tab).map(row => row[2]) == column_for(theirs)
   saved = (kilowatt_hours(theirs) - kilowatt_hours(ours)) * 100.0 / kilowatt_hours(theirs)
   expect tab.texts(css(".verdict"))[0].starts_with("{saved.to_fixed(1)}% less electricity")
 }
 
 test "the fresh page's scoreboard is for the day that ends at 17:22" {
   tab = open_paused()
-  expect score(tab, 1) == ["1174 kWh", "1269 kWh"]
+  expect score(tab, "Electricity") == ["1174 kWh", "1269 kWh"]
   expect tab.texts(css(".verdict"))[0].starts_with("7.5% less electricity")
 }
 
@@ -54,8 +53,7 @@ test "the warmest stock is still shown after the stock has cooled again" {
     tab.click("+1 day")
   }
 
-  expect tab.texts(css("#scoreboard td:nth-child(2)"))[2] == "−20.0 °C"
-  expect tab.texts(css("#scoreboard td:nth-child(3)"))[2] == "−19.9 °C"
+  expect score(tab, "Warmest stock") == ["−20.0 °C", "−19.9 °C"]
 }
 
 test "a saving that's made by letting the freezer warm up says so" {
@@ -64,7 +62,7 @@ test "a saving that's made by letting the freezer warm up says so" {
   hold_every_coil(tab)
   tab.click("+1 day")
   tab.click("+1 day")
-  minutes = tab.texts(css("#scoreboard td")).filter_map(cell => cell.strip_suffix(" min")?.to_int())
+  minutes = score(tab, "Air above −18 °C").filter_map(cell => cell.strip_suffix(" min")?.to_int())
   expect minutes[0] > minutes[1]
   expect tab.texts(css(".verdict.warmer"))[0].ends_with(
     "less electricity than the twin, with the air too warm for {minutes[0] - minutes[1]} min longer"
@@ -83,8 +81,8 @@ test "when both freezers are too warm all day, a saving that warms the stock say
   tab = open_with_every_door_propped()
   hold_every_coil(tab)
   for _ in 0..3 { tab.click("+1 day") }
-  expect tab.texts(css("#scoreboard td:nth-child(2)"))[2..4] == ["−8.3 °C", "1440 min"]
-  expect tab.texts(css("#scoreboard td:nth-child(3)"))[2..4] == ["−16.4 °C", "1440 min"]
+  expect score(tab, "Warmest stock") == ["−8.3 °C", "−16.4 °C"]
+  expect score(tab, "Air above −18 °C") == ["1440 min", "1440 min"]
   expect tab.texts(css(".verdict.warmer"))
     == ["70.2% less electricity than the twin, with warmer stock"]
 }
@@ -93,8 +91,7 @@ test "timers that save by letting their freezer warm up aren't shown as winning"
   tab = open_with_every_door_propped()
   tab.type(css("#timer-hours"), "24")
   tab.click("+1 day")
-  expect tab.texts(css("#scoreboard td:nth-child(2)"))[3] == "909 min"
-  expect tab.texts(css("#scoreboard td:nth-child(3)"))[3] == "1297 min"
+  expect score(tab, "Air above −18 °C") == ["909 min", "1297 min"]
   expect tab.texts(css(".verdict.warmer"))
     == ["87.6% more electricity than the twin, which had the air too warm for 388 min longer"]
   expect tab.count(css(".verdict.losing")) == 0
@@ -105,8 +102,8 @@ test "a day with every coil isolated has no percentage" {
   flip_isolate(tab, coil_names)
   for (skip, ours, twins) in [("+1 day", 1430, 1439), ("+1 hour", 1440, 1440)] {
     tab.click(skip)
-    expect tab.texts(css("#scoreboard td"))[..3] == ["Electricity", "0 kWh", "0 kWh"]
-    expect score(tab, 4) == ["{ours} min", "{twins} min"]
+    expect score(tab, "Electricity") == ["0 kWh", "0 kWh"]
+    expect score(tab, "Air above −18 °C") == ["{ours} min", "{twins} min"]
     expect tab.texts(css(".verdict"))
       == ["The twin used no electricity, so there's no saving to work out."]
   }

@@ -15,14 +15,14 @@ import ../words { day_of, kilograms, time_of_day }
 const look_back = 6 * 60
 const tick_minutes = 2 * 60
 
-table Kind | label: Str {
-  truck    | "Truck"
-  done     | "Defrost"
-  booked   | "Booked"
-  manual   | "Yours"
-  timer    | "Timers' defrost"
-  isolated | "Isolated"
-  repair   | "Repair"
+pub table Kind | label: Str {
+  truck        | "Truck"
+  done         | "Defrost"
+  booked       | "Booked"
+  manual       | "Yours"
+  timer        | "Timers' defrost"
+  isolated     | "Isolated"
+  repair       | "Repair"
 }
 
 table kind_of(starter: Starter) -> Kind {

@@ -1,13 +1,9 @@
 import test_tabs { BrowserTab, css, role }
 
-import ../browsing { open_paused, run_for, style_of }
+import ../browsing { has_block, labels_in, open_paused, run_for, start_times, style_of }
 import ../rules/situations { at_opening, on_day, untouched_until }
 
 with test_tabs
-
-fn has_block(tab: BrowserTab, lane: Str, description: Str) -> Bool {
-  tab.count(css("#{lane} .block[aria-label=\"{description}\"]")) == 1
-}
 
 test "each coil's row has its estimate and its standing" {
   tab = open_paused()
@@ -42,9 +38,9 @@ test "a door's row says when it's propped" {
 
 test "trucks, defrosts and the timers' turns are in their own rows, at their own times" {
   tab = open_paused()
-  expect has_block(tab, "coil-lane-0", "Defrost, 17:18 to 17:22")
-  expect has_block(tab, "coil-lane-2", "Timers' defrost, 13:00 to 13:37")
-  expect has_block(tab, "door-lane-2", "Truck, 17:03 to 17:35")
+  expect has_block(tab, "A1", "Defrost, 17:18 to 17:22")
+  expect has_block(tab, "B1", "Timers' defrost, 13:00 to 13:37")
+  expect has_block(tab, "Door C", "Truck, 17:03 to 17:35")
 
   // The axis begins at 11:22 and spans 1,200 minutes. This truck is 341 in, and stays for 32.
   style = tab.attribute(css("[aria-label=\"Truck, 17:03 to 17:35\"]"), "style") else ""
@@ -53,20 +49,19 @@ test "trucks, defrosts and the timers' turns are in their own rows, at their own
 
 test "a booking makes way for a truck, and is then kept" {
   tab = open_paused()
-  expect has_block(tab, "coil-lane-1", "Booked, 17:44 to 18:10")
+  expect has_block(tab, "A2", "Booked, 17:44 to 18:10")
   tab.click("Call truck to door A")
-  expect has_block(tab, "coil-lane-1", "Booked, 18:22 to 18:48")
+  expect has_block(tab, "A2", "Booked, 18:22 to 18:48")
   tab.click("+1 hour")
   run_for(tab, 2)
-  expect has_block(tab, "coil-lane-1", "Defrost, 18:22 to 18:24")
+  expect has_block(tab, "A2", "Defrost, 18:22 to 18:24")
 }
 
 test "a booking that runs off the timeline gives its whole 26 minutes, and is drawn to the edge" {
   tab = open_paused()
   for _ in 0..4 { tab.click("+1 hour") }
-  for (coil, label) in [(0, "Booked, 11:08 to 11:34"), (2, "Booked, 11:09 to 11:35")] {
-    expect tab.attribute(css("#coil-lane-{coil} .block:last-child"), "aria-label") == label
-  }
+  expect labels_in(tab, "A1").last() == "Booked, 11:08 to 11:34"
+  expect labels_in(tab, "B1").last() == "Booked, 11:09 to 11:35"
 
   // The axis ends at 11:22, so 14 of A1's minutes are among its 1,200.
   style = style_of(tab, "#coil-lane-0 .block:last-child")
@@ -81,7 +76,7 @@ test "a hold cancels a coil's bookings, but the operator can still defrost it" {
   expect tab.count(css("#coil-lane-2 .kind-booked")) == 0
   tab.click("Defrost now")
   run_for(tab, 3)
-  expect has_block(tab, "coil-lane-2", "Yours, 17:22 to 17:25")
+  expect has_block(tab, "B1", "Yours, 17:22 to 17:25")
 }
 
 test "the scheduler says which coil it took, and which it passed over" {
@@ -121,32 +116,19 @@ test "a coil's row shows its alarm for as long as that lasts" {
   expect tab.texts(css("#coil-lane-2 .standing")) == ["No estimate"]
 }
 
-// When each of a coil's blocks of one kind starts, from a label such as "Booked, 17:44 to 18:10".
-fn start_times(tab: BrowserTab, coil: CoilId, kind: Kind) -> List<Text> {
-  var times = List<Text>()
-  for position in 1..=tab.count(css("#coil-lane-{coil} .track > span")) {
-    block = css("#coil-lane-{coil} .kind-{kind.name}:nth-child({position})")
-    if tab.count(block) == 0 { continue }
-    label = tab.attribute(block, "aria-label") else panic("it has no label")
-    times.push(label.words().list()[1])
-  }
-
-  times
-}
-
 // At 19:22, a truck is unloading at door A until 19:29.
 fn prop_door_a_for_two_hours() -> BrowserTab {
   tab = open_paused()
   tab.click("Prop door A")
   tab.click("+1 hour")
   tab.click("+1 hour")
-  expect has_block(tab, "door-lane-0", "Truck, 19:02 to 19:29")
+  expect has_block(tab, "Door A", "Truck, 19:02 to 19:29")
   tab
 }
 
 test "a propped door isn't expected to shut when its truck leaves" {
   tab = prop_door_a_for_two_hours()
-  (a1, a2) = (start_times(tab, 0, :booked), start_times(tab, 1, :booked))
+  (a1, a2) = (start_times(tab, "A1", :booked), start_times(tab, "A2", :booked))
   expect (a1[0], a2[0]) == ("22:05", "21:17")
   expect a1.size + a2.size == 5
 }
@@ -156,33 +138,33 @@ test "a booking doesn't leap when a truck reaches a propped door" {
   tab.click("Prop door A")
   tab.click("+1 hour")
   run_for(tab, 39)
-  expect start_times(tab, 1, :booked)[0] == "21:16"
+  expect start_times(tab, "A2", :booked)[0] == "21:16"
   run_for(tab, 1)
   expect tab.is_visible("Unloading until 19:29")
-  expect start_times(tab, 1, :booked)[0] == "21:17"
+  expect start_times(tab, "A2", :booked)[0] == "21:17"
 }
 
 test "a propped door that's let go is at once expected to shut when its truck leaves" {
   tab = prop_door_a_for_two_hours()
   tab.click("Prop door A")
-  expect start_times(tab, 0, :booked)[0] == "21:33"
-  expect start_times(tab, 1, :booked)[0] == "19:29"
+  expect start_times(tab, "A1", :booked)[0] == "21:33"
+  expect start_times(tab, "A2", :booked)[0] == "19:29"
   for _ in 0..3 { tab.click("+1 hour") }
-  expect start_times(tab, 0, :done) == ["17:18", "21:33"]
-  expect start_times(tab, 1, :done) == ["19:29"]
+  expect start_times(tab, "A1", :done) == ["17:18", "21:33"]
+  expect start_times(tab, "A2", :done) == ["19:29"]
 }
 
 test "bookings move at once when a door is propped with a truck at it, and move back" {
   tab = open_paused()
-  expect has_block(tab, "door-lane-2", "Truck, 17:03 to 17:35")
-  expect start_times(tab, 4, :booked) == ["06:44"]
-  expect start_times(tab, 5, :booked) == ["23:10"]
+  expect has_block(tab, "Door C", "Truck, 17:03 to 17:35")
+  expect start_times(tab, "C1", :booked) == ["06:44"]
+  expect start_times(tab, "C2", :booked) == ["23:10"]
   tab.click("Prop door C")
-  expect start_times(tab, 4, :booked)[0] == "21:06"
-  expect start_times(tab, 5, :booked)[0] == "22:28"
+  expect start_times(tab, "C1", :booked)[0] == "21:06"
+  expect start_times(tab, "C2", :booked)[0] == "22:28"
   tab.click("Prop door C")
-  expect start_times(tab, 4, :booked) == ["06:44"]
-  expect start_times(tab, 5, :booked) == ["23:10"]
+  expect start_times(tab, "C1", :booked) == ["06:44"]
+  expect start_times(tab, "C2", :booked) == ["23:10"]
 }
 
 test "behind a propped door, the partner of a leaking coil is still booked" {
@@ -191,24 +173,24 @@ test "behind a propped door, the partner of a leaking coil is still booked" {
   tab.click("Prop door A")
   tab.click("Muggy")
   tab.click("+1 day")
-  expect start_times(tab, 0, :booked) == []
-  expect start_times(tab, 1, :booked) == ["21:35", "02:12", "06:45"]
+  expect start_times(tab, "A1", :booked) == []
+  expect start_times(tab, "A2", :booked) == ["21:35", "02:12", "06:45"]
 }
 
 test "a propped door puts off its bay's real defrosts" {
   tab = prop_door_a_for_two_hours()
   for _ in 0..4 { tab.click("+1 hour") }
-  expect start_times(tab, 0, :done) == ["17:18", "22:47"]
-  expect start_times(tab, 1, :done) == ["21:51"]
+  expect start_times(tab, "A1", :done) == ["17:18", "22:47"]
+  expect start_times(tab, "A2", :done) == ["21:51"]
 }
 
 test "ending a defrost early brings its coil's next booking forward at once" {
   tab = open_paused()
-  expect start_times(tab, 0, :booked) == ["06:29"]
+  expect start_times(tab, "A1", :booked) == ["06:29"]
   tab.click("End early")
 
   // A1 rests until 18:31, and then waits for the truck that leaves at 19:29.
-  expect start_times(tab, 0, :booked)[0] == "19:29"
+  expect start_times(tab, "A1", :booked)[0] == "19:29"
 }
 
 test "the keyboard can read a booking's times, as the pointer can" {
@@ -232,14 +214,14 @@ test "a coil's row shows each time that it stood isolated, and a repair until th
   tab.click("Isolate")
   tab.click("Repair")
   tab.click("+1 hour")
-  expect has_block(tab, "coil-lane-0", "Isolated, 17:22 to 18:22")
-  expect has_block(tab, "coil-lane-0", "Isolated, 18:22 to 19:22")
-  expect has_block(tab, "coil-lane-0", "Repair, 18:22 to 20:22")
-  expect has_block(tab, "coil-lane-2", "Repair, 20:22 to 22:22")
+  expect has_block(tab, "A1", "Isolated, 17:22 to 18:22")
+  expect has_block(tab, "A1", "Isolated, 18:22 to 19:22")
+  expect has_block(tab, "A1", "Repair, 18:22 to 20:22")
+  expect has_block(tab, "B1", "Repair, 20:22 to 22:22")
   tab.click("Isolate")
-  expect start_times(tab, 2, :repair) == [] and start_times(tab, 2, :isolated) == ["18:22"]
+  expect start_times(tab, "B1", :repair) == [] and start_times(tab, "B1", :isolated) == ["18:22"]
   for _ in 0..2 { tab.click("+1 hour") }
-  expect has_block(tab, "coil-lane-0", "Isolated, 18:22 to 20:22")
+  expect has_block(tab, "A1", "Isolated, 18:22 to 20:22")
   expect tab.count(css(".block.kind-repair")) == 0 and tab.count(css(".block.kind-isolated")) == 3
 }
 
@@ -249,6 +231,6 @@ test "an isolation that has lasted a day says which days" {
   tab.click("+1 day")
   tab.click("Coil B1")
   tab.click("Isolate")
-  expect has_block(tab, "coil-lane-0", "Isolated, Day 2 17:22 to Day 3 17:22")
+  expect has_block(tab, "A1", "Isolated, Day 2 17:22 to Day 3 17:22")
   expect style_of(tab, "#coil-lane-0 .kind-isolated").contains("width: 30")
 }

@@ -3,7 +3,7 @@
 import random
 import test_tabs { BrowserTab, css, open_blank_tab, role, wait }
 
-import ../browsing { open_paused }
+import ../browsing { labels_in, lane_of, open_paused, row_names, start_time }
 
 with test_tabs
 
@@ -121,39 +121,30 @@ test "a touch brings up no tip" {
 // None of these moves the focus.
 const keys = ["h", "n", "d", "e", "i", "i", "r"]
 
-fn labels_in(tab: BrowserTab, lane: Str) -> List<Text> {
-  var labels = List<Text>()
-  for position in 2..=tab.count(css("{lane} .block")) + 1 {
-    labels.push(label_of(tab, "{lane} .block:nth-child({position})") else panic("it has no label"))
-  }
-
-  labels
-}
-
-fn label_of(tab: BrowserTab, selector: Str) -> Text? {
-  if tab.count(css(selector)) == 0 { none } else { tab.attribute(css(selector), "aria-label") }
+fn focused_label(tab: BrowserTab) -> Text? {
+  block = css(".block:focus")
+  if tab.count(block) == 0 { none } else { tab.attribute(block, "aria-label") }
 }
 
 // A block is known by its kind and its start, except that a coil's one repair can be brought
 // forward.
 fn is_same_block(label: Str, other: Str) -> Bool {
   if label.starts_with("Repair") { return other.starts_with("Repair") }
-  starts = [label, other].map(one => one[(one.find(':') else panic("it has no time")) - 2..][..5])
-  label.cut(',').0 == other.cut(',').0 and starts[0] == starts[1]
+  label.cut(',').0 == other.cut(',').0 and start_time(label) == start_time(other)
 }
 
 // Presses a key, or else lets up to two hours pass at the fastest speed.
-fn check_a_step(tab: BrowserTab, lane: Str, edit rng: random.Rng) {
-  (was, had_tip) = (label_of(tab, ".block:focus"), tab.count(role(:tooltip)) == 1)
+fn check_a_step(tab: BrowserTab, row: Str, edit rng: random.Rng) {
+  (was, had_tip) = (focused_label(tab), tab.count(role(:tooltip)) == 1)
   is_key = rng.below(2) == 0
   if is_key { tab.press(keys[rng.below(keys.size)]) } else { wait(100ms * (1 + rng.below(20))) }
 
-  (focused, tips) = (label_of(tab, ".block:focus"), tab.texts(role(:tooltip)))
-  expect tab.count(css("{lane} :focus")) == 1
+  (focused, tips) = (focused_label(tab), tab.texts(role(:tooltip)))
+  expect tab.count(css("{lane_of(row)} :focus")) == 1
   expect tips.size <= 1 and tips.all(tip => tip == focused)
   old_label = was else return
   if old_label.starts_with("Booked") { return }
-  if labels_in(tab, lane).any(label => is_same_block(old_label, label)) {
+  if labels_in(tab, row).any(label => is_same_block(old_label, label)) {
     expect focused is some(label) and is_same_block(old_label, label)
     if had_tip and not is_key { expect tips.size == 1 }
   } else {
@@ -163,19 +154,17 @@ fn check_a_step(tab: BrowserTab, lane: Str, edit rng: random.Rng) {
 
 test "whatever happens, the focus keeps to its block or else its row, and a tip is true" {
   set_time_limit(120s)
-  row = each(0..9)
-  var rng = random.new(row)
+  place = each(0..9)
+  (row, lane) = (row_names[place], lane_of(row_names[place]))
+  var rng = random.new(place)
   tab = open_paused()
   tab.click("1 h/s")
-
-  // The axis comes first, and each bay has its door's row and then its coils'.
-  lane = ".lane:nth-child({row + 2})"
   for _ in 0..5 {
     // A tip opens as the focus comes to its block, if the keyboard was the last thing used.
-    tab.click(if row % 3 == 0 { role(:button, "1 h/s") } else { css("{lane} .heading") })
+    tab.click(if row.starts_with("Door") { role(:button, "1 h/s") } else { css("{lane} .heading") })
     tab.press(keys[rng.below(keys.size)])
     tab.focus(css("{lane} .block:nth-child({2 + rng.below(tab.count(css("{lane} .block")))})"))
-    expect tab.texts(role(:tooltip)).first() == label_of(tab, ".block:focus")
-    for _ in 0..4 { check_a_step(tab, lane, edit rng) }
+    expect tab.texts(role(:tooltip)).first() == focused_label(tab)
+    for _ in 0..4 { check_a_step(tab, row, edit rng) }
   }
 }

@@ -1,22 +1,17 @@
-import test_tabs { BrowserTab, css }
+import test_tabs { css }
 
-import ../browsing { open_paused }
+import ../browsing { open_paused, score }
 
 with test_tabs
-
-// The console's count of defrosts, and then the timers'.
-fn defrosts(tab: BrowserTab) -> List<Int> {
-  tab.texts(css("#scoreboard td")).filter_map(cell => cell.to_int())
-}
 
 test "the console follows the weather, and the timers don't" {
   tab = open_paused()
   tab.click("Dry")
   tab.click("+1 day")
-  dry = defrosts(tab)
+  dry = score(tab, "Defrosts").filter_map(cell => cell.to_int())
   tab.click("Muggy")
   tab.click("+1 day")
-  muggy = defrosts(tab)
+  muggy = score(tab, "Defrosts").filter_map(cell => cell.to_int())
   expect muggy[0] > dry[0] + 5
   expect (dry[1], muggy[1]) == (24, 24)
 }
@@ -29,7 +24,7 @@ test "the timers follow their settings, and the page says so when they win" {
   tab.type(css("#timer-gas"), "10")
   tab.click("+1 day")
   tab.click("+1 day")
-  expect defrosts(tab)[1] == 12
+  expect score(tab, "Defrosts")[1] == "12"
   expect tab.count(css("[aria-label=\"Timers' defrost, 14:00 to 14:22\"]")) == 1
   expect tab.texts(css(".verdict.losing"))
     == ["0.4% more electricity than a twin warehouse that defrosts by the clock"]
