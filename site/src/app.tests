@@ -57,6 +57,13 @@ test "the keys work the clock and the selected coil" {
   expect tab.is_visible("Why coils take turns")
 }
 
+test "the next coil after the last is the first" {
+  tab = open_paused()
+  tab.click("Coil C2")
+  tab.press("n")
+  expect tab.texts(css("#inspector h2")) == ["Coil A1"]
+}
+
 test "random use doesn't break the page" {
   set_time_limit(120s)
   open_paused().run_random_steps(60)

@@ -3,8 +3,8 @@
 import test_tabs { css }
 
 import ./browsing {
-  a1s_frost, flip_isolate, has_block, open_paused, open_with_a1_leaking, run_until, said_of, score,
-  stage_of, twins_tags,
+  a1s_frost, flip_isolate, has_block, labels_in, open_paused, open_with_a1_leaking, run_for,
+  run_until, said_of, score, stage_of, twins_tags,
 }
 
 with test_tabs
@@ -121,4 +121,23 @@ test "a returned coil can't be defrosted while it drains, and isn't said to be d
   for key in ["i", "i", "d"] { tab.press(key) }
   expect tab.is_visible("B1 can't start a defrost until its fan restarts.")
   expect stage_of(tab, "B1") == "Draining" and not tab.has_text(css(".toasts"), "defrosting")
+}
+
+test "a coil still says that it was cut short once its last supplier is isolated too" {
+  tab = open_paused()
+  flip_isolate(tab, ["A2", "B1", "B2", "C1"])
+  run_until(tab, "17:23")
+  flip_isolate(tab, ["C2"])
+  expect said_of(tab, "A1") == "Its defrost was cut short because too few coils were cooling."
+}
+
+test "a timer that rings while its returned coil drains loses its turn" {
+  tab = open_paused()
+  run_for(tab, 33)
+  flip_isolate(tab, ["A1", "A1"])
+  tab.click("+1 hour")
+  expect has_block(tab, "A1", "Isolated, 17:55 to 17:55")
+  expect labels_in(tab, "A1", kind: :timer) == []
+  for _ in 0..6 { tab.click("+1 hour") }
+  expect labels_in(tab, "A1", kind: :timer) == ["Timers' defrost, 00:00 to 00:37"]
 }

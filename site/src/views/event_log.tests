@@ -2,7 +2,7 @@ import test_tabs { BrowserTab, css }
 
 import ../browsing {
   flip_isolate, isolate_and_repair, open_paused, open_with_a1_denied_gas, open_with_a1_leaking,
-  open_with_a1s_defrost_dropped,
+  open_with_a1s_defrost_dropped, said_of, stage_of, starve,
 }
 
 with test_tabs
@@ -62,6 +62,26 @@ test "a return by the switch drops no defrost, though the coil shows \"No gas\""
   flip_isolate(tab, ["A1", "A1"])
   expect logged(tab)
     == ["Day 2 18:22 A1 Returned", "Day 2 18:22 A1 Isolated", "Day 2 17:23 A1 \"No gas\" raised"]
+}
+
+test "\"Starved\" wipes \"No gas\", so the repair has no defrost to start or to drop" {
+  tab = open_with_a1_denied_gas()
+  starve(tab, ["A1"])
+  tab.click("+1 hour")
+  isolate_and_repair(tab)
+  expect said_of(tab, "A1")
+    == "Its repair will end at 21:22. It can't be returned while it's being worked on."
+  for _ in 0..2 { tab.click("+1 hour") }
+  expect stage_of(tab, "A1") == "Draining"
+  expect logged(tab) == [
+    "Day 2 21:22 A1 Returned",
+    "Day 2 21:22 A1 Repaired",
+    "Day 2 19:23 A1 \"Starved\" cleared",
+    "Day 2 19:22 A1 Isolated",
+    "Day 2 18:23 A1 \"Starved\" raised",
+    "Day 2 18:23 A1 \"No gas\" cleared",
+    "Day 2 17:23 A1 \"No gas\" raised",
+  ]
 }
 
 test "a jam that has raised no alarm leaves no trace in the log, even when it's repaired" {

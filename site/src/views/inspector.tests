@@ -1,6 +1,6 @@
 import test_tabs { BrowserTab, css }
 
-import ../browsing { open_paused, run_for }
+import ../browsing { open_paused, run_for, run_until, said_of, score }
 import ../rules/alarm { Alarm }
 import ../rules/situations { at_opening }
 
@@ -104,4 +104,41 @@ test "a starved coil isn't taken for a frosted one, and supplies no gas" {
   expect tab.is_visible("Too little hot gas: B1 needs 4 other coils cooling, and has 3.")
   tab.click("+1 hour")
   expect tab.texts(css(".alarmed .tag")) == ["C1 Starved"]
+}
+
+test "a hold is given as the reason ahead of any other, and touches no other coil" {
+  tab = open_paused()
+  for name in ["C2", "A2"] {
+    tab.click("Coil {name}")
+    tab.click("Hold")
+  }
+
+  expect tab.texts(css(".standing"))
+    == ["Melting", "Held by you", "Not due", "Not due", "Not due", "Held by you"]
+  expect said_of(tab, "A2") == "You're holding it, so the scheduler passes it over."
+  expect said_of(tab, "A1")
+    == "It's calling for hot gas. The metal can't pass 0 °C until the frost has gone."
+}
+
+test "a coil that's due says that it's eligible, or that it waits for its door" {
+  tab = open_paused()
+  tab.type(css("#threshold"), "15")
+  expect said_of(tab, "C2") == "It's due, but waits for door C to shut, unless it reaches 55 kg."
+  expect said_of(tab, "B1") == "It's eligible. The most frosted eligible coil goes next."
+}
+
+fn fan_cooling_and_estimate(tab: BrowserTab) -> List<Text> {
+  figures = tab.texts(css(".figures dd"))
+  [figures[2], figures[3], figures[5]]
+}
+
+test "a defrost that's started while paused reaches the figures as the next minute ends" {
+  tab = open_paused()
+  tab.click("Coil B1")
+  tab.click("Defrost now")
+  expect fan_cooling_and_estimate(tab) == ["Off", "12.0 kW", "29 kg"]
+  expect score(tab, "Defrosts") == ["12", "24"]
+  run_until(tab, "17:23")
+  expect fan_cooling_and_estimate(tab) == ["Off", "0.0 kW", "–"]
+  expect score(tab, "Defrosts") == ["13", "24"]
 }

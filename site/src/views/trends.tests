@@ -72,3 +72,14 @@ test "the keyboard can read off an earlier time, as the pointer can" {
   tab.press("tab")
   expect tab.texts(css("#frost-chart li"))[0] == "17:20"
 }
+
+test "the keys move through a chart by five minutes or an hour, and stop at its ends" {
+  tab = open_paused()
+  tab.focus(css("#power-chart .plot"))
+  for key in ["home", "left", "right"] { tab.press(key) }
+  expect tab.texts(css("#power-chart li")) == ["17:30", "Console 43.5", "Timers 49.3"]
+  tab.press("pagedown")
+  expect tab.texts(css("#power-chart li")) == ["18:30", "Console 46.6", "Timers 56.9"]
+  tab.press("end")
+  expect tab.texts(css("#power-chart li")) == ["17:20", "Console 59.6", "Timers 67.6"]
+}

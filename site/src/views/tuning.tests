@@ -36,7 +36,7 @@ test "a lower threshold makes coils due at once" {
   expect tab.texts(css(".standing"))[2..] == ["Eligible", "Eligible", "Not due", "Door is open"]
 }
 
-test "starting over asks first, and then resets everything" {
+test "starting over asks first, and then undoes every override" {
   tab = open_paused()
   opening = tab.screen()
   tab.click("Hold")
@@ -51,4 +51,21 @@ test "starting over asks first, and then resets everything" {
   tab.click("Reset")
   expect tab.screen() == opening
   expect (tab.value(css("#threshold")), tab.value("Jam a valve")) == ("35", "free")
+}
+
+test "starting over resets the weather and the timers, but not the speed or what's being looked at" {
+  tab = open_paused()
+  tab.click("Muggy")
+  tab.type(css("#timer-hours"), "12")
+  tab.type(css("#timer-gas"), "10")
+  for control in ["1 h/s", "Pause", "Coil B2", "Twin on timers", "+1 hour", "Start over", "Reset"] {
+    tab.click(control)
+  }
+
+  expect tab.texts(css(".clock, .play")) == ["Day 2 17:22", "Run"]
+  expect tab.texts(css(".segmented [aria-pressed=true]")) == ["1 h/s", "Damp"]
+  expect (tab.value(css("#timer-hours")), tab.value(css("#timer-gas"))) == ("6", "25")
+  expect tab.texts(css("[role=tab][aria-selected=true]")) == ["Twin on timers"]
+  expect tab.texts(css("#inspector > header > *"))
+    == ["Coil B2", "In the console's freezer, not the twin"]
 }
