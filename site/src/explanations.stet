@@ -7,7 +7,7 @@ import ./rules/scheduler { Panel, Scheduler, Standing, urgent_margin }
 import ./rules/simulation { Simulation }
 import ./rules/turn { Candidate, Turn }
 import ./rules/workshop { Workshop }
-import ./words { degrees, time_as_of, time_of_day }
+import ./words { sensed_degrees, time_as_of, time_of_day }
 
 // An isolated coil says so in place of any alarm that it still has.
 pub fn shown_alarm(panel: Panel, coil: CoilId) -> Alarm? {
@@ -53,7 +53,7 @@ fn explain_stage(panel: Panel, coil: CoilId) -> Text {
     :pumping_out => "Its fan is off, and its refrigerant is boiling away to make room for hot gas."
     :melting => "It's calling for hot gas. The metal can't pass 0 °C until the frost has gone."
     :draining => "It has to drip for {drain_minutes - cycle.minutes} more min with the gas off."
-    :chilling => "Its fan waits until it's refrigerated to {degrees(F64(chilled_metal) / 100.0)}, so that it sprays no water."
+    :chilling => "Its fan waits until it's refrigerated to {sensed_degrees(chilled_metal)}, so that it sprays no water."
     :isolated => explain_isolation(panel, coil)
   }
 }

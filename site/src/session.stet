@@ -2,12 +2,12 @@
 import widgets/toasts
 
 import ./explanations { explain_refusal }
+import ./rules/calendar { minutes_per_day }
 import ./rules/coil { Jam }
 import ./rules/layout { BayId, CoilId, bay_name, coil_name }
 import ./rules/scheduler { Threshold }
 import ./rules/simulation { Simulation }
 import ./rules/timers { GasMinutes, Hours }
-import ./rules/trucks { minutes_per_day }
 import ./rules/warehouse { Weather }
 import ./words { time_as_of }
 

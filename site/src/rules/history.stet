@@ -1,7 +1,7 @@
 // The last 24 hours of both warehouses, by the minute for the totals, and in periods of five
 // minutes for the charts.
+import ./calendar { minutes_per_day }
 import ./plant { Meters, Plant }
-import ./trucks { minutes_per_day }
 
 pub const period_minutes = 5
 

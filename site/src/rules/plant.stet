@@ -1,12 +1,12 @@
 // A warehouse with its interlock and its meters, which the console or the timers can run.
 import ./bank { Bank, has_gas_for, has_too_few_suppliers, may_start, suppliers_per_defrost }
+import ./calendar { minutes_per_day }
 import ./coil { Jam }
 import ./fan_safety {
   after_ending, after_isolating, after_reading, after_returning, after_returning_into_defrost,
   after_starting,
 }
 import ./layout { CoilId, coil_count, coils }
-import ./trucks { minutes_per_day }
 import ./warehouse { OpenDoors, Warehouse, Weather }
 
 // Frozen food has to be kept at -18 °C or colder.

@@ -2,6 +2,7 @@
 // console runs one, and fixed timers run its twin.
 import ./alarm { Alarm, next_alarm }
 import ./bank { Bank, has_too_few_suppliers, may_start }
+import ./calendar { minutes_per_day }
 import ./coil { Jam }
 import ./fan_safety {
   after_ending, after_isolating, after_reading, after_returning, after_starting, is_commanded,
@@ -19,7 +20,7 @@ import ./plant { Plant, after_a_minute, is_every_defrost_supplied }
 import ./readings { Flow }
 import ./scheduler { Notes, Panel, Scheduler, Threshold, is_melt_over }
 import ./timers { Timers }
-import ./trucks { Truck, extra_truck, is_door_booked, minutes_per_day, trucks_on }
+import ./trucks { Truck, extra_truck, is_door_booked, trucks_on }
 import ./turn { Turn }
 import ./warehouse { OpenDoors, Warehouse, Weather }
 import ./workshop { Workshop, due_at, has_moved_on, has_ordered, is_on_time }

@@ -1,9 +1,8 @@
-// The dock's timetable. Times are in minutes since the midnight that began day 1.
+// The dock's timetable.
 import random
 
+import ./calendar { minutes_per_day }
 import ./layout { BayId, bays }
-
-pub const minutes_per_day = 24 * 60
 
 const first_arrival = 5 * 60
 const last_arrival = 21 * 60

@@ -6,7 +6,7 @@ import ../rules/coil { Jam }
 import ../rules/cycle { Stage }
 import ../rules/layout { CoilId, coil_name }
 import ../session
-import ../words { degrees, kilograms }
+import ../words { kilograms, sensed_degrees }
 import ./scene
 import ./trends { FrostTrend }
 
@@ -121,8 +121,8 @@ view Figures(coil: CoilId) {
   performance = session.simulation.gauges[coil].performance()
 
   <dl class="figures">
-    <div><dt>"Air"</dt><dd>{degrees(F64(reading.air) / 100.0)}</dd></div>
-    <div><dt>"Metal"</dt><dd>{degrees(F64(reading.metal) / 100.0)}</dd></div>
+    <div><dt>"Air"</dt><dd>{sensed_degrees(reading.air)}</dd></div>
+    <div><dt>"Metal"</dt><dd>{sensed_degrees(reading.metal)}</dd></div>
     <div>
       <dt>"Fan"</dt>
       <dd id="fan">

@@ -3,6 +3,7 @@ import test_tabs { BrowserTab, css }
 import ../browsing { open_paused, run_for, run_until, said_of, score }
 import ../rules/alarm { Alarm }
 import ../rules/situations { at_opening }
+import ../words { degrees }
 
 with test_tabs
 

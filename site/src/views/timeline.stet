@@ -4,10 +4,10 @@ import widgets/list_keys
 import widgets/tooltips
 
 import ../explanations { explain_turn, short_standing, shown_alarm }
+import ../rules/calendar { minutes_per_day }
 import ../rules/forecast { horizon }
 import ../rules/layout { BayId, CoilId, bay_name, bays, coil_name, coils_in }
 import ../rules/plant { Starter }
-import ../rules/trucks { minutes_per_day }
 import ../rules/workshop { repair_minutes }
 import ../session
 import ../words { day_of, kilograms, time_of_day }

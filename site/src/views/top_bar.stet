@@ -1,5 +1,6 @@
 import icons { Icon }
 
+import ../rules/calendar { minutes_per_day }
 import ../session { Speed }
 import ../words { day_of, time_of_day }
 
@@ -40,6 +41,6 @@ view ClockControls() {
       }
     </div>
     <button on.click={session.skip_ahead(60)}>"+1 hour"</button>
-    <button on.click={session.skip_ahead(24 * 60)}>"+1 day"</button>
+    <button on.click={session.skip_ahead(minutes_per_day)}>"+1 day"</button>
   </div>
 }
