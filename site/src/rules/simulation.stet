@@ -10,6 +10,7 @@ import ./fan_safety {
 import ./forecast { Booking, follows_repair }
 import ./gauge { Gauge }
 import ./history { History }
+import ./isolations { Isolations }
 import ./layout { BayId, CoilId, bay_count, coil_count, coils }
 import ./logbook { Event, Logbook }
 import ./one_minute {
@@ -25,9 +26,6 @@ import ./turn { Turn }
 import ./warehouse { OpenDoors, Warehouse, Weather }
 import ./workshop { Workshop, due_at, has_moved_on, has_ordered, is_on_time }
 
-// `number` counts the isolations from the first, since a coil can have several in one minute.
-pub data Isolation { number: Int, coil: CoilId, started: Int, ended: Int? = none }
-
 pub type Simulation {
   pub readonly now: Int = 0,
   pub readonly trucks: List<Truck>,
@@ -39,8 +37,7 @@ pub type Simulation {
   pub readonly latest_turn: Turn? = none,
   pub readonly scheduler: Scheduler = Scheduler {},
   pub readonly workshop: Workshop = Workshop(),
-  // Those that ended over a day ago may have been dropped.
-  pub readonly isolations: List<Isolation> = [],
+  pub readonly isolations: Isolations = Isolations(),
   pub readonly logbook: Logbook = Logbook(),
   pub timers: Timers = Timers {},
   pub weather: Weather = :damp,
@@ -413,11 +410,8 @@ pub fn Simulation.isolate(edit self, coil: CoilId) {
   claim not @timers.waiting.has(coil)
 
   if not @is_isolated(coil) {
-    now = @now
-    number = (@isolations.last()?.number else 0) + 1
-    @isolations.retain(isolation => (isolation.ended else now) > now - minutes_per_day)
-    @isolations.push(Isolation { number, coil, started: now })
-    @logbook.add(now, coil, :isolated)
+    @isolations.begin(coil, @now)
+    @logbook.add(@now, coil, :isolated)
   }
 
   @plant.isolate(coil, @now)
@@ -455,9 +449,7 @@ fn Simulation.end_isolation(edit self, coil: CoilId, wants_defrost: Bool = false
   }
 
   @twin.return_to_service(coil)
-  for edit isolation in @isolations {
-    if isolation.coil == coil and isolation.ended is none { isolation.ended = @now }
-  }
+  @isolations.end(coil, @now)
 }
 
 pub type NotIsolated {}

@@ -142,8 +142,7 @@ fn bookings_of(coil: CoilId) -> List<Entry> {
 }
 
 fn isolations_of(coil: CoilId) -> List<Entry> {
-  isolations = session.simulation.isolations.filter(isolation => isolation.coil == coil)
-  isolations.map(isolation => Entry {
+  session.simulation.isolations.of_coil(coil).map(isolation => Entry {
     id: "isolation-{isolation.number}",
     kind: :isolated,
     from: isolation.started,
