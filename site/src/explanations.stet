@@ -1,6 +1,6 @@
 // What the console says about each coil.
 import ./rules/alarm { Alarm }
-import ./rules/bank { Balance, Refusal }
+import ./rules/bank { Balance, Refusal, earns_defrost }
 import ./rules/cycle { Stage, chilled_metal, drain_minutes }
 import ./rules/layout { CoilId, bay_name, bay_of, coil_name, partner_of }
 import ./rules/scheduler { Panel, Scheduler, Standing, urgent_margin }
@@ -62,7 +62,7 @@ fn explain_isolation(panel: Panel, coil: CoilId) -> Text {
   ends = panel.workshop.repair_ends(coil)
     else return "Its hand valves are shut and its fan is off, until you return it or have it repaired."
 
-  sequel = if panel.alarms[coil] == Alarm.no_gas {
+  sequel = if earns_defrost(panel.alarms[coil]) {
     " A defrost will follow, if enough other coils are cooling to supply it."
   } else {
     ""

@@ -1,4 +1,5 @@
 // The six coils share one hot gas line. This is the interlock that every defrost goes through.
+import ./alarm { Alarm }
 import ./cycle { Cycle }
 import ./fan_safety {
   after_ending, after_isolating, after_reading, after_returning, after_returning_into_defrost,
@@ -135,21 +136,34 @@ pub fn Bank.return_to_service(edit self, coil: CoilId) {
   @cycles[coil].return_to_service()
 }
 
-// Returns whether the defrost has started. With too little gas for one, the coil is only returned.
-pub fn Bank.return_into_defrost(edit self, coil: CoilId, readings: Readings) -> Bool {
+// "No gas" says that a coil's last defrost left its frost on, so its repair is to end in another.
+pub fn earns_defrost(alarm: Alarm?) -> Bool { alarm == Alarm.no_gas }
+
+// What followed a repair.
+pub type Sequel = no_defrost_owed | defrost_started | defrost_dropped
+
+// This is the whole rule for the defrost after a repair, for the plant and the forecast alike.
+// `alarm` is the one that the repair cleared.
+pub fn Bank.return_repaired(edit self, coil: CoilId, alarm: Alarm?, readings: Readings) -> Sequel {
   spec was = old @cycles[coil]
-  claim result == (was.is_isolated() and has_gas_for(old self, coil, readings))
+  spec is_owed = was.is_isolated() and alarm == Alarm.no_gas
+  spec starts = is_owed and has_gas_for(old self, coil, readings)
+  claim (result == :defrost_started) == starts
+  claim (result == :defrost_dropped) == (is_owed and not starts)
   claim @cycles[coil]
-    == if result { after_returning_into_defrost(was) } else { after_returning(was) }
+    == if starts { after_returning_into_defrost(was) } else { after_returning(was) }
   claim every other: CoilId { other == coil or @cycles[other] == old @cycles[other] }
 
-  if not @cycles[coil].is_isolated() or not @supply_for(coil, readings).is_enough() {
-    @return_to_service(coil)
-    return false
+  if not @cycles[coil].is_isolated() or not earns_defrost(alarm) {
+    @cycles[coil].return_to_service()
+    :no_defrost_owed
+  } else if @supply_for(coil, readings).is_enough() {
+    @cycles[coil].return_into_defrost()
+    :defrost_started
+  } else {
+    @cycles[coil].return_to_service()
+    :defrost_dropped
   }
-
-  @cycles[coil].return_into_defrost()
-  true
 }
 
 pub fn Bank.tick(edit self, readings: Readings) {

@@ -38,22 +38,31 @@ test "a leaking gas valve uses up two suppliers" {
 }
 
 test "a coil is returned into a defrost only if it has its suppliers, and otherwise drains" {
-  (others, stage) = each<([Flow; 5], Stage)>(
-    ([fed, fed, :still, :still, :still], :pumping_out),
-    ([fed, :still, :still, :still, :still], :draining),
-    ([fed, fed, fed, fed, :hot_gas], :pumping_out),
-    ([fed, fed, fed, :still, :hot_gas], :draining),
+  (others, sequel, stage) = each<([Flow; 5], Sequel, Stage)>(
+    ([fed, fed, :still, :still, :still], :defrost_started, :pumping_out),
+    ([fed, :still, :still, :still, :still], :defrost_dropped, :draining),
+    ([fed, fed, fed, fed, :hot_gas], :defrost_started, :pumping_out),
+    ([fed, fed, fed, :still, :hot_gas], :defrost_dropped, :draining),
   )
   readings = with_flows([:still, others[0], others[1], others[2], others[3], others[4]])
   var bank = Bank()
   bank.isolate(0)
-  expect bank.return_into_defrost(0, readings) == (stage == :pumping_out)
+  expect bank.return_repaired(0, Alarm.no_gas, readings) == sequel
   expect bank.cycles[0].stage == stage
 }
 
 test "a coil that isn't isolated can't be returned into a defrost" {
   var bank = Bank()
-  expect not bank.return_into_defrost(0, with_flows([fed; coil_count])) and bank == Bank()
+  expect bank.return_repaired(0, Alarm.no_gas, with_flows([fed; coil_count])) == :no_defrost_owed
+  expect bank == Bank()
+}
+
+test "a repair that clears any other alarm, or none, is owed no defrost" {
+  alarm = each<Alarm?>(none, Alarm.starved, Alarm.leaking)
+  var bank = Bank()
+  bank.isolate(0)
+  expect bank.return_repaired(0, alarm, with_flows([fed; coil_count])) == :no_defrost_owed
+  expect bank.cycles[0].stage == :draining
 }
 
 test "each spare coil takes itself and two others out of the balance" {

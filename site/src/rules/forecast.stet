@@ -2,6 +2,7 @@
 // built from what the console knows and a rule of thumb, and never from the warehouse, so bookings
 // can move.
 import ./alarm { Alarm, next_alarm }
+import ./bank { Sequel }
 import ./cycle { Stage, chilled_metal, drain_minutes, least_chill_minutes, pump_out_minutes }
 import ./layout { BayId, CoilId, bay_count, bays, coils, exposure }
 import ./readings { Flow }
@@ -66,9 +67,9 @@ pub fn bookings(
 
     future.advance(moisture)
     now = future.panel.now
-    if future.finish_due_repair() is some(repaired) {
+    if future.panel.workshop.finish_due(now) is some(repaired) {
       stand_in.note_repair(repaired)
-      if future.panel.bank.cycles[repaired].wants_gas() {
+      if future.return_repaired(repaired) == :defrost_started {
         // It has no estimate, and has gained no frost while it was isolated.
         kept = panel.presumed_frost[repaired]
         booked.push(Booking { coil: repaired, starts: now, ends: now + usual_minutes, frost: kept })
@@ -148,17 +149,10 @@ fn Future.advance(edit self, moisture: F64) {
   }
 }
 
-fn Future.finish_due_repair(edit self) -> CoilId? {
-  coil = try @panel.workshop.finish_due(@panel.now)
-  if @panel.alarms[coil] == Alarm.no_gas {
-    _ = @panel.bank.return_into_defrost(coil, @panel.readings)
-  } else {
-    @panel.bank.return_to_service(coil)
-  }
-
-  @panel.alarms[coil] = none
+fn Future.return_repaired(edit self, coil: CoilId) -> Sequel {
   @is_stuck[coil] = false
-  coil
+  alarm = @panel.alarms[coil].take()
+  @panel.bank.return_repaired(coil, alarm, @panel.readings)
 }
 
 fn Future.imagine_coil(edit self, coil: CoilId, moisture: F64) {

@@ -90,7 +90,12 @@ spec fn after_handing_back(
 ) -> Bank {
   var bank = before
   coil = repaired else return bank
-  if is_owed { _ = bank.return_into_defrost(coil, readings) } else { bank.return_to_service(coil) }
+  if is_owed {
+    _ = bank.return_repaired(coil, Alarm.no_gas, readings)
+  } else {
+    bank.return_to_service(coil)
+  }
+
   bank
 }
 

@@ -1,5 +1,6 @@
 // A warehouse with its interlock and its meters, which the console or the timers can run.
-import ./bank { Bank, has_gas_for, has_too_few_suppliers, may_start, suppliers_per_defrost }
+import ./alarm { Alarm }
+import ./bank { Bank, Sequel, has_gas_for, has_too_few_suppliers, may_start, suppliers_per_defrost }
 import ./calendar { minutes_per_day }
 import ./coil { Jam }
 import ./fan_safety {
@@ -58,13 +59,13 @@ pub type Plant {
     cut_unsupplied_defrosts,
     isolate,
     return_to_service,
-    return_into_defrost,
+    return_repaired,
     run,
   ] { @bank == old @bank }
-  claim every method except [cut_unsupplied_defrosts, isolate, return_into_defrost, run] {
+  claim every method except [cut_unsupplied_defrosts, isolate, return_repaired, run] {
     @setbacks == old @setbacks
   }
-  claim every method except [set_jam, isolate, return_to_service, return_into_defrost, run] {
+  claim every method except [set_jam, isolate, return_to_service, return_repaired, run] {
     identical(@warehouse, old @warehouse)
   }
 
@@ -170,10 +171,12 @@ pub fn Plant.return_to_service(edit self, coil: CoilId) {
   @warehouse.open_hand_valves(coil)
 }
 
-// With too little gas for a defrost, the coil is only returned.
-pub fn Plant.return_into_defrost(edit self, coil: CoilId, now: Int) {
+// The bank decides whether a defrost follows, and this records what it decided.
+pub fn Plant.return_repaired(edit self, coil: CoilId, alarm: Alarm?, now: Int) -> Sequel {
   spec was = old @bank.cycles[coil]
-  spec starts = was.is_isolated() and has_gas_for(old @bank, coil, old @warehouse.readings())
+  spec is_owed = was.is_isolated() and alarm == Alarm.no_gas
+  spec starts = is_owed and has_gas_for(old @bank, coil, old @warehouse.readings())
+  claim (result == :defrost_dropped) == (is_owed and not starts)
   claim @bank.cycles[coil]
     == if starts { after_returning_into_defrost(was) } else { after_returning(was) }
   claim every other: CoilId {
@@ -182,7 +185,7 @@ pub fn Plant.return_into_defrost(edit self, coil: CoilId, now: Int) {
 
   claim @meters.defrosts == old @meters.defrosts + if starts { 1 } else { 0 }
   claim every other: CoilId {
-    is_dropped = other == coil and was.is_isolated() and not starts
+    is_dropped = other == coil and is_owed and not starts
     @setbacks[other] == if is_dropped { some(Setback.dropped) } else { old @setbacks[other] }
   }
 
@@ -191,10 +194,16 @@ pub fn Plant.return_into_defrost(edit self, coil: CoilId, now: Int) {
     others_at_work(old self, coil) >= 2 + 2 * others_on_gas(old self, coil)
   }
 
-  if not @bank.cycles[coil].is_isolated() { return }
-  has_started = @bank.return_into_defrost(coil, @warehouse.readings())
+  if not @bank.cycles[coil].is_isolated() { return :no_defrost_owed }
+  sequel = @bank.return_repaired(coil, alarm, @warehouse.readings())
   @warehouse.open_hand_valves(coil)
-  if has_started { @record_defrost(coil, :repair, now) } else { @setbacks[coil] = :dropped }
+  match sequel {
+    :no_defrost_owed => {}
+    :defrost_started => @record_defrost(coil, :repair, now)
+    :defrost_dropped => @setbacks[coil] = :dropped
+  }
+
+  sequel
 }
 
 pub fn Plant.set_jam(edit self, coil: CoilId, jam: Jam) { @warehouse.set_jam(coil, jam) }

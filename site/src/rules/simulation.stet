@@ -86,7 +86,6 @@ pub type Simulation {
     set_jam,
     isolate,
     return_to_service,
-    end_isolation,
   ] { identical(@twin, old @twin) }
 
 pub fn Simulation.new() -> Simulation { Simulation { trucks: trucks_on(1) + trucks_on(2) } }
@@ -258,13 +257,18 @@ fn Simulation.finish_due_repair(edit self) {
   }
 
   coil = @workshop.finish_due(@now) else return
-  had_no_gas = @alarms[coil] == Alarm.no_gas
   @set_jam(coil, :free)
-  @logbook.add(@now, coil, :repaired)
-  @logbook.note_alarm(@now, coil, @alarms[coil], none)
-  @alarms[coil] = none
   @scheduler.note_repair(coil)
-  @end_isolation(coil, wants_defrost: had_no_gas)
+  alarm = @alarms[coil].take()
+  @logbook.add(@now, coil, :repaired)
+  @logbook.note_alarm(@now, coil, alarm, none)
+  @record_return(coil)
+
+  sequel = @plant.return_repaired(coil, alarm, @now)
+  if sequel == :defrost_dropped { @logbook.add(@now, coil, :defrost_dropped) }
+
+  // The timers notice no alarm, so the twin's coil is only ever returned.
+  @twin.return_to_service(coil)
 }
 
 fn Simulation.run_console(edit self) {
@@ -433,23 +437,14 @@ pub fn Simulation.return_to_service(edit self, coil: CoilId) {
   claim @workshop.began == old @workshop.began
 
   @workshop.withdraw(coil)
-  @end_isolation(coil)
+  if @is_isolated(coil) { @record_return(coil) }
+  @plant.return_to_service(coil)
+  @twin.return_to_service(coil)
 }
 
-// The timers notice no alarm, so the twin's coil is only ever returned.
-fn Simulation.end_isolation(edit self, coil: CoilId, wants_defrost: Bool = false) {
-  proved require not @workshop.queue.has(coil)
-
-  if @is_isolated(coil) { @logbook.add(@now, coil, :returned) }
-  if wants_defrost {
-    @plant.return_into_defrost(coil, @now)
-    if @plant.setbacks[coil] is some(:dropped) { @logbook.add(@now, coil, :defrost_dropped) }
-  } else {
-    @plant.return_to_service(coil)
-  }
-
-  @twin.return_to_service(coil)
+fn Simulation.record_return(edit self, coil: CoilId) {
   @isolations.end(coil, @now)
+  @logbook.add(@now, coil, :returned)
 }
 
 pub type NotIsolated {}
