@@ -4,9 +4,7 @@ import ./alarm { Alarm, next_alarm }
 import ./bank { Bank, has_too_few_suppliers, may_start }
 import ./calendar { minutes_per_day }
 import ./coil { Jam }
-import ./fan_safety {
-  after_ending, after_isolating, after_reading, after_returning, after_starting, is_commanded,
-}
+import ./fan_safety { after_ending, after_starting, is_commanded }
 import ./forecast { Booking, follows_repair }
 import ./gauge { Gauge }
 import ./history { History }
@@ -17,13 +15,13 @@ import ./one_minute {
   after_forgiving, doors_of, has_mended, has_obeyed, has_observed, has_read_sensors,
   has_run_scheduler, has_worked, is_a_minute_on, is_owed_defrost, next_repaired, panel_of,
 }
-import ./plant { Plant, after_a_minute, is_every_defrost_supplied }
-import ./readings { Flow }
+import ./one_override { is_isolating, is_only_jammed, is_returning }
+import ./plant { Plant, is_every_defrost_supplied }
 import ./scheduler { Notes, Panel, Scheduler, Threshold, is_melt_over }
 import ./timers { Timers }
 import ./trucks { Truck, extra_truck, is_door_booked, trucks_on }
 import ./turn { Turn }
-import ./warehouse { OpenDoors, Warehouse, Weather }
+import ./warehouse { OpenDoors, Weather }
 import ./workshop { Workshop, due_at, has_moved_on, has_ordered, is_on_time }
 
 pub type Simulation {
@@ -397,16 +395,6 @@ pub fn Simulation.set_jam(edit self, coil: CoilId, jam: Jam) {
   @twin.set_jam(coil, jam)
 }
 
-// A jam may stop refrigerant at once. It starts no flow, and changes no frost or temperature.
-spec fn is_only_jammed(before: Warehouse, after: Warehouse) -> Bool {
-  identical(after.air, before.air) and identical(after.stock, before.stock) and every coil: CoilId {
-    (was, now) = (before.coils[coil], after.coils[coil])
-    identical(now.frost, was.frost)
-      and identical(now.metal, was.metal)
-      and (now.flow == was.flow or (was.flow == :refrigerant and now.flow == :still))
-  }
-}
-
 pub fn Simulation.is_isolated(self, coil: CoilId) -> Bool { @plant.bank.cycles[coil].is_isolated() }
 
 pub fn Simulation.isolate(edit self, coil: CoilId) {
@@ -456,40 +444,6 @@ pub fn Simulation.order_repair(edit self, coil: CoilId) {
 
   if not @is_isolated(coil) { fail NotIsolated {} }
   @workshop.order(coil, @now)
-}
-
-spec fn is_isolating(before: Plant, after: Plant, coil: CoilId) -> Bool {
-  (was, now) = (before.warehouse.coils[coil], after.warehouse.coils[coil])
-  after.bank.cycles[coil] == after_isolating(before.bank.cycles[coil])
-    and now.flow == :still
-    and now.is_leak_held_back
-      == (was.is_leak_held_back or (was.flow == :hot_gas and was.jam == :gas_open))
-    and is_only_valved(before, after, coil)
-}
-
-spec fn is_returning(before: Plant, after: Plant, coil: CoilId) -> Bool {
-  (was, now) = (before.warehouse.coils[coil], after.warehouse.coils[coil])
-  is_leak_let_out = before.bank.cycles[coil].is_isolated() and was.is_leak_held_back
-  after.bank.cycles[coil] == after_returning(before.bank.cycles[coil])
-    and now.flow == (if is_leak_let_out { Flow.hot_gas } else { was.flow })
-    and is_only_valved(before, after, coil)
-}
-
-// A coil's hand valves mend nothing, change no frost, temperature or meter, and touch no other
-// coil.
-spec fn is_only_valved(before: Plant, after: Plant, coil: CoilId) -> Bool {
-  (was, now) = (before.warehouse.coils[coil], after.warehouse.coils[coil])
-  now.jam == was.jam
-    and identical(now.frost, was.frost)
-    and identical(now.metal, was.metal)
-    and identical(after.warehouse.air, before.warehouse.air)
-    and identical(after.warehouse.stock, before.warehouse.stock)
-    and identical(after.meters, before.meters)
-    and every other: CoilId {
-      other == coil
-        or (after.bank.cycles[other] == before.bank.cycles[other]
-          and identical(after.warehouse.coils[other], before.warehouse.coils[other]))
-    }
 }
 
 pub fn Simulation.call_truck(edit self, door: BayId) -> Truck {
