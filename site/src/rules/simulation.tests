@@ -1,5 +1,5 @@
 import ./cycle { Stage }
-import ./layout { bay_of, bays }
+import ./layout { bay_of, bays, coils }
 import ./mischief { Mischief, make_mischief }
 import ./plant { Defrost }
 import ./situations { at_opening, on_day, untouched_until, with_a1_repairing_for_no_gas }
