@@ -32,7 +32,7 @@ fn explain_standing(scheduler: Scheduler, panel: Panel, coil: CoilId) -> Text {
   door = bay_name(bay_of(coil))
   unless_urgent = "unless it reaches {scheduler.threshold + urgent_margin} kg"
   match scheduler.standing(panel, coil) {
-    :isolated | :defrosting => explain_stage(panel, coil)
+    :isolated | :fan_off => explain_stage(panel, coil)
     :eligible => "It's eligible. The most frosted eligible coil goes next."
     :held => "You're holding it, so the scheduler passes it over."
     :unmeasured => "Its frost can't be judged until it has been cooling for a while."
@@ -40,7 +40,7 @@ fn explain_standing(scheduler: Scheduler, panel: Panel, coil: CoilId) -> Text {
     :resting => "It's due, but rests until {time_of_day(scheduler.notes[coil].rests_until)}."
     :door_open => "It's due, but waits for door {door} to shut, {unless_urgent}."
     :truck_due => "It's due, but waits for a truck to come and go, {unless_urgent}."
-    :partner_defrosting =>
+    :covering_for_partner =>
       "It's due, but covers for {coil_name(partner_of(coil))}, {unless_urgent}."
     :short_of_gas => explain_refusal(:short_of_gas, panel, coil)
   }
@@ -94,7 +94,7 @@ pub fn explain_balance(balance: Balance) -> Text {
 
 pub fn short_standing(scheduler: Scheduler, panel: Panel, coil: CoilId) -> Text {
   match scheduler.standing(panel, coil) {
-    :isolated | :defrosting => stage_label(panel.bank.cycles[coil].stage, panel.workshop, coil)
+    :isolated | :fan_off => stage_label(panel.bank.cycles[coil].stage, panel.workshop, coil)
     :eligible => "Eligible"
     :held => "Held by you"
     :unmeasured => "No estimate"
@@ -102,7 +102,7 @@ pub fn short_standing(scheduler: Scheduler, panel: Panel, coil: CoilId) -> Text 
     :resting => "Resting"
     :door_open => "Door is open"
     :truck_due => "Truck is due"
-    :partner_defrosting => "Covering {coil_name(partner_of(coil))}"
+    :covering_for_partner => "Covering {coil_name(partner_of(coil))}"
     :short_of_gas => "Short of gas"
   }
 }
@@ -122,10 +122,10 @@ pub fn explain_turn(turn: Turn, now: Int) -> Text {
 fn with_frost(candidate: Candidate) -> Text { "{coil_name(candidate.coil)} ({candidate.frost} kg)" }
 
 table reason_to_wait(standing: Standing) -> Str {
-  :held               => "which you were holding"
-  :resting            => "which was resting"
-  :door_open          => "whose door was open"
-  :truck_due          => "which had a truck due"
-  :partner_defrosting => "which was covering for its partner"
-  else                => "which wasn't eligible"
+  :held                 => "which you were holding"
+  :resting              => "which was resting"
+  :door_open            => "whose door was open"
+  :truck_due            => "which had a truck due"
+  :covering_for_partner => "which was covering for its partner"
+  else                  => "which wasn't eligible"
 }

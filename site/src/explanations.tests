@@ -20,7 +20,7 @@ test "a turn says why a more frosted coil was passed over" {
   (standing, reason) = each(
     (Standing.resting, "which was resting"),
     (Standing.truck_due, "which had a truck due"),
-    (Standing.partner_defrosting, "which was covering for its partner"),
+    (Standing.covering_for_partner, "which was covering for its partner"),
     (Standing.short_of_gas, "which wasn't eligible"),
   )
   turn = Turn {

@@ -129,7 +129,7 @@ test "a coil doesn't wait for a starved partner whose fan is on" {
   tab.click("+1 hour")
   starve(tab, ["A1"])
   for _ in 0..14 { tab.click("+1 hour") }
-  expect labels_in(tab, "A2", kind: :done) == ["Defrost, 07:57 to 08:22"]
+  expect labels_in(tab, "A2", kind: :defrost) == ["Defrost, 07:57 to 08:22"]
 }
 
 test "a coil still covers for a partner that got no gas" {

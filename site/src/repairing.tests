@@ -159,7 +159,7 @@ test "a return by the switch starts no defrost, and \"No gas\" stands" {
     expect stage_of(tab, "A1") == stage and tab.texts(css(".tag"))[0] == "A1 No gas"
   }
 
-  expect not start_times(tab, "A1", :done).has("18:22")
+  expect not start_times(tab, "A1", :defrost).has("18:22")
 }
 
 test "a gas valve that has raised no alarm is repaired with no defrost" {
@@ -173,7 +173,7 @@ test "a gas valve that has raised no alarm is repaired with no defrost" {
   expect_stage(tab, "19:22", 2, "Draining")
   expect_stage(tab, "19:30", 2, "Chilling")
   expect_stage(tab, "19:31", 2, "Cooling")
-  expect not start_times(tab, "B1", :done).has("19:22")
+  expect not start_times(tab, "B1", :defrost).has("19:22")
 }
 
 test "clearing a jam changes no isolation or repair" {

@@ -4,7 +4,7 @@ import ./cycle { Cycle }
 import ./readings { Reading }
 
 // Everything that can be done to a Cycle.
-pub type Event =
+pub type Move =
   | start_defrost
   | end_melt
   | isolate
@@ -12,7 +12,7 @@ pub type Event =
   | return_into_defrost
   | minute(Reading)
 
-// What each event makes of a Cycle. The bank, the plant and the simulation claim to move their
+// What each move makes of a Cycle. The bank, the plant and the simulation claim to move their
 // coils by these alone, which is how the proof below comes to cover them.
 pub spec fn after_starting(before: Cycle) -> Cycle {
   var cycle = before
@@ -77,9 +77,9 @@ spec fn after_seeing(witness: Witness, reading: Reading) -> Witness {
 
 spec data Watched { coil: Cycle, witness: Witness }
 
-spec fn after_event(before: Watched, event: Event) -> Watched {
+spec fn after_move(before: Watched, move: Move) -> Watched {
   var coil = before.coil, witness = before.witness
-  match event {
+  match move {
     :start_defrost => coil = after_starting(coil)
     :end_melt => coil = after_ending(coil)
     :isolate => coil = after_isolating(coil)
@@ -96,9 +96,9 @@ spec fn after_event(before: Watched, event: Event) -> Watched {
   Watched { coil, witness: if is_wet { wet_coil() } else { witness } }
 }
 
-spec fn after_events(events: [Event]) -> Watched {
-  latest = events.last() else return Watched { coil: Cycle(), witness: dry_cold_coil() }
-  after_event(after_events(events[..events.size - 1]), latest)
+spec fn after_moves(moves: [Move]) -> Watched {
+  latest = moves.last() else return Watched { coil: Cycle(), witness: dry_cold_coil() }
+  after_move(after_moves(moves[..moves.size - 1]), latest)
 }
 
 // The coil never believes that it's further along than the witness has seen.
@@ -112,18 +112,18 @@ spec fn is_borne_out(watched: Watched) -> Bool {
   }
 }
 
-proof fn is_always_borne_out(events: [Event]) {
-  claim is_borne_out(after_events(events))
+proof fn is_always_borne_out(moves: [Move]) {
+  claim is_borne_out(after_moves(moves))
 
-  if events.size > 0 { is_always_borne_out(events[..events.size - 1]) }
+  if moves.size > 0 { is_always_borne_out(moves[..moves.size - 1]) }
 }
 
 // Whatever happens and in whatever order, a fan that has stopped runs again only after its coil has
 // stood for six minutes since it last asked for gas or was isolated, and has then been refrigerated
 // to -15 °C.
-pub proof fn fan_waits_for_a_dry_cold_coil(events: [Event]) {
-  spec end = after_events(events)
+pub proof fn fan_waits_for_a_dry_cold_coil(moves: [Move]) {
+  spec end = after_moves(moves)
   claim if end.coil.is_fan_on() { end.witness.has_drained and end.witness.has_chilled }
 
-  is_always_borne_out(events)
+  is_always_borne_out(moves)
 }

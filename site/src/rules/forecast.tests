@@ -86,7 +86,7 @@ test "bookings know that a starved coil loses its alarm while it's defrosted" {
   // A1 is expected to pump out for 3 minutes, melt for 14, drain for 6 and then fail to chill.
   expect simulation.bookings().first()?.starts == simulation.now + 24
   simulation.advance(1)
-  expect simulation.scheduler.standing(simulation.panel(), 1) == :partner_defrosting
+  expect simulation.scheduler.standing(simulation.panel(), 1) == :covering_for_partner
 }
 
 test "damper weather books more defrosts" {

@@ -46,26 +46,27 @@ pub data Scheduler {
 // A defrost is started only if its door should stay shut for this long. Thick frost takes longer.
 fn clear_minutes(frost: Int) -> Int { max(35, 20 + frost / 4) }
 
-// Whether a coil may be picked, or else the first reason why not.
+// Whether a coil may be picked, or else the first reason why not. A fan is off after a return as
+// well as in a defrost.
 pub type Standing =
   | eligible
   | isolated
-  | defrosting
+  | fan_off
   | held
   | unmeasured
   | not_due
   | resting
   | door_open
   | truck_due
-  | partner_defrosting
+  | covering_for_partner
   | short_of_gas
 
 pub fn Scheduler.standing(self, panel: Panel, coil: CoilId) -> Standing {
   claim (result == :eligible) == is_eligible(self, panel, coil)
-  claim if result == :partner_defrosting { is_partner_coming_back(panel, coil) }
+  claim if result == :covering_for_partner { is_partner_coming_back(panel, coil) }
 
   if panel.bank.cycles[coil].is_isolated() { return :isolated }
-  if panel.bank.cycles[coil].stage != :cooling { return :defrosting }
+  if panel.bank.cycles[coil].stage != :cooling { return :fan_off }
   if @notes[coil].is_held { return :held }
   frost = panel.frost[coil] else return :unmeasured
   if frost < @threshold { return :not_due }
@@ -78,8 +79,8 @@ pub fn Scheduler.standing(self, panel: Panel, coil: CoilId) -> Standing {
     }
 
     partner = partner_of(coil)
-    is_defrosting = panel.bank.cycles[partner].stage is not :cooling | :isolated
-    if is_defrosting and not panel.is_stuck(partner) { return :partner_defrosting }
+    is_partner_off = panel.bank.cycles[partner].stage is not :cooling | :isolated
+    if is_partner_off and not panel.is_stuck(partner) { return :covering_for_partner }
   }
 
   if panel.bank.refusal(coil, panel.readings) is none { :eligible } else { :short_of_gas }

@@ -27,7 +27,7 @@ test "an open door can't put off a defrost for ever" {
 test "a bay keeps one coil running, unless the frost is urgent" {
   var panel = panel_with([60, none, 40, 0, 0, 0])
   panel.bank.start_defrost(1, panel.readings)
-  expect Scheduler {}.standing(panel, 0) == :partner_defrosting
+  expect Scheduler {}.standing(panel, 0) == :covering_for_partner
   expect Scheduler {}.choose(panel) == 2
   panel.frost[0] = 75
   expect Scheduler {}.choose(panel) == 0
@@ -75,5 +75,5 @@ test "an isolated coil is never taken, and its partner waits for it only once it
   panel.bank.isolate(0)
   expect Scheduler {}.standing(panel, 0) == :isolated and Scheduler {}.choose(panel) == 1
   panel.bank.return_to_service(0)
-  expect Scheduler {}.standing(panel, 1) == :partner_defrosting
+  expect Scheduler {}.standing(panel, 1) == :covering_for_partner
 }

@@ -255,7 +255,7 @@ test "whatever goes wrong with a defrost, no coil covers for its partner for ove
     simulation.advance(1)
     panel = simulation.panel()
     for other in coils {
-      is_covering = simulation.scheduler.standing(panel, other) == :partner_defrosting
+      is_covering = simulation.scheduler.standing(panel, other) == :covering_for_partner
       covered[other] = if is_covering { covered[other] + 1 } else { 0 }
       expect covered[other] <= 60
     }
@@ -324,7 +324,7 @@ test "a partner that falls due as a repair ends waits for the repaired coil" {
   expect simulation.scheduler.standing(simulation.panel(), 1) == :eligible
   expect simulation.bookings().first()?.starts == on_day(1, "03:09")
   simulation.advance(9)
-  expect simulation.scheduler.standing(simulation.panel(), 1) == :partner_defrosting
+  expect simulation.scheduler.standing(simulation.panel(), 1) == :covering_for_partner
   simulation.advance(1)
   expect simulation.plant.bank.cycles[1].stage == :pumping_out
 }

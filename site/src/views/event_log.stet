@@ -7,11 +7,11 @@ import ../rules/logbook { Entry, Event, most_entries }
 import ../session
 import ../words { day_of, time_of_day }
 
-pub data Line { number: Int, when: Text, coil: CoilId, name: Text, what: Text, is_alarm: Bool }
-pub Line is fields.Fields
+pub data Row { number: Int, when: Text, coil: CoilId, name: Text, what: Text, is_alarm: Bool }
+pub Row is fields.Fields
 
-fn line_for(entry: Entry) -> Line {
-  Line {
+fn row_for(entry: Entry) -> Row {
+  Row {
     number: entry.number,
     when: "{day_of(entry.minute)} {time_of_day(entry.minute)}",
     coil: entry.coil,
@@ -42,7 +42,7 @@ pub view EventLog() {
 
   // The whole log is one page, which scrolls.
   live query = data_table.Query { page_size: most_entries }
-  live table = data_table.table(@entries.map(line_for), line => "{line.number}", @columns, @query)
+  live table = data_table.table(@entries.map(row_for), row => "{row.number}", @columns, @query)
 
   <section class="panel" id="log" aria-label="Log">
     <header>
@@ -58,24 +58,24 @@ pub view EventLog() {
       cards={false}
       style.max-height="19rem"
     >
-      view cell(line, field) {
+      view cell(row, field) {
         match field {
-          "when" => "{line.when}"
-          "name" => <CoilButton line={line}/>
-          else => <span class="what" class.alarm={line.is_alarm}>{line.what}</span>
+          "when" => "{row.when}"
+          "name" => <CoilButton row={row}/>
+          else => <span class="what" class.alarm={row.is_alarm}>{row.what}</span>
         }
       }
     </data_table.Table>
   </section>
 }
 
-view CoilButton(line: Line) {
+view CoilButton(row: Row) {
   <button
     class="plain row-link"
-    aria-label="{line.name}, {line.when}, {line.what}"
-    aria-current={if line.coil == session.selected { "true" } else { none }}
-    on.click={session.select(line.coil)}
+    aria-label="{row.name}, {row.when}, {row.what}"
+    aria-current={if row.coil == session.selected { "true" } else { none }}
+    on.click={session.select(row.coil)}
   >
-    {line.name}
+    {row.name}
   </button>
 }

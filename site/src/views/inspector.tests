@@ -87,7 +87,7 @@ test "a gas valve that won't open is found out by a defrost" {
   expect tab.value("Jam a valve") == "free"
 }
 
-test "a coil whose defrost was cut short rests for an hour before it's taken again" {
+test "a coil whose defrost was ended early rests for an hour before it's taken again" {
   tab = open_paused()
   tab.click("End early")
 

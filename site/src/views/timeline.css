@@ -52,7 +52,7 @@
 .lanes:has(.block:hover [role=tooltip]) .block:not(:hover) :global(.block-tip) { display: none }
 
 .kind-truck { background: #7d92a8 }
-.kind-done { background: var(--gas) }
+.kind-defrost { background: var(--gas) }
 .kind-booked { border: 1.5px dashed var(--gas); background: #ff944722 }
 .kind-manual { background: var(--good) }
 .kind-isolated { background: repeating-linear-gradient(135deg, var(--isolated) 0 2px, #f5a3d022 2px 6px) }

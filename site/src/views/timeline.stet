@@ -17,7 +17,7 @@ const tick_minutes = 2 * 60
 
 pub table Kind | label: Str {
   truck        | "Truck"
-  done         | "Defrost"
+  defrost      | "Defrost"
   booked       | "Booked"
   manual       | "Yours"
   timer        | "Timers' defrost"
@@ -26,13 +26,13 @@ pub table Kind | label: Str {
 }
 
 table kind_of(starter: Starter) -> Kind {
-  :scheduler or :repair => :done
+  :scheduler or :repair => :defrost
   :operator             => :manual
   :timer                => :timer
 }
 
 // An `id` stays the same while its times change, so that the focus and the tip stay with the block.
-data Entry { key id: Text, kind: Kind, from: Int, until: Int }
+data Block { key id: Text, kind: Kind, from: Int, until: Int }
 
 live now = session.simulation.now
 live first = @now - look_back
@@ -94,13 +94,13 @@ view DoorLane(door: BayId) {
       "Door {bay_name(door)}"
       if session.simulation.propped[door] { ", propped open" }
     </span>
-    <Track row="door-{door}" entries={trucks_at(door)}/>
+    <Track row="door-{door}" blocks={trucks_at(door)}/>
   </div>
 }
 
-fn trucks_at(door: BayId) -> List<Entry> {
+fn trucks_at(door: BayId) -> List<Block> {
   trucks = session.simulation.trucks.filter(truck => truck.door == door)
-  trucks.map(truck => Entry {
+  trucks.map(truck => Block {
     id: "truck-{truck.arrives}",
     kind: :truck,
     from: truck.arrives,
@@ -113,14 +113,14 @@ view CoilLane(coil: CoilId) {
     <CoilHeading coil={coil}/>
     <Track
       row="coil-{coil}"
-      entries={defrosts_of(coil) + bookings_of(coil) + isolations_of(coil) + repairs_of(coil)}
+      blocks={defrosts_of(coil) + bookings_of(coil) + isolations_of(coil) + repairs_of(coil)}
     />
   </div>
 }
 
-fn defrosts_of(coil: CoilId) -> List<Entry> {
+fn defrosts_of(coil: CoilId) -> List<Block> {
   defrosts = session.simulation.twin.defrosts + session.simulation.plant.defrosts
-  defrosts.filter(defrost => defrost.coil == coil).map(defrost => Entry {
+  defrosts.filter(defrost => defrost.coil == coil).map(defrost => Block {
     id: "{defrost.starter.name}-{defrost.started}",
     kind: kind_of(defrost.starter),
     from: defrost.started,
@@ -130,19 +130,19 @@ fn defrosts_of(coil: CoilId) -> List<Entry> {
 
 // A booking is known by its place after the coil's latest defrost. So it can move, but when it
 // starts, the next one doesn't inherit its focus.
-fn bookings_of(coil: CoilId) -> List<Entry> {
+fn bookings_of(coil: CoilId) -> List<Block> {
   latest = session.simulation.plant.defrosts.last_where(defrost => defrost.coil == coil)
-  var entries = List<Entry>()
+  var blocks = List<Block>()
   for place, booking in session.bookings.filter(booking => booking.coil == coil) {
     id = "booking-{latest?.started else 0}-{place}"
-    entries.push(Entry { id, kind: :booked, from: booking.starts, until: booking.ends })
+    blocks.push(Block { id, kind: :booked, from: booking.starts, until: booking.ends })
   }
 
-  entries
+  blocks
 }
 
-fn isolations_of(coil: CoilId) -> List<Entry> {
-  session.simulation.isolations.of_coil(coil).map(isolation => Entry {
+fn isolations_of(coil: CoilId) -> List<Block> {
+  session.simulation.isolations.of_coil(coil).map(isolation => Block {
     id: "isolation-{isolation.number}",
     kind: :isolated,
     from: isolation.started,
@@ -150,9 +150,9 @@ fn isolations_of(coil: CoilId) -> List<Entry> {
   })
 }
 
-fn repairs_of(coil: CoilId) -> List<Entry> {
+fn repairs_of(coil: CoilId) -> List<Block> {
   ends = session.panel.workshop.repair_ends(coil) else return []
-  [Entry { id: "repair", kind: :repair, from: ends - repair_minutes, until: ends }]
+  [Block { id: "repair", kind: :repair, from: ends - repair_minutes, until: ends }]
 }
 
 // The bar is full at 100 kg, and has a notch at the threshold.
@@ -182,14 +182,14 @@ view CoilHeading(coil: CoilId) {
 
 // Tab stops once in each row, at what's on now or comes next, and the arrows move along it. If the
 // focused block goes, the track has the focus, since it has a key handler.
-view Track(row: Str, entries: [Entry]) {
+view Track(row: Str, blocks: [Block]) {
   var focused: Text? = none
-  live shown = entries
-    .filter(entry => entry.until > @first and entry.from < @last)
-    .sorted_by(entry => entry.from)
-  live upcoming = @shown.find_where(entry => entry.until >= @now) else @shown.size
+  live shown = blocks
+    .filter(block => block.until > @first and block.from < @last)
+    .sorted_by(block => block.from)
+  live upcoming = @shown.find_where(block => block.until >= @now) else @shown.size
   live tab_stop =
-    @shown.find_where(entry => entry.id == @focused) else min(@upcoming, @shown.size - 1)
+    @shown.find_where(block => block.id == @focused) else min(@upcoming, @shown.size - 1)
 
   fn move_focus(key: KeyEvent) {
     move = list_keys.move_for(key.key, :row) else return
@@ -200,39 +200,39 @@ view Track(row: Str, entries: [Entry]) {
 
   <div class="track" on.keydown={move_focus(event)} on.focusout={@focused = none}>
     <span class="past" style.width="{percent(look_back)}%"></span>
-    for i, entry in @shown {
-      <Block
-        entry={entry}
-        id="block-{row}-{entry.id}"
+    for i, block in @shown {
+      <BlockWithTip
+        block={block}
+        id="block-{row}-{block.id}"
         tabindex={if i == @tab_stop { 0 } else { -1 }}
-        on.focus={@focused = entry.id}
+        on.focus={@focused = block.id}
       />
     }
   </div>
 }
 
 // An isolation can last for days.
-fn times_of(entry: Entry) -> Text {
-  (from, until) = (time_of_day(entry.from), time_of_day(entry.until))
-  if entry.until - entry.from < minutes_per_day { return "{from} to {until}" }
-  "{day_of(entry.from)} {from} to {day_of(entry.until)} {until}"
+fn times_of(block: Block) -> Text {
+  (from, until) = (time_of_day(block.from), time_of_day(block.until))
+  if block.until - block.from < minutes_per_day { return "{from} to {until}" }
+  "{day_of(block.from)} {from} to {day_of(block.until)} {until}"
 }
 
 // The tip is a hover card, since a `data-tip` keeps the words that it opened with.
-view Block(entry: Entry, ...span) {
-  left = max(entry.from, @first)
-  description = "{entry.kind.label}, {times_of(entry)}"
+view BlockWithTip(block: Block, ...span) {
+  left = max(block.from, @first)
+  description = "{block.kind.label}, {times_of(block)}"
 
   <tooltips.HoverCard
     ...
-    class="block kind-{entry.kind.name}"
+    class="block kind-{block.kind.name}"
     role="img"
     aria-label={description}
     popup_class="block-tip"
     placement={floating.Placement { align: :center }}
     delay={300ms}
     style.left="{percent(left - @first)}%"
-    style.width="{percent(min(entry.until, @last) - left)}%"
+    style.width="{percent(min(block.until, @last) - left)}%"
   >
     view label() { <span class="anchor"></span> }
     <div role="tooltip">{description}</div>

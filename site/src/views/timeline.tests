@@ -150,8 +150,8 @@ test "a propped door that's let go is at once expected to shut when its truck le
   expect start_times(tab, "A1", :booked)[0] == "21:33"
   expect start_times(tab, "A2", :booked)[0] == "19:29"
   for _ in 0..3 { tab.click("+1 hour") }
-  expect start_times(tab, "A1", :done) == ["17:18", "21:33"]
-  expect start_times(tab, "A2", :done) == ["19:29"]
+  expect start_times(tab, "A1", :defrost) == ["17:18", "21:33"]
+  expect start_times(tab, "A2", :defrost) == ["19:29"]
 }
 
 test "bookings move at once when a door is propped with a truck at it, and move back" {
@@ -180,8 +180,8 @@ test "behind a propped door, the partner of a leaking coil is still booked" {
 test "a propped door puts off its bay's real defrosts" {
   tab = prop_door_a_for_two_hours()
   for _ in 0..4 { tab.click("+1 hour") }
-  expect start_times(tab, "A1", :done) == ["17:18", "22:47"]
-  expect start_times(tab, "A2", :done) == ["21:51"]
+  expect start_times(tab, "A1", :defrost) == ["17:18", "22:47"]
+  expect start_times(tab, "A2", :defrost) == ["21:51"]
 }
 
 test "ending a defrost early brings its coil's next booking forward at once" {
