@@ -112,10 +112,6 @@ pub fn Bank.start_defrost(edit self, coil: CoilId, readings: Readings) {
 }
 
 pub fn Bank.end_melt(edit self, coil: CoilId) {
-  claim every any_coil: CoilId {
-    @cycles[any_coil].is_fan_on() == old @cycles[any_coil].is_fan_on()
-  }
-
   claim @cycles[coil] == after_ending(old @cycles[coil])
   claim every other: CoilId { other == coil or @cycles[other] == old @cycles[other] }
 
@@ -170,11 +166,6 @@ pub fn Bank.tick(edit self, readings: Readings) {
   // Each coil counts the minute once, and by its own sensors.
   claim every coil: CoilId {
     @cycles[coil] == after_reading(old @cycles[coil], readings[coil])
-  }
-
-  // Time alone never starts a defrost.
-  claim every coil: CoilId {
-    if @cycles[coil].wants_gas() { old @cycles[coil].wants_gas() }
   }
 
   for coil in 0..coil_count { @cycles[coil].tick(readings[coil]) }

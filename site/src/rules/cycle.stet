@@ -69,6 +69,8 @@ pub fn Cycle.return_into_defrost(edit self) {
 // Counts a minute that ended with this reading.
 pub fn Cycle.tick(edit self, reading: Reading) {
   claim @stage == old @stage or @stage == stage_after(old @stage)
+
+  // Time alone never starts a defrost, or ends an isolation.
   claim if old @stage == :cooling { @stage == :cooling }
   claim @is_isolated() == old @is_isolated()
 

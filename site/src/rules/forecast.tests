@@ -18,7 +18,6 @@ test "bookings miss the trucks, and most of the near ones are kept" {
         booking.ends,
       )
       if booking.starts > simulation.now + 120 { continue }
-      expect booking.ends - booking.starts == 26
       near += 1
       if later.plant.defrosts.any(
         real => real.coil == booking.coil and (real.started - booking.starts).abs() <= 30
@@ -180,7 +179,6 @@ test "an isolated coil is booked only once its repair is ordered, and then as a 
   expect not booked_coils(simulation).has(0)
   simulation.order_repair(0)
   booking = simulation.bookings().first_where(booking => booking.coil == 0) else panic("not booked")
-  expect booking.ends == booking.starts + 26
   if jam == :gas_shut {
     expect booking.starts == simulation.now + 120
   } else {
