@@ -1,6 +1,6 @@
 import test_tabs { BrowserTab, css, open_tab, role, wait }
 
-import ./browsing { open_paused }
+import ./browsing { isolate_and_repair, open_paused, said_of }
 
 with test_tabs
 
@@ -62,6 +62,21 @@ test "the next coil after the last is the first" {
   tab.click("Coil C2")
   tab.press("n")
   expect tab.texts(css("#inspector h2")) == ["Coil A1"]
+}
+
+test "README.md's example runs as shown, however long the page ran before it was paused" {
+  tab = open_tab("/")
+  wait(7s)
+  for control in ["Pause", "Start over", "Reset"] { tab.click(control) }
+  expect tab.texts(css(".clock, #bay-0 [aria-pressed=true] .tag")) == ["Day 2 17:22", "A1 Melting"]
+  tab.type("Jam a valve", "Gas valve won't open")
+  tab.click("+1 hour")
+  expect tab.texts(css(".tag"))[0] == "A1 No gas"
+  isolate_and_repair(tab)
+  expect said_of(tab, "A1")
+    == "Its repair will end at 20:22. A defrost will follow, if enough other coils are cooling to supply it. It can't be returned while it's being worked on."
+  for _ in 0..2 { tab.click("+1 hour") }
+  expect tab.texts(css(".tag"))[0] == "A1 Pumping out"
 }
 
 test "random use doesn't break the page" {

@@ -17,6 +17,21 @@ test "with nothing jammed, no alarm is raised and the estimates stay near the re
   }
 }
 
+// README.md gives this as an example of how far out an estimate can be.
+test "behind a propped door in muggy weather, a held coil's estimate is 17 kg out" {
+  var simulation = at_opening(), worst = 0.0
+  simulation.weather = :muggy
+  simulation.set_held(4, true)
+  simulation.propped[2] = true
+  for _ in 0..2 * minutes_per_day {
+    simulation.advance(1)
+    estimate = simulation.gauges[4].frost() else panic("it has no estimate")
+    worst = max(worst, (F64(estimate) - simulation.plant.warehouse.coils[4].frost).abs())
+  }
+
+  expect worst.to_fixed(0) == "17"
+}
+
 test "on ordinary days, the console misses every truck and beats the timers" {
   var simulation = Simulation()
   for _ in 0..4 {
