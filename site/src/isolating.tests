@@ -2,7 +2,10 @@
 // and A2 covering for it. In the twin, C2 is melting.
 import test_tabs { css }
 
-import ./browsing { a1s_frost, flip_isolate, has_block, labels_in, open_paused, open_with_a1_leaking, run_for, run_until, said_of, score, stage_of, twins_tags }
+import ./browsing {
+  a1s_frost, flip_isolate, has_block, labels_in, open_paused, open_with_a1_leaking, run_for,
+  run_until, said_of, score, stage_of, twins_tags,
+}
 
 with test_tabs
 

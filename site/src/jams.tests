@@ -2,7 +2,9 @@
 // melting and A2 covering for it. In the twin, C2 is melting.
 import test_tabs { BrowserTab, css }
 
-import ./browsing { has_block, labels_in, open_paused, run_until, said_of, stage_of, starve, twins_tags }
+import ./browsing {
+  has_block, labels_in, open_paused, run_until, said_of, stage_of, starve, twins_tags,
+}
 import ./rules/alarm { Alarm }
 
 with test_tabs

@@ -1,7 +1,11 @@
 // Repairing a coil, as the operator sees it. The page opens at 17:22, with A1 melting.
 import test_tabs { BrowserTab, css }
 
-import ./browsing { a1s_frost, coil_names, flip_isolate, has_block, isolate_and_repair, labels_in, open_paused, open_with_a1_denied_gas, open_with_a1_leaking, open_with_a1s_defrost_dropped, run_until, said_of, score, stage_of, start_times, twins_tags }
+import ./browsing {
+  a1s_frost, coil_names, flip_isolate, has_block, isolate_and_repair, labels_in, open_paused,
+  open_with_a1_denied_gas, open_with_a1_leaking, open_with_a1s_defrost_dropped, run_until, said_of,
+  score, stage_of, start_times, twins_tags,
+}
 
 with test_tabs
 

@@ -1,6 +1,9 @@
 import test_tabs { BrowserTab, css }
 
-import ../browsing { flip_isolate, isolate_and_repair, open_paused, open_with_a1_denied_gas, open_with_a1_leaking, open_with_a1s_defrost_dropped, said_of, stage_of, starve }
+import ../browsing {
+  flip_isolate, isolate_and_repair, open_paused, open_with_a1_denied_gas, open_with_a1_leaking,
+  open_with_a1s_defrost_dropped, said_of, stage_of, starve,
+}
 
 with test_tabs
 
